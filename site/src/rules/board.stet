@@ -1,0 +1,96 @@
+// What a player has drawn inside an outline.
+import ./grid { Diamond, Shade, Triangle }
+
+pub type Board {
+  pub readonly outline: Set<Triangle>,
+  // Both halves of a laid diamond have its shade.
+  pub readonly shades: Map<Triangle, Shade> = Map(),
+  // These are the pairings that a pencil mark forbids.
+  pub readonly marks: Set<Diamond> = Set(),
+}
+  claim every triangle, _ in @shades { @outline.has(triangle) }
+  claim every triangle, shade in @shades { @shades.get(triangle.partner(shade)) == shade }
+  claim every mark in @marks { @shades.get(mark.upward()) != mark.shade }
+
+pub fn Board.new(take outline: Set<Triangle>) -> Board { Board { outline } }
+
+pub fn Board.has(self, diamond: Diamond) -> Bool { @shades.get(diamond.upward()) == diamond.shade }
+
+pub fn Board.fits(self, diamond: Diamond) -> Bool {
+  @outline.has(diamond.upward()) and @outline.has(diamond.downward())
+}
+
+pub fn Board.is_bare(self, triangle: Triangle) -> Bool {
+  not @shades.has(triangle) and @outline.has(triangle)
+}
+
+// Whether the diamond could be laid without disturbing anything.
+pub fn Board.is_open(self, diamond: Diamond) -> Bool {
+  @is_bare(diamond.upward()) and @is_bare(diamond.downward()) and not @marks.has(diamond)
+}
+
+pub fn Board.is_blank(self) -> Bool { @shades.is_empty() and @marks.is_empty() }
+
+pub fn Board.is_full(self) -> Bool { @outline.all(triangle => @shades.has(triangle)) }
+
+pub fn Board.diamond_on(self, triangle: Triangle) -> Diamond? {
+  triangle.diamond(try @shades.get(triangle))
+}
+
+pub fn Board.diamonds(self) -> List<Diamond> {
+  @outline.filter_map(triangle => if triangle.pointing == :up {
+    @diamond_on(triangle)
+  } else {
+    none
+  })
+}
+
+// Does nothing unless the pairing is open.
+pub fn Board.lay(edit self, diamond: Diamond) {
+  claim every other: Diamond {
+    @has(other) == (old @has(other) or (other == diamond and old @is_open(diamond)))
+  }
+
+  claim identical(@marks, old @marks) and identical(@outline, old @outline)
+
+  if not @is_open(diamond) { return }
+  @shades[diamond.upward()] = diamond.shade
+  @shades[diamond.downward()] = diamond.shade
+}
+
+pub fn Board.lift(edit self, diamond: Diamond) {
+  claim every other: Diamond { @has(other) == (old @has(other) and other != diamond) }
+  claim identical(@marks, old @marks) and identical(@outline, old @outline)
+
+  if not @has(diamond) { return }
+  @shades.swap_remove(diamond.upward())
+  @shades.swap_remove(diamond.downward())
+}
+
+// Does nothing unless the pairing is open.
+pub fn Board.mark(edit self, diamond: Diamond) {
+  claim every other: Diamond {
+    @marks.has(other) == (old @marks.has(other) or (other == diamond and old @is_open(diamond)))
+  }
+
+  claim identical(@shades, old @shades) and identical(@outline, old @outline)
+
+  if @is_open(diamond) { @marks.add(diamond) }
+}
+
+pub fn Board.unmark(edit self, diamond: Diamond) { @marks.swap_remove(diamond) }
+
+pub proof fn diamonds_never_overlap(board: Board, a: Diamond, b: Diamond, triangle: Triangle) {
+  claim if board.has(a) and board.has(b) and a.covers(triangle) and b.covers(triangle) { a == b }
+}
+
+pub proof fn diamonds_stay_inside_and_off_marks(board: Board, diamond: Diamond) {
+  require board.has(diamond)
+  claim board.outline.has(diamond.upward()) and board.outline.has(diamond.downward())
+  claim not board.marks.has(diamond)
+}
+
+pub proof fn a_full_board_has_no_gap(board: Board, triangle: Triangle) {
+  require board.is_full() and board.outline.has(triangle)
+  claim any shade: Shade { board.has(triangle.diamond(shade)) }
+}

@@ -1,0 +1,23 @@
+// Small outlines and short names, for the other tests.
+import ./board { Board }
+import ./grid { Diamond, Triangle }
+import ./sketch
+
+// This holds one cube, round the corner at column 1, row 1.
+pub const small_hexagon = "AVA\nVAV"
+
+pub fn board_of(picture: Str, diamonds: [Diamond] = []) -> Board {
+  var board = Board(sketch.outline_of(picture))
+  for diamond in diamonds {
+    expect board.is_open(diamond)
+    board.lay(diamond)
+  }
+
+  board
+}
+
+pub fn light(column: Int, row: Int) -> Diamond { Diamond { column, row, shade: :light } }
+pub fn middle(column: Int, row: Int) -> Diamond { Diamond { column, row, shade: :middle } }
+pub fn dark(column: Int, row: Int) -> Diamond { Diamond { column, row, shade: :dark } }
+pub fn up(column: Int, row: Int) -> Triangle { Triangle { column, row, pointing: :up } }
+pub fn down(column: Int, row: Int) -> Triangle { Triangle { column, row, pointing: :down } }
