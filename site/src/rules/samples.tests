@@ -21,3 +21,26 @@ pub fn middle(column: Int, row: Int) -> Diamond { Diamond { column, row, shade: 
 pub fn dark(column: Int, row: Int) -> Diamond { Diamond { column, row, shade: :dark } }
 pub fn up(column: Int, row: Int) -> Triangle { Triangle { column, row, pointing: :up } }
 pub fn down(column: Int, row: Int) -> Triangle { Triangle { column, row, pointing: :down } }
+
+pub const large_hexagon = "\n AVAVA\nAVAVAVA\nVAVAVAV\n VAVAV"
+
+// Tries every way to fill the rest of a board, and gives up on a branch that `is_hopeful` rejects.
+// This slow, plain search is what the cleverer code is compared with.
+pub fn completions(board: Board, is_hopeful: fn(Board) -> Bool) -> List<Board> {
+  var found = List<Board>(), waiting: List<Board> = [board]
+  while waiting.pop() is some(current) {
+    if not is_hopeful(current) { continue }
+    first = current.outline.keys().first_where(triangle => current.is_bare(triangle)) else {
+      found.push(current)
+      continue
+    }
+
+    for diamond in first.diamonds().filter(diamond => current.is_open(diamond)) {
+      var next = current
+      next.lay(diamond)
+      waiting.push(next)
+    }
+  }
+
+  found
+}
