@@ -20,6 +20,11 @@ pub fn Board.fits(self, diamond: Diamond) -> Bool {
   @outline.has(diamond.upward()) and @outline.has(diamond.downward())
 }
 
+// Whether the diamond's seam is inside the outline or on its rim.
+pub fn Board.touches(self, diamond: Diamond) -> Bool {
+  @outline.has(diamond.upward()) or @outline.has(diamond.downward())
+}
+
 pub fn Board.is_bare(self, triangle: Triangle) -> Bool {
   not @shades.has(triangle) and @outline.has(triangle)
 }

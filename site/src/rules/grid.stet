@@ -28,6 +28,24 @@ pub fn Corner.moved(self, columns: Int, rows: Int) -> Corner {
   Corner { column: @column + columns, row: @row + rows }
 }
 
+// The diamond of that shade whose seam starts at this corner.
+pub fn Corner.seam_leaving(self, shade: Shade) -> Diamond {
+  match shade {
+    :light => Diamond { column: @column, row: @row, shade }
+    :dark => Diamond { column: @column - 1, row: @row - 1, shade }
+    :middle => Diamond { column: @column, row: @row - 1, shade }
+  }
+}
+
+// The diamond of that shade whose seam ends at this corner.
+pub fn Corner.seam_arriving(self, shade: Shade) -> Diamond {
+  match shade {
+    :light => Diamond { column: @column - 1, row: @row - 1, shade }
+    :dark => Diamond { column: @column, row: @row - 1, shade }
+    :middle => Diamond { column: @column, row: @row, shade }
+  }
+}
+
 pub fn Triangle.corners(self) -> List<Corner> {
   cell = Corner { column: @column, row: @row }
   match @pointing {

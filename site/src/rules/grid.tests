@@ -4,6 +4,8 @@ test "a diamond is two triangles that meet along its seam" (column: i8, row: i8,
   downward = Set.of(diamond.downward().corners())
   expect upward.intersection(downward) == Set.of([diamond.seam().from, diamond.seam().to])
   expect upward.union(downward) == Set.of(diamond.corners())
+  expect diamond.seam().from.seam_leaving(shade) == diamond
+  expect diamond.seam().to.seam_arriving(shade) == diamond
 }
 
 test "a triangle has a different partner for each shade" (column: i8, row: i8, pointing: Pointing) {

@@ -1,6 +1,6 @@
 // Small outlines and short names, for the other tests.
 import ./board { Board }
-import ./grid { Diamond, Triangle }
+import ./grid { Corner, Diamond, Triangle }
 import ./sketch
 
 // This holds one cube, round the corner at column 1, row 1.
@@ -16,6 +16,17 @@ pub fn board_of(picture: Str, diamonds: [Diamond] = []) -> Board {
   board
 }
 
+// The two ways to fill the small hexagon. The middle corner is nearest in one and deepest in the
+// other.
+pub fn cube() -> Board {
+  board_of(small_hexagon, [light(0, 0), dark(1, 0), middle(1, 1)])
+}
+
+pub fn nook() -> Board {
+  board_of(small_hexagon, [dark(0, 0), middle(1, 0), light(1, 1)])
+}
+
+pub fn corner_at(column: Int, row: Int) -> Corner { Corner { column, row } }
 pub fn light(column: Int, row: Int) -> Diamond { Diamond { column, row, shade: :light } }
 pub fn middle(column: Int, row: Int) -> Diamond { Diamond { column, row, shade: :middle } }
 pub fn dark(column: Int, row: Int) -> Diamond { Diamond { column, row, shade: :dark } }

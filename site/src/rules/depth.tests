@@ -1,0 +1,28 @@
+import ./samples {
+  board_of, completions, corner_at, cube, large_hexagon, light, nook, small_hexagon,
+}
+
+const rim = [(0, 0), (1, 0), (2, 1), (2, 2), (1, 2), (0, 1)]
+
+test "a cube's middle corner is nearest, and a nook's is deepest" {
+  (bulging, hollow) = (of_picture(cube()), of_picture(nook()))
+  expect bulging[corner_at(1, 1)] == 0
+  expect rim.map(((column, row)) => bulging[corner_at(column, row)]) == [2, 1, 2, 1, 2, 1]
+  expect hollow[corner_at(1, 1)] == 2
+  expect rim.map(((column, row)) => hollow[corner_at(column, row)]) == [1, 0, 1, 0, 1, 0]
+}
+
+test "a corner has no depth until a diamond or a pencil mark reaches it" {
+  known = Map.of_pairs([(corner_at(0, 0), 2)])
+  var board = board_of(small_hexagon)
+  expect survey(board, known).size == 6
+  board.mark(light(0, 0))
+  expect survey(board, known)[corner_at(1, 1)] == 3
+}
+
+test "each of a hexagon's twenty pictures has its own depths" {
+  pictures = completions(board_of(large_hexagon), _ => true)
+  corners = of_picture(pictures[0]).keys()
+  reliefs = pictures.map(of_picture).map(depths => corners.map(corner => depths[corner]))
+  expect pictures.size == 20 and Set.of(reliefs).size == 20
+}
