@@ -1,5 +1,5 @@
 // What a player has drawn inside an outline.
-import ./grid { Diamond, Shade, Triangle }
+import ./grid { Corner, Diamond, Shade, Triangle }
 
 pub type Board {
   pub readonly outline: Set<Triangle>,
@@ -48,6 +48,10 @@ pub fn Board.diamonds(self) -> List<Diamond> {
   } else {
     none
   })
+}
+
+pub fn Board.corners(self) -> List<Corner> {
+  Set.of(@outline.keys().flat_map(triangle => triangle.corners())).into_list()
 }
 
 // Does nothing unless the pairing is open.
