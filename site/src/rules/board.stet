@@ -50,6 +50,11 @@ pub fn Board.diamonds(self) -> List<Diamond> {
   })
 }
 
+pub fn Board.open_diamonds(self) -> List<Diamond> {
+  upward = @outline.keys().filter(triangle => triangle.pointing == :up)
+  upward.flat_map(triangle => triangle.diamonds()).filter(diamond => @is_open(diamond))
+}
+
 pub fn Board.corners(self) -> List<Corner> {
   Set.of(@outline.keys().flat_map(triangle => triangle.corners())).into_list()
 }

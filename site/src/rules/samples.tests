@@ -9,7 +9,7 @@ pub const small_hexagon = "AVA\nVAV"
 pub fn board_of(picture: Str, diamonds: [Diamond] = []) -> Board {
   var board = Board(sketch.outline_of(picture))
   for diamond in diamonds {
-    expect board.is_open(diamond)
+    if not board.is_open(diamond) { panic("a sample diamond has no room") }
     board.lay(diamond)
   }
 
