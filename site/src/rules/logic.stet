@@ -18,7 +18,7 @@ pub fn Step.apply(self, edit board: Board) {
   }
 }
 
-// The plainest step that the clues allow, if there's any within that many diamonds of foresight.
+// The plainest step that the clues allow, if there's any within that many rounds of foresight.
 pub fn next_step(clues: Clues, board: Board, foresight: Int) -> Step? {
   for triangle in board.outline {
     if board.shades.has(triangle) { continue }
@@ -30,7 +30,8 @@ pub fn next_step(clues: Clues, board: Board, foresight: Int) -> Step? {
     if step_from(tally, board) is some(step) { return step }
   }
 
-  shortest_dead_end(clue_tallies, board, foresight)
+  unsettled = clue_tallies.filter(tally => not tally.open_diamonds(board).is_empty())
+  shortest_dead_end(unsettled, board, foresight)
 }
 
 // Takes steps until there are none left.
@@ -47,41 +48,45 @@ pub fn step_from(tally: Tally, board: Board) -> Step? {
 }
 
 fn shortest_dead_end(clue_tallies: [Tally], take board: Board, foresight: Int) -> Step? {
-  var best: Step? = none, limit = foresight
-  for tried in board.open_diamonds() {
-    if limit == 0 { break }
-    (chain, broken) = follow(tried, clue_tallies, edit board, limit)
-    for diamond in chain { board.lift(diamond) }
-    if broken is some(tally) {
-      best = :rule_out(tried, chain[1..], tally)
-      limit = chain.size - 1
+  for rounds in 1..=foresight {
+    for tried in board.open_diamonds() {
+      (chain, broken) = follow(tried, clue_tallies, edit board, rounds)
+      if broken is some(tally) { return :rule_out(tried, chain[1..], tally) }
+      for diamond in chain { board.lift(diamond) }
     }
   }
 
-  best
+  none
 }
 
-// Lays a diamond and those that it forces. Gives all that it laid, and any tally that they broke.
+// Lays a diamond, and in each later round all that are forced by then. Following only some of them
+// would let a player who knows more see less. Gives all that it laid, and any tally that they
+// broke.
 fn follow(
   tried: Diamond,
   clue_tallies: [Tally],
   edit board: Board,
-  limit: Int,
+  rounds: Int,
 ) -> (List<Diamond>, Tally?) {
-  var chain = List<Diamond>(), affected = List<Tally>(), next = tried
-  loop {
-    affected += tallies_disturbed_by(next, clue_tallies, board)
-    board.lay(next)
-    chain.push(next)
-    broken = affected.first_where(tally => tally.verdict(board) == :impossible)
-    if broken is not none or chain.size == limit { return (chain, broken) }
+  var chain = List<Diamond>(), affected = List<Tally>(), forced: List<Diamond> = [tried]
+  for _ in 0..rounds {
+    for diamond in forced {
+      if not board.is_open(diamond) { continue }
+      affected += tallies_disturbed_by(diamond, clue_tallies, board)
+      board.lay(diamond)
+      chain.push(diamond)
+      broken = affected.first_where(tally => tally.verdict(board) == :impossible)
+      if broken is not none { return (chain, broken) }
+    }
 
-    cornered = affected.first_where(tally => {
+    cornered = affected.filter(tally => {
       tally.source is :triangle(_) and tally.verdict(board) == :lay_the_rest
     })
 
-    next = (cornered else return (chain, none)).open_diamonds(board)[0]
+    forced = cornered.flat_map(tally => tally.open_diamonds(board))
   }
+
+  (chain, none)
 }
 
 fn tallies_disturbed_by(laid: Diamond, clue_tallies: [Tally], board: Board) -> List<Tally> {

@@ -41,12 +41,14 @@ pub fn completions(board: Board, is_hopeful: fn(Board) -> Bool) -> List<Board> {
   var found = List<Board>(), waiting: List<Board> = [board]
   while waiting.pop() is some(current) {
     if not is_hopeful(current) { continue }
-    first = current.outline.keys().first_where(triangle => current.is_bare(triangle)) else {
+    bare = current.outline.keys().filter(triangle => current.is_bare(triangle))
+    choices = bare.map(triangle => triangle.diamonds().filter(diamond => current.is_open(diamond)))
+    fewest = choices.min_by(diamonds => diamonds.size) else {
       found.push(current)
       continue
     }
 
-    for diamond in first.diamonds().filter(diamond => current.is_open(diamond)) {
+    for diamond in fewest {
       var next = current
       next.lay(diamond)
       waiting.push(next)

@@ -48,21 +48,21 @@ pub fn known_depths(clues: Clues, board: Board) -> Map<Corner, Int> {
   known
 }
 
-// The runs from a depth clue to the nearest known corner, in each of the six directions.
+// The runs from a depth clue to every known corner that lies straight out from it.
 pub fn of_depth(board: Board, corner: Corner, wanted: Int, known: Map<Corner, Int>) -> List<Tally> {
   var tallies = List<Tally>()
   for shade in Shade.all {
-    if walk(board, corner, known, at => at.seam_leaving(shade)) is some((to, seams)) {
+    for (to, seams) in walk(board, corner, known, at => at.seam_leaving(shade)) {
       tallies.push(of_run(Run { from: corner, from_depth: wanted, to, to_depth: known[to] }, seams))
     }
 
-    if walk(board, corner, known, at => at.seam_arriving(shade)) is some((from, seams)) {
+    for (from, seams) in walk(board, corner, known, at => at.seam_arriving(shade)) {
       run = Run { from, from_depth: known[from], to: corner, to_depth: wanted }
       tallies.push(of_run(run, seams))
     }
   }
 
-  tallies
+  tallies.sorted_by(tally => tally.diamonds.size)
 }
 
 // Each diamond that lies across a run leaves its far end three steps nearer.
@@ -71,20 +71,21 @@ fn of_run(run: Run, take diamonds: List<Diamond>) -> Tally {
   Tally { source: :run(run), diamonds, wanted: shortfall / (depth.along_edge - depth.across_face) }
 }
 
-// Follows seams to a known corner. It gives none if they lead into a hole first.
+// Follows seams to the outline, and gives each known corner on the way with the seams that led to
+// it.
 fn walk(
   board: Board,
   start: Corner,
   known: Map<Corner, Int>,
   next_seam: fn(Corner) -> Diamond,
-) -> (Corner, List<Diamond>)? {
-  var at = start, passed = List<Diamond>()
-  loop {
-    diamond = next_seam(at)
-    if not board.touches(diamond) { return none }
-    passed.push(diamond)
-    seam = diamond.seam()
+) -> List<(Corner, List<Diamond>)> {
+  var at = start, passed = List<Diamond>(), found = List<(Corner, List<Diamond>)>()
+  while board.touches(next_seam(at)) {
+    passed.push(next_seam(at))
+    seam = next_seam(at).seam()
     at = if at == seam.from { seam.to } else { seam.from }
-    if known.has(at) { return (at, passed) }
+    if known.has(at) { found.push((at, passed)) }
   }
+
+  found
 }
