@@ -31,7 +31,7 @@ pub fn Board.is_bare(self, triangle: Triangle) -> Bool {
 
 // Whether the diamond could be laid without disturbing anything.
 pub fn Board.is_open(self, diamond: Diamond) -> Bool {
-  @is_bare(diamond.upward()) and @is_bare(diamond.downward()) and not @marks.has(diamond)
+  @has_room_for(diamond) and not @marks.has(diamond)
 }
 
 pub fn Board.is_blank(self) -> Bool { @shades.is_empty() and @marks.is_empty() }
@@ -53,6 +53,16 @@ pub fn Board.diamonds(self) -> List<Diamond> {
 pub fn Board.open_diamonds(self) -> List<Diamond> {
   upward = @outline.keys().filter(triangle => triangle.pointing == :up)
   upward.flat_map(triangle => triangle.diamonds()).filter(diamond => @is_open(diamond))
+}
+
+// The pairings whose seams make up the outline, both round the mask and round its holes.
+pub fn Board.rim(self) -> List<Diamond> {
+  @outline.keys().flat_map(triangle => triangle.diamonds()).filter(diamond => not @fits(diamond))
+}
+
+// Whether both of the diamond's triangles are bare.
+pub fn Board.has_room_for(self, diamond: Diamond) -> Bool {
+  @is_bare(diamond.upward()) and @is_bare(diamond.downward())
 }
 
 pub fn Board.corners(self) -> List<Corner> {

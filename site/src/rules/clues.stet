@@ -12,7 +12,8 @@ pub data Clues {
   depths: Map<Corner, Int> = Map(),
 }
 
-pub type Standing = pending | met | broken
+// A count is `met` when it has its diamonds, and `settled` once there's no room to spoil it.
+pub type Standing = pending | met | settled | broken
 
 pub fn Line.holds(self, triangle: Triangle) -> Bool {
   match self {
@@ -40,11 +41,12 @@ pub fn Line.light_count(self, board: Board) -> Int {
 pub fn Line.standing(self, board: Board, wanted: Int) -> Standing {
   laid = @light_count(board)
   room = @places(board).count(diamond => board.is_open(diamond))
-  if laid == wanted { :met } else if laid < wanted <= laid + room { :pending } else { :broken }
+  if laid > wanted or laid + room < wanted { return :broken }
+  if laid < wanted { :pending } else if room > 0 { :met } else { :settled }
 }
 
 pub fn depth_standing(measured: Int?, wanted: Int) -> Standing {
-  if measured is none { :pending } else if measured == wanted { :met } else { :broken }
+  if measured is none { :pending } else if measured == wanted { :settled } else { :broken }
 }
 
 // A board is judged by the clues that the player sees, and not by a stored answer.

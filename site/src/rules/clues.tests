@@ -9,7 +9,8 @@ test "a line counts only the light diamonds that lie in it" {
 test "a count is broken by too many light diamonds, or by too little room" {
   top = Line.row(0)
   expect top.standing(board_of(small_hexagon), 1) == :pending
-  expect top.standing(board_of(small_hexagon, [light(0, 0)]), 1) == :met
+  expect top.standing(board_of(small_hexagon, [light(0, 0)]), 1) == :settled
+  expect top.standing(board_of(small_hexagon), 0) == :met
   expect top.standing(board_of(small_hexagon, [light(0, 0)]), 0) == :broken
   expect top.standing(board_of(small_hexagon, [dark(0, 0)]), 1) == :broken
 }

@@ -66,7 +66,7 @@ pub const demon = """
   """
 
 pub const skull = """
-        AVAVAVAVA
+      AVAVAVAVAVAVA
      AVAVAVAVAVAVAVA
     AVAVAVAVAVAVAVAVA
    AVAVAVAVAVAVAVAVAVA

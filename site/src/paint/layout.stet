@@ -1,0 +1,34 @@
+// Fits a mask to a canvas.
+import ../rules/board { Board }
+import ../rules/plane { Point }
+
+// This much is kept clear on every side, for the counts.
+const margin = 0.95
+
+// A small mask would look clumsy if it filled a large screen.
+const largest_scale = 104.0
+
+pub data Layout { canvas_size: Point, mask_center: Point, mask_size: Point, scale: F64 }
+
+pub fn Layout.new(board: Board, canvas_size: Point) -> Layout {
+  points = board.corners().map(plane.position)
+  var low = points[0], high = points[0]
+  for point in points {
+    low = Point { x: min(low.x, point.x), y: min(low.y, point.y) }
+    high = Point { x: max(high.x, point.x), y: max(high.y, point.y) }
+  }
+
+  mask_size = high - low
+  across = canvas_size.x / (mask_size.x + 2.0 * margin)
+  down = canvas_size.y / (mask_size.y + 2.0 * margin)
+  scale = min(across, down).clamp(1.0, largest_scale)
+  Layout { canvas_size, mask_center: low.toward(high, 0.5), mask_size, scale }
+}
+
+pub fn Layout.pixel(self, point: Point) -> Point {
+  (point - @mask_center) * @scale + @canvas_size / 2.0
+}
+
+pub fn Layout.point(self, pixel: Point) -> Point {
+  (pixel - @canvas_size / 2.0) / @scale + @mask_center
+}

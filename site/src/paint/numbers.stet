@@ -1,0 +1,64 @@
+// Paints the clues, and shows how each one stands.
+import ./brush { Brush }
+import ./colors { Color, Material, alarm, chalk, ink, slate }
+import ./shapes
+import ./tags { Tag }
+import ../rules/board { Board }
+import ../rules/clues { Clues, Standing, depth_standing }
+import ../rules/depth
+import ../rules/grid { Diamond }
+import ../rules/plane { Point, position }
+
+const faded = chalk.toward(ink, 0.38)
+
+pub fn paint_counts(brush: Brush, hung: [Tag], board: Board, material: Material) {
+  for tag in hung {
+    (paper, border, figure) = match tag.line.standing(board, tag.wanted) {
+      :pending => (material.light, material.light, ink)
+      :met => (ink, material.light, material.light)
+      :settled => (slate, slate, faded)
+      :broken => (alarm, alarm, ink)
+    }
+
+    brush.stroke([[tag.anchor, tag.center], tag_shape(tag.center)], border, 0.03)
+    brush.fill([tag_shape(tag.center)], paper)
+    brush.number(tag.wanted, tag.center, 0.31, figure)
+  }
+}
+
+// A tag has the shape of the diamonds that it counts.
+fn tag_shape(center: Point) -> List<Point> {
+  model = Diamond { column: 0, row: 0, shade: :light }
+  shapes.of_diamond(model).map(point => center + (point - plane.middle(model)) * 0.5)
+}
+
+// The rim always has its depths. With `shows_all`, so does every corner that can be measured.
+pub fn paint_depths(brush: Brush, clues: Clues, board: Board, shows_all: Bool) {
+  measured = depth.survey(board, clues.rim)
+  for corner, value in measured {
+    if shows_all or clues.rim.has(corner) { paint_measured(brush, value, position(corner)) }
+  }
+
+  for corner, wanted in clues.depths {
+    color = ring_color(depth_standing(measured.get(corner), wanted))
+    paint_ringed(brush, wanted, position(corner), color)
+  }
+}
+
+table ring_color(standing: Standing) -> Color {
+  :pending         => chalk
+  :met or :settled => faded
+  :broken          => alarm
+}
+
+pub fn paint_measured(brush: Brush, value: Int, center: Point) {
+  brush.disc(center, max(0.125, 5.5 / brush.layout.scale), ink)
+  brush.number(value, center, 0.16, faded)
+}
+
+pub fn paint_ringed(brush: Brush, value: Int, center: Point, color: Color) {
+  radius = max(0.22, 8.0 / brush.layout.scale)
+  brush.disc(center, radius, color)
+  brush.disc(center, radius * 0.85, ink)
+  brush.number(value, center, radius * 1.15, color)
+}

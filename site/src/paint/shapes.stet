@@ -1,0 +1,18 @@
+// The polygons that stand for parts of the grid.
+import ../rules/grid { Diamond, Triangle }
+import ../rules/plane { Point, position }
+
+pub fn of_triangle(triangle: Triangle) -> List<Point> { triangle.corners().map(position) }
+pub fn of_diamond(diamond: Diamond) -> List<Point> { diamond.corners().map(position) }
+
+pub fn of_seam(diamond: Diamond) -> List<Point> {
+  [position(diamond.seam().from), position(diamond.seam().to)]
+}
+
+// The same polygon at another size, about its own center.
+pub fn scaled(polygon: [Point], factor: F64) -> List<Point> {
+  var center = Point {}
+  for point in polygon { center += point / F64(polygon.size) }
+
+  polygon.map(point => center.toward(point, factor))
+}
