@@ -52,3 +52,24 @@ main {
   user-select: none;
   -webkit-tap-highlight-color: transparent;
 }
+
+.aiming { cursor: pointer }
+
+.progress { margin: 0 0 0 auto; color: var(--faded); font-variant-numeric: tabular-nums }
+
+.controls { display: grid; justify-items: center; gap: 0.5rem; padding: 0 1rem 1rem }
+
+/* The height is fixed, so that the board doesn't move when the words change. */
+.controls > p {
+  display: grid;
+  align-content: center;
+  max-width: 44rem;
+  height: 3.6rem;
+  margin: 0;
+  font-size: 0.95rem;
+  line-height: 1.3;
+  text-align: center;
+  text-wrap: balance;
+}
+
+.buttons { display: flex; flex-wrap: wrap; align-items: center; justify-content: center; gap: 0.5rem 1rem }

@@ -5,26 +5,66 @@ import ./paint/brush { Brush, size_of }
 import ./paint/colors
 import ./paint/layout { Layout }
 import ./paint/numbers
-import ./paint/tags
+import ./paint/pointers
+import ./paint/tags { Tag }
 import ./paint/tiles
+import ./rules/grid { Diamond }
 import ./rules/plane { Point }
+import ./rules/stroke { Tool }
+
+const right_button = 2
 
 var size = Point {}
+var hover: Point? = none
+
+// Only the pointer that began a stroke can go on with it.
+var pointer_id = 0
 
 live layout = Layout(game.puzzle.answer, @size)
 live hung = tags.hang(game.puzzle.clues, game.puzzle.answer)
+live aimed = aimed_at(@hover)
+pub live studied_tag = tag_at(@hover)
+
+fn aimed_at(point: Point?) -> Diamond? {
+  if game.stroke is none { stroke.aim(game.board, game.tool, try point) } else { none }
+}
+
+fn tag_at(point: Point?) -> Tag? {
+  place = try point
+  @hung.first_where(tag => tag.center.distance_to(place) < 0.4)
+}
+
+fn point_of(event: PointerEvent) -> Point { @layout.point(Point { x: event.x, y: event.y }) }
+
+fn press(event: PointerEvent) {
+  if game.stroke is not none and event.id != @pointer_id { return }
+  @pointer_id = event.id
+  @hover = point_of(event)
+  tool = if event.button == right_button or event.shift { Tool.pencil } else { game.tool }
+  game.begin_stroke(tool, point_of(event))
+}
+
+fn move(event: PointerEvent) {
+  @hover = point_of(event)
+  if event.id == @pointer_id { game.move_stroke(point_of(event)) }
+}
 
 fn paint() {
   brush = Brush.begin(document.element("canvas#bench"), @layout) else return
-  material = colors.material_of(game.mask)
-  tiles.paint(brush, game.board, material)
-  numbers.paint_counts(brush, @hung, game.board, material)
-  numbers.paint_depths(brush, game.puzzle.clues, game.board, false)
+  (board, material) = (game.shown_board, colors.material_of(game.mask))
+  tiles.paint(brush, board, material)
+  if @studied_tag is some(tag) { pointers.paint_line(brush, board, tag.line, colors.chalk) }
+  if @aimed is some(diamond) {
+    pointers.paint_aim(brush, board, game.tool, diamond, material)
+  }
+
+  numbers.paint_counts(brush, @hung, board, material)
+  numbers.paint_depths(brush, game.puzzle.clues, board, false)
 }
 
 pub view Bench() {
   task repaint {
-    restart on @layout, game.board
+    restart on @layout, @hung, @aimed, @studied_tag, game.shown_board, game.tool
 
     await next_draw()
     paint()
@@ -34,6 +74,13 @@ pub view Bench() {
     id="bench"
     role="img"
     aria-label="The {game.mask.title} mask"
+    class.aiming={@aimed is not none}
     on.mount={ResizeObserver(_ => @size = size_of(element)).observe(element)}
+    on.pointerdown={press(event)}
+    on.pointermove={move(event)}
+    on.pointerup={if event.id == @pointer_id { game.end_stroke() }}
+    on.pointercancel={if event.id == @pointer_id { game.drop_stroke() }}
+    on.pointerleave={@hover = none}
+    on.contextmenu={event.prevent_default()}
   ></canvas>
 }

@@ -1,0 +1,66 @@
+import test_tabs { css }
+import ./player { Player, inside }
+import ./rules/plane
+import ./rules/samples { dark, down, light, middle, up }
+
+with test_tabs
+
+test "a tap lays a diamond in the shade of its direction, and another lifts it" {
+  player = Player()
+  laid = [light(3, 4), middle(5, 5), dark(4, 0)]
+  player.tap(laid)
+  expect laid.map(diamond => player.color_at(plane.middle(diamond)))
+    == [0xfbe6c4, 0xdd8f55, 0x8a4430]
+  expect player.progress() == "3 of 25 diamonds"
+  player.tap([light(3, 4)])
+  expect player.progress() == "2 of 25 diamonds"
+  expect player.color_at(inside(down(3, 4))) == 0x2c2a39
+}
+
+test "a drag is one step to undo, and so is Clear" {
+  player = Player()
+  player.point_at(inside(up(1, 0)))
+  player.tab.pointer_down()
+  player.point_at(inside(down(3, 0)))
+  player.tab.pointer_up()
+  for (button, laid) in [("Undo", 0), ("Redo", 3), ("Clear", 0), ("Undo", 3)] {
+    player.tab.click(button)
+    expect player.progress() == "{laid} of 25 diamonds"
+  }
+}
+
+test "a pencil mark forbids its diamond until it's rubbed out" {
+  player = Player()
+  for laid in [0, 1] {
+    player.tab.click("Pencil")
+    player.tap([light(3, 4)])
+    player.tab.click("Diamond")
+    player.tap([light(3, 4)])
+    expect player.progress() == "{laid} of 25 diamonds"
+    expect player.status().starts_with("Your pencil mark forbids") == (laid == 0)
+    expect player.color_at(plane.middle(light(3, 4))) == [0xf4ecdd, 0xfbe6c4][laid]
+  }
+}
+
+test "a second finger can't take over a stroke, and a canceled stroke leaves nothing" {
+  player = Player()
+  (start, end) = (player.pixel(inside(up(1, 0))), player.pixel(inside(down(1, 0))))
+  elsewhere = player.pixel(inside(up(3, 4)))
+  player.tab.finger_down(css("canvas"), start.x, start.y)
+  player.tab.finger_down(css("canvas"), elsewhere.x, elsewhere.y, finger: 2)
+  player.tab.finger_up(finger: 2)
+  player.tab.finger_move(css("canvas"), end.x, end.y)
+  expect player.progress() == "1 of 25 diamonds"
+  player.tab.cancel_touch()
+  expect player.progress() == "0 of 25 diamonds" and player.tab.is_disabled("Undo")
+}
+
+test "a count explains itself, and turns red when it's exceeded" {
+  player = Player()
+  beside_figure = plane.middle(middle(1, 1)) - Point { x: 0.76 }
+  expect player.color_at(beside_figure) == 0xfbe6c4
+  player.tap([light(1, 1), light(2, 1)])
+  expect player.color_at(beside_figure) == 0xff6b6b
+  player.point_at(beside_figure)
+  expect player.status() == "This row needs 1 light diamond, and has 2."
+}

@@ -1,0 +1,57 @@
+// The status line and the buttons under the board.
+import icons { Icon }
+import ./bench
+import ./game
+import ./words
+
+live status = status_text()
+
+fn status_text() -> Text {
+  if bench.studied_tag is some(tag) { return words.about_count(tag.line, tag.wanted, game.board) }
+  if game.refused is not none { return words.refusal }
+  words.advice(game.board, game.tool)
+}
+
+pub view Controls() {
+  <div class="controls">
+    <p role="status">{@status}</p>
+    <div class="buttons">
+      <div class="segmented" role="group" aria-label="Tool">
+        <button aria-pressed={game.tool == :diamond} on.click={game.pick_tool(:diamond)}>
+          <Icon name={icons.diamond}/>"Diamond"
+        </button>
+        <button
+          aria-pressed={game.tool == :pencil}
+          data-tip="A right click uses the pencil too"
+          on.click={game.pick_tool(:pencil)}
+        >
+          <Icon name={icons.pencil}/>"Pencil"
+        </button>
+      </div>
+      <div>
+        <IconButton
+          label="Undo"
+          icon={icons.undo_2}
+          disabled={not game.history.can_undo()}
+          on.click={game.go_back()}
+        />
+        <IconButton
+          label="Redo"
+          icon={icons.redo_2}
+          disabled={not game.history.can_redo()}
+          on.click={game.go_forward()}
+        />
+        <IconButton
+          label="Clear"
+          icon={icons.eraser}
+          disabled={game.board.is_blank()}
+          on.click={game.clear()}
+        />
+      </div>
+    </div>
+  </div>
+}
+
+pub view IconButton(label: Str, icon: icons.Drawing, ...button) {
+  <button class="ghost icon" aria-label={label} data-tip={label} ...><Icon name={icon}/></button>
+}

@@ -1,0 +1,47 @@
+// Plays the page as a person would, for the page tests.
+import test_tabs { BrowserTab, css, open_tab, wait }
+import ./paint/layout { Layout }
+import ./rules/grid { Diamond, Triangle }
+import ./rules/masks { Mask }
+import ./rules/plane { Point }
+
+pub data Player { tab: BrowserTab, mask: Mask = :pebble }
+
+pub fn Player.new() -> Player {
+  tab = open_tab("/")
+  wait(100ms)
+  Player { tab }
+}
+
+pub fn Player.pixel(self, point: Point) -> Point {
+  box = @tab.bounding_box(css("canvas"))
+  Layout(@mask.blank_board(), Point { x: box.width, y: box.height }).pixel(point)
+}
+
+pub fn Player.point_at(self, point: Point) {
+  pixel = @pixel(point)
+  @tab.point_at(css("canvas"), pixel.x, pixel.y)
+}
+
+// The pointer moves off afterward, so that it doesn't tint what's under it.
+pub fn Player.tap(self, diamonds: [Diamond]) {
+  for diamond in diamonds {
+    @point_at(plane.middle(diamond))
+    @tab.pointer_down()
+    @tab.pointer_up()
+  }
+
+  @tab.hover(css("h1"))
+}
+
+// The color of the canvas at a point, as 0xRRGGBB.
+pub fn Player.color_at(self, point: Point) -> Int {
+  pixel = @pixel(point)
+  color = @tab.color_at(css("canvas"), pixel.x, pixel.y)
+  (color.r << 16) | (color.g << 8) | color.b
+}
+
+pub fn Player.status(self) -> Text { @tab.texts(css(".controls [role=status]")).join("") }
+pub fn Player.progress(self) -> Text { @tab.texts(css(".progress")).join("") }
+
+pub fn inside(triangle: Triangle) -> Point { plane.center(triangle.corners()) }
