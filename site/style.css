@@ -73,3 +73,5 @@ main {
 }
 
 .buttons { display: flex; flex-wrap: wrap; align-items: center; justify-content: center; gap: 0.5rem 1rem }
+
+.hint { min-width: 7.5rem }

@@ -1,6 +1,7 @@
 // The canvas on which a puzzle is worked.
 import browser
 import ./game
+import ./paint/advice
 import ./paint/brush { Brush, size_of }
 import ./paint/colors
 import ./paint/layout { Layout }
@@ -58,13 +59,15 @@ fn paint() {
     pointers.paint_aim(brush, board, game.tool, diamond, material)
   }
 
+  if game.hint is some(hint) { advice.paint(brush, hint, board, material) }
   numbers.paint_counts(brush, @hung, board, material)
   numbers.paint_depths(brush, game.puzzle.clues, board, false)
+  if game.hint is some(hint) { advice.paint_depths(brush, hint) }
 }
 
 pub view Bench() {
   task repaint {
-    restart on @layout, @hung, @aimed, @studied_tag, game.shown_board, game.tool
+    restart on @layout, @hung, @aimed, @studied_tag, game.shown_board, game.tool, game.hint
 
     await next_draw()
     paint()

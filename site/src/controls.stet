@@ -9,6 +9,7 @@ live status = status_text()
 fn status_text() -> Text {
   if bench.studied_tag is some(tag) { return words.about_count(tag.line, tag.wanted, game.board) }
   if game.refused is not none { return words.refusal }
+  if game.hint is some(hint) { return words.about_hint(hint) }
   words.advice(game.board, game.tool)
 }
 
@@ -48,8 +49,21 @@ pub view Controls() {
           on.click={game.clear()}
         />
       </div>
+      <HintButton/>
     </div>
   </div>
+}
+
+// One button asks for a hint, goes on to the next, and makes the move that a hint suggests.
+view HintButton() {
+  <button class="hint" class.primary={game.hint is not none} on.click={game.advance_hint()}>
+    <Icon name={icons.lightbulb}/>
+    match game.hint {
+      none => "Hint"
+      some(:pocket(_)) => "Next hint"
+      else => "Do it"
+    }
+  </button>
 }
 
 pub view IconButton(label: Str, icon: icons.Drawing, ...button) {

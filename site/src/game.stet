@@ -2,6 +2,7 @@
 import extra/undo { History }
 import ./rules/board { Board }
 import ./rules/grid { Diamond }
+import ./rules/hints { Hint }
 import ./rules/masks { Mask }
 import ./rules/plane { Point }
 import ./rules/puzzle { Puzzle }
@@ -16,6 +17,10 @@ pub var stroke: Stroke? = none
 // This is a diamond that the player just tried to lay over a pencil mark.
 pub var refused: Diamond? = none
 
+// The first of these is on show, and the rest are waiting their turn.
+var offered: List<Hint> = []
+
+pub live hint = @offered.first()
 pub live puzzle = Puzzle(@mask, 1)
 pub live shown_board = @stroke?.draft else @board
 pub live is_solved = @puzzle.clues.are_solved_by(@board)
@@ -42,6 +47,21 @@ pub fn tap(used: Tool, diamond: Diamond) {
   if used == :diamond and @board.marks.has(diamond) { @refused = diamond }
 }
 
+// Shows a hint, or goes on from a pocket to the next hint, or makes the move that's on show.
+pub fn advance_hint() {
+  @stroke = none
+  @refused = none
+  match @hint {
+    none => @offered = hints.for_board(@puzzle, @board)
+    some(:pocket(_)) => _ = @offered.remove(0)
+    some(hint) => {
+      var changed = copy @board
+      hint.apply(edit changed)
+      play(changed)
+    }
+  }
+}
+
 pub fn clear() { play(@mask.blank_board()) }
 
 pub fn go_back() {
@@ -63,4 +83,5 @@ fn play(changed: Board) {
 fn after_change() {
   @stroke = none
   @refused = none
+  @offered = []
 }

@@ -1,7 +1,10 @@
 // The sentences under the board.
 import ./rules/board { Board }
 import ./rules/clues { Line }
+import ./rules/hints { Hint }
+import ./rules/pockets { Pocket }
 import ./rules/stroke { Tool }
+import ./rules/tallies { Run, Tally }
 
 pub const refusal = "Your pencil mark forbids that diamond. Tap it with the pencil to rub it out."
 
@@ -18,9 +21,73 @@ pub fn advice(board: Board, tool: Tool) -> Str {
 }
 
 pub fn about_count(line: Line, wanted: Int, board: Board) -> Text {
-  "This {name_of(line)} needs {wanted.with_noun("light diamond", "light diamonds")}, and has {line.light_count(board)}."
+  "{needs(line, wanted)}, and has {line.light_count(board)}."
+}
+
+fn needs(line: Line, wanted: Int) -> Text {
+  "This {name_of(line)} needs {wanted.with_noun("light diamond", "light diamonds")}"
 }
 
 fn name_of(line: Line) -> Str {
   if line is :row(_) { "row" } else { "slanting column" }
+}
+
+pub fn about_hint(hint: Hint) -> Text {
+  match hint {
+    :pocket(pocket) => about_pocket(pocket)
+    :wrong_diamond(_) => "The outlined diamond isn't part of the answer. Lift it."
+    :wrong_mark(_) => "The outlined pencil mark forbids a diamond that you'll need. Rub it out."
+    :step(:lay(tally, _)) => why_lay(tally)
+    :step(:forbid(tally, _)) => why_forbid(tally)
+    :step(:rule_out(_, forced, broken)) => why_rule_out(forced.size, broken)
+  }
+}
+
+fn about_pocket(pocket: Pocket) -> Text {
+  points_up = pocket.crowd.any(triangle => triangle.pointing == :up)
+  (many, few) = if points_up { ("upward", "downward") } else { ("downward", "upward") }
+  if pocket.partners.is_empty() {
+    return "This {many} triangle has no {few} one left to pair with."
+  }
+
+  partners = pocket.partners.size.with_noun("{few} one", "{few} ones")
+  "This pocket can't pair off. Its {pocket.crowd.size} {many} triangles can reach only {partners}."
+}
+
+fn why_lay(tally: Tally) -> Text {
+  match tally.source {
+    :triangle(_) => "The blue triangle has only one neighbor left to pair with."
+    :line(line) => "{needs(line, tally.wanted)}, and has only just room."
+    :run(run) => "{about_run(run, tally)} There's only just room."
+  }
+}
+
+fn why_forbid(tally: Tally) -> Text {
+  reason = match tally.source {
+    :triangle(_) => "This triangle is already paired."
+    :line(line) if tally.wanted == 0 => "This {name_of(line)} takes no light diamonds."
+    :line(line) => "This {name_of(line)} has all the light diamonds that it needs."
+    :run(run) => about_run(run, tally)
+  }
+
+  "{reason} Pencil in each blue cross."
+}
+
+fn about_run(run: Run, tally: Tally) -> Text {
+  unbroken = run.from_depth + tally.diamonds.size
+  start = "Plain edges would take the blue line from depth {run.from_depth} to {unbroken}"
+  if tally.wanted == 0 { return "{start}, which is right, so no diamond crosses it." }
+  crossing = tally.wanted.with_noun("diamond crosses", "diamonds cross")
+  "{start}. It ends at {run.to_depth}, so {crossing} it."
+}
+
+fn why_rule_out(forced: Int, broken: Tally) -> Text {
+  harm = match broken.source {
+    :triangle(_) => "strand the red triangle"
+    :line(line) => "spoil the count of the red {name_of(line)}"
+    :run(_) => "spoil the depths along the red line"
+  }
+
+  knock_on = if forced == 0 { "" } else { "force {forced} more, and " }
+  "The diamond in blue would {knock_on}{harm}. Pencil it out."
 }

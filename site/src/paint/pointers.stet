@@ -1,6 +1,6 @@
 // Paints what draws the eye to a part of the board.
 import ./brush { Brush }
-import ./colors { Color, Material, chalk }
+import ./colors { Color, Material, chalk, ink }
 import ./shapes
 import ./tiles
 import ../rules/board { Board }
@@ -25,5 +25,7 @@ pub fn paint_line(brush: Brush, board: Board, line: Line, color: Color) {
 
 pub fn paint_region(brush: Brush, region: Set<Triangle>, color: Color) {
   brush.fill(region.map(shapes.of_triangle), color, opacity: 0.14)
-  brush.stroke(Board(region).rim().map(shapes.of_seam), color, 0.04)
+  border = Board(region).rim().map(shapes.of_seam)
+  brush.stroke(border, ink, 0.1)
+  brush.stroke(border, color, 0.045)
 }

@@ -1,6 +1,6 @@
 // Paints the flat board: its grid, its diamonds and its pencil marks.
 import ./brush { Brush }
-import ./colors { Material, chalk, ink, slate }
+import ./colors { Color, Material, chalk, ink, slate }
 import ./shapes
 import ../rules/board { Board }
 import ../rules/grid { Diamond }
@@ -30,12 +30,12 @@ fn paint_grid(brush: Brush, board: Board) {
 }
 
 // A mark is a wall between the two triangles, with a cross on it.
-pub fn paint_mark(brush: Brush, mark: Diamond, opacity: F64 = 1.0) {
+pub fn paint_mark(brush: Brush, mark: Diamond, color: Color = chalk, opacity: F64 = 1.0) {
   middle = plane.middle(mark)
   (falling, rising) = (Point { x: 0.075, y: 0.075 }, Point { x: 0.075, y: -0.075 })
-  brush.stroke([shapes.of_seam(mark)], chalk, 0.025, opacity: opacity * 0.55)
+  brush.stroke([shapes.of_seam(mark)], color, 0.025, opacity: opacity * 0.55)
   brush.disc(middle, 0.15, slate)
   for arm in [falling, rising] {
-    brush.stroke([[middle - arm, middle + arm]], chalk, 0.035, opacity)
+    brush.stroke([[middle - arm, middle + arm]], color, 0.035, opacity)
   }
 }

@@ -10,6 +10,12 @@ pub type Step =
   // Laying `tried` would force the diamonds of `forced`, and then `broken` couldn't be met.
   | rule_out(tried: Diamond, forced: List<Diamond>, broken: Tally)
 
+pub fn Step.reason(self) -> Tally {
+  match self {
+    :lay(tally, _) | :forbid(tally, _) | :rule_out(_, _, tally) => tally
+  }
+}
+
 pub fn Step.apply(self, edit board: Board) {
   match self {
     :lay(_, diamonds) => for diamond in diamonds { board.lay(diamond) }

@@ -1,0 +1,20 @@
+import ./rules/samples { corner_at, dark, down, light, up }
+
+test "a pocket is told by how many triangles point each way" {
+  pocket = Pocket { crowd: Set.of([down(0, 1), down(1, 1)]), partners: Set.of([up(1, 1)]) }
+  expect about_pocket(pocket)
+    == "This pocket can't pair off. Its 2 downward triangles can reach only 1 upward one."
+}
+
+test "a run is told by its depths" {
+  run = Run { from: corner_at(3, 1), from_depth: 4, to: corner_at(1, 1), to_depth: 3 }
+  tally = Tally { source: :run(run), diamonds: [dark(2, 0), dark(1, 0)], wanted: 1 }
+  expect about_run(run, tally)
+    == "Plain edges would take the blue line from depth 4 to 6. It ends at 3, so 1 diamond crosses it."
+}
+
+test "a dead end is told by what it forces and what it spoils" {
+  tally = Tally { source: :line(:column(1)), diamonds: [light(1, 1)], wanted: 1 }
+  expect about_hint(:step(:rule_out(light(0, 0), [dark(1, 0)], tally)))
+    == "The diamond in blue would force 1 more, and spoil the count of the red slanting column. Pencil it out."
+}
