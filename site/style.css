@@ -55,7 +55,8 @@ main {
 
 .aiming { cursor: pointer }
 
-.progress { margin: 0 0 0 auto; color: var(--faded); font-variant-numeric: tabular-nums }
+.masthead p { display: flex; gap: 0 0.9rem; margin: 0 0 0 auto; white-space: nowrap }
+.progress { color: var(--faded); font-variant-numeric: tabular-nums }
 
 .controls { display: grid; justify-items: center; gap: 0.5rem; padding: 0 1rem 1rem }
 

@@ -1,20 +1,48 @@
+import icons
+import widgets/dialog
 import widgets/tooltips
 import ./bench { Bench }
-import ./controls { Controls }
+import ./controls { Controls, IconButton }
 import ./game
+import ./shelf { Shelf }
 
 view Page() {
   <div class="studio dark">
-    <header class="masthead">
-      <h1>"The Hollow Block Mask"</h1>
-      <p class="progress">
-        "{game.shown_board.diamonds().size} of {game.board.outline.size / 2} diamonds"
-      </p>
-    </header>
+    <Masthead/>
+    <Shelf/>
     <main>
       <div class="stage"><Bench/></div>
       <Controls/>
     </main>
+    <dialog.ConfirmDialog/>
     <tooltips.Tooltips/>
   </div>
+}
+
+view Masthead() {
+  <header class="masthead">
+    <h1>"The Hollow Block Mask"</h1>
+    <p>
+      <strong>"{game.mask.title} no. {game.number}"</strong>
+      <span class="progress">
+        "{game.shown_board.diamonds().size} of {game.board.outline.size / 2} diamonds"
+      </span>
+    </p>
+    <IconButton
+      label="New puzzle for this mask"
+      icon={icons.dices}
+      on.click={await replace_puzzle()}
+    />
+  </header>
+}
+
+fn replace_puzzle() {
+  if not game.board.is_blank() and not game.is_solved {
+    detail = "Your diamonds and pencil marks on this mask will be lost."
+    if not await dialog.confirm("Start a new puzzle?", detail: detail, accept: "New puzzle") {
+      return
+    }
+  }
+
+  game.start_next_puzzle()
 }

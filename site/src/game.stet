@@ -1,15 +1,20 @@
 // The puzzle that's being worked on.
+import storage
 import extra/undo { History }
 import ./rules/board { Board }
 import ./rules/grid { Diamond }
 import ./rules/hints { Hint }
 import ./rules/masks { Mask }
 import ./rules/plane { Point }
+import ./rules/progress { Progress }
 import ./rules/puzzle { Puzzle }
 import ./rules/stroke { Stroke, Tool, toggle }
 
-pub var mask = Mask.pebble
-pub var board = Mask.pebble.blank_board()
+live saved = storage.slot("progress", Progress {}, on.outside_change: catch_up())
+
+pub var mask = @saved.value.last_mask else Mask.pebble
+pub var number = @saved.value.work_on(@mask).number
+pub var board = @saved.value.work_on(@mask).board(@mask)
 pub var history = History<Board>.new()
 pub var tool = Tool.diamond
 pub var stroke: Stroke? = none
@@ -21,9 +26,35 @@ pub var refused: Diamond? = none
 var offered: List<Hint> = []
 
 pub live hint = @offered.first()
-pub live puzzle = Puzzle(@mask, 1)
+pub live puzzle = Puzzle(@mask, @number)
 pub live shown_board = @stroke?.draft else @board
 pub live is_solved = @puzzle.clues.are_solved_by(@board)
+pub live won_masks = Mask.all.filter(mask => @saved.value.work_on(mask).is_won)
+
+pub fn choose(chosen: Mask) {
+  @saved.change(it => it.last_mask = chosen)
+  if chosen == @mask { return }
+  @mask = chosen
+  catch_up()
+}
+
+// Takes up the saved work on this mask, if that isn't what's on the board already.
+fn catch_up() {
+  work = @saved.value.work_on(@mask)
+  if work.number != @number or work.board(@mask) != @board { begin(work.number, work.board(@mask)) }
+}
+
+pub fn start_next_puzzle() {
+  begin(@number +% 1, @mask.blank_board())
+  save()
+}
+
+fn begin(puzzle_number: Int, start: Board) {
+  @number = puzzle_number
+  @board = start
+  @history.clear()
+  settle()
+}
 
 pub fn pick_tool(picked: Tool) { @tool = picked }
 
@@ -81,7 +112,18 @@ fn play(changed: Board) {
 }
 
 fn after_change() {
+  settle()
+  save()
+}
+
+// Drops everything that was about the board as it stood before.
+fn settle() {
   @stroke = none
   @refused = none
   @offered = []
+}
+
+fn save() {
+  (kept_mask, kept_number, kept_board, is_won) = (@mask, @number, @board, @is_solved)
+  @saved.change(it => it.keep(kept_mask, kept_number, kept_board, is_won))
 }

@@ -1,4 +1,5 @@
 // Fits a mask to a canvas.
+import ./shapes
 import ../rules/board { Board }
 import ../rules/plane { Point }
 
@@ -11,13 +12,7 @@ const largest_scale = 104.0
 pub data Layout { canvas_size: Point, mask_center: Point, mask_size: Point, scale: F64 }
 
 pub fn Layout.new(board: Board, canvas_size: Point) -> Layout {
-  points = board.corners().map(plane.position)
-  var low = points[0], high = points[0]
-  for point in points {
-    low = Point { x: min(low.x, point.x), y: min(low.y, point.y) }
-    high = Point { x: max(high.x, point.x), y: max(high.y, point.y) }
-  }
-
+  (low, high) = shapes.bounds(board.corners().map(plane.position))
   mask_size = high - low
   across = canvas_size.x / (mask_size.x + 2.0 * margin)
   down = canvas_size.y / (mask_size.y + 2.0 * margin)

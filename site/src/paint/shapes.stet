@@ -16,3 +16,14 @@ pub fn scaled(polygon: [Point], factor: F64) -> List<Point> {
 
   polygon.map(point => center.toward(point, factor))
 }
+
+// The top left and bottom right of the box that holds the points.
+pub fn bounds(points: [Point]) -> (Point, Point) {
+  var low = points[0], high = points[0]
+  for point in points {
+    low = Point { x: min(low.x, point.x), y: min(low.y, point.y) }
+    high = Point { x: max(high.x, point.x), y: max(high.y, point.y) }
+  }
+
+  (low, high)
+}

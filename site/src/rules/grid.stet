@@ -8,6 +8,7 @@
 //    D-------C
 //
 // Steps between triangles wrap at the ends of Int, so that in proofs every one has three neighbors.
+import json { Json }
 
 pub data Corner { column: Int, row: Int }
 
@@ -17,9 +18,11 @@ pub data Triangle { column: Int, row: Int, pointing: Pointing }
 // A shade is just a name for a direction, so no diamond can be given the wrong one. A light diamond
 // leans right, a middle one leans left, and a dark one stands on its tip.
 pub type Shade = light | middle | dark
+pub Shade is Json
 
 // A pairing of two neighboring triangles. It's named after the cell of the upward one.
 pub data Diamond { column: Int, row: Int, shade: Shade }
+pub Diamond is Json
 
 // A side of a triangle. It always runs clockwise round the upward triangle that it borders.
 pub data Edge { from: Corner, to: Corner }

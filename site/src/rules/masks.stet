@@ -1,3 +1,4 @@
+import json { Json }
 import ./board { Board }
 import ./faces
 import ./sketch
@@ -13,5 +14,7 @@ pub table Mask | title: Str | foresight: Int | counts: Int | depths: Int | face:
   skull        | "Skull"    | 2              | 8           | 4           | faces.skull
   sun          | "Sun"      | 3              | 12          | 4           | faces.sun
 }
+
+pub Mask is Json
 
 pub fn Mask.blank_board(self) -> Board { Board(sketch.outline_of(@face)) }

@@ -13,6 +13,12 @@ pub fn invent(blank: Board, edit rng: Rng) -> Board {
   pictures.max_by(cube_count) else panic("there's always a draft")
 }
 
+// A picture to show a mask by. It has nothing to do with any puzzle's answer.
+pub fn portrait(blank: Board) -> Board {
+  var rng = random.new(7)
+  invent(blank, edit rng)
+}
+
 fn filled(take board: Board, edit rng: Rng) -> Board {
   var order = board.outline.keys()
   rng.shuffle(edit order)

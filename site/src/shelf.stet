@@ -1,0 +1,34 @@
+// The row of masks to choose from.
+import icons { Icon }
+import ./figures { Figure }
+import ./game
+import ./paint/colors
+import ./rules/masks { Mask }
+import ./rules/pictures
+
+// These are worked out when the page is built.
+const portraits = Mask.all.map(mask => pictures.portrait(mask.blank_board()).diamonds())
+
+pub view Shelf() {
+  <nav class="shelf" aria-label="Masks">
+    for mask in Mask.all {
+      is_won = game.won_masks.has(mask)
+      <button
+        class="plain"
+        class.won={is_won}
+        aria-label={if is_won { "{mask.title}, solved" } else { "{mask.title}" }}
+        aria-pressed={mask == game.mask}
+        on.click={game.choose(mask)}
+      >
+        <Figure
+          class="portrait"
+          diamonds={portraits[Int(mask)]}
+          material={colors.material_of(mask)}
+        />
+        <span>
+          {mask.title} if is_won { <Icon name={icons.check}/> }
+        </span>
+      </button>
+    }
+  </nav>
+}
