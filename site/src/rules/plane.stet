@@ -14,6 +14,11 @@ pub fn Point.limited_to(self, length: F64) -> Point {
   if @length() > length { self * (length / @length()) } else { self }
 }
 
+// The unit step that's so many degrees clockwise from straight up.
+pub fn heading(degrees: F64) -> Point {
+  Point { x: degrees.to_radians().sin(), y: -degrees.to_radians().cos() }
+}
+
 pub fn position(corner: Corner) -> Point {
   Point { x: F64(corner.column) - F64(corner.row) / 2.0, y: F64(corner.row) * row_height }
 }
