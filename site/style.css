@@ -76,3 +76,9 @@ main {
 .buttons { display: flex; flex-wrap: wrap; align-items: center; justify-content: center; gap: 0.5rem 1rem }
 
 .hint { min-width: 7.5rem }
+
+#gallery { cursor: grab }
+#gallery:active { cursor: grabbing }
+
+.lamp { display: flex; align-items: center; gap: 0.5rem }
+.lamp input { width: 8rem }

@@ -3,7 +3,10 @@ import widgets/dialog
 import widgets/tooltips
 import ./bench { Bench }
 import ./controls { Controls, IconButton }
+import ./gallery { Gallery }
+import ./gallery_controls { GalleryControls }
 import ./game
+import ./paint/colors
 import ./shelf { Shelf }
 
 view Page() {
@@ -11,12 +14,35 @@ view Page() {
     <Masthead/>
     <Shelf/>
     <main>
-      <div class="stage"><Bench/></div>
-      <Controls/>
+      if game.is_lifted {
+        <Finished key={game.mask}/>
+      } else {
+        <div class="stage"><Bench/></div>
+        <Controls/>
+      }
     </main>
     <dialog.ConfirmDialog/>
     <tooltips.Tooltips/>
   </div>
+}
+
+view Finished() {
+  <div class="stage">
+    <Gallery
+      title={game.mask.title}
+      picture={game.board}
+      material={colors.material_of(game.mask)}
+      depths={game.puzzle.clues.depths}
+    />
+  </div>
+  <GalleryControls>
+    <button on.click={game.lay_flat(true)}>"Lay flat"</button>
+    if game.mask.next() is some(next) {
+      <button class="primary" on.click={game.choose(next)}>"Next mask"</button>
+    } else {
+      <button class="primary" on.click={game.start_next_puzzle()}>"Another puzzle"</button>
+    }
+  </GalleryControls>
 }
 
 view Masthead() {
@@ -24,8 +50,12 @@ view Masthead() {
     <h1>"The Hollow Block Mask"</h1>
     <p>
       <strong>"{game.mask.title} no. {game.number}"</strong>
-      <span class="progress">
-        "{game.shown_board.diamonds().size} of {game.board.outline.size / 2} diamonds"
+      <span class="progress" aria-live="polite">
+        if game.is_solved {
+          "Solved"
+        } else {
+          "{game.shown_board.diamonds().size} of {game.board.outline.size / 2} diamonds"
+        }
       </span>
     </p>
     <IconButton

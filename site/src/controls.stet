@@ -10,6 +10,7 @@ fn status_text() -> Text {
   if bench.studied_tag is some(tag) { return words.about_count(tag.line, tag.wanted, game.board) }
   if game.refused is not none { return words.refusal }
   if game.hint is some(hint) { return words.about_hint(hint) }
+  if game.is_solved { return words.success }
   words.advice(game.board, game.tool)
 }
 
@@ -49,7 +50,13 @@ pub view Controls() {
           on.click={game.clear()}
         />
       </div>
-      <HintButton/>
+      if game.is_solved {
+        <button class="primary hint" on.click={game.lay_flat(false)}>
+          <Icon name={icons.box}/>"Lift"
+        </button>
+      } else {
+        <HintButton/>
+      }
     </div>
   </div>
 }

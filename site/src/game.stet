@@ -19,6 +19,9 @@ pub var history = History<Board>.new()
 pub var tool = Tool.diamond
 pub var stroke: Stroke? = none
 
+// A solved picture rises by itself, but the player may lay it flat again.
+var is_laid_flat = false
+
 // This is a diamond that the player just tried to lay over a pencil mark.
 pub var refused: Diamond? = none
 
@@ -29,6 +32,7 @@ pub live hint = @offered.first()
 pub live puzzle = Puzzle(@mask, @number)
 pub live shown_board = @stroke?.draft else @board
 pub live is_solved = @puzzle.clues.are_solved_by(@board)
+pub live is_lifted = @is_solved and not @is_laid_flat
 pub live won_masks = Mask.all.filter(mask => @saved.value.work_on(mask).is_won)
 
 pub fn choose(chosen: Mask) {
@@ -55,6 +59,8 @@ fn begin(puzzle_number: Int, start: Board) {
   @history.clear()
   settle()
 }
+
+pub fn lay_flat(is_flat: Bool) { @is_laid_flat = is_flat }
 
 pub fn pick_tool(picked: Tool) { @tool = picked }
 
@@ -121,6 +127,7 @@ fn settle() {
   @stroke = none
   @refused = none
   @offered = []
+  @is_laid_flat = false
 }
 
 fn save() {

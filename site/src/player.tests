@@ -1,5 +1,8 @@
 // Plays the page as a person would, for the page tests.
-import test_tabs { BrowserTab, css, open_tab, wait }
+import json
+import test_tabs { BrowserTab, css, open_blank_tab, open_tab, wait }
+import ./rules/progress { Progress, Work }
+import ./rules/puzzle { Puzzle }
 import ./paint/layout { Layout }
 import ./rules/grid { Diamond, Triangle }
 import ./rules/masks { Mask }
@@ -45,3 +48,15 @@ pub fn Player.status(self) -> Text { @tab.texts(css(".controls [role=status]")).
 pub fn Player.progress(self) -> Text { @tab.texts(css(".progress")).join("") }
 
 pub fn inside(triangle: Triangle) -> Point { plane.center(triangle.corners()) }
+
+// Opens a mask's first puzzle with all but `left` of its diamonds in place.
+pub fn Player.near_end(mask: Mask, left: Int) -> Player {
+  work = Work { diamonds: Puzzle(mask, 1).answer.diamonds()[left..] }
+  tab = open_blank_tab()
+  progress = Progress { works: Map.of_pairs([(mask, work)]), last_mask: mask }
+  tab.store(:local, "progress", json.encode(progress))
+  tab.set_frame_rate(10)
+  tab.visit("/")
+  wait(200ms)
+  Player { tab, mask }
+}

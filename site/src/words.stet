@@ -7,6 +7,7 @@ import ./rules/stroke { Tool }
 import ./rules/tallies { Run, Tally }
 
 pub const refusal = "Your pencil mark forbids that diamond. Tap it with the pencil to rub it out."
+pub const success = "Solved. Every triangle is paired, and every clue is met."
 
 pub fn advice(board: Board, tool: Tool) -> Str {
   if board.is_full() {

@@ -53,11 +53,21 @@ pub fn Brush.stroke(self, polygons: [List<Point>], color: Color, width: F64, opa
 }
 
 pub fn Brush.disc(self, center: Point, radius: F64, color: Color) {
+  @pen.fill_style = color.css()
+  @fill_circle(center, radius)
+}
+
+// Uses whatever fill the pen has.
+pub fn Brush.fill_circle(self, center: Point, radius: F64) {
   pixel = @layout.pixel(center)
   @pen.begin_path()
   @pen.arc(pixel.x, pixel.y, radius * @layout.scale, 0, tau)
-  @pen.fill_style = color.css()
   @pen.fill()
+}
+
+pub fn Brush.glow(self, center: Point, radius: F64) -> CanvasGradient {
+  pixel = @layout.pixel(center)
+  @pen.create_radial_gradient(pixel.x, pixel.y, 0, pixel.x, pixel.y, radius * @layout.scale)
 }
 
 pub fn Brush.number(self, value: Int, center: Point, size: F64, color: Color) {

@@ -81,8 +81,9 @@ fn follow(
       affected += tallies_disturbed_by(diamond, clue_tallies, board)
       board.lay(diamond)
       chain.push(diamond)
-      broken = affected.first_where(tally => tally.verdict(board) == :impossible)
-      if broken is not none { return (chain, broken) }
+      for tally in affected {
+        if tally.verdict(board) == :impossible { return (chain, tally) }
+      }
     }
 
     cornered = affected.filter(tally => {

@@ -18,3 +18,5 @@ pub table Mask | title: Str | foresight: Int | counts: Int | depths: Int | face:
 pub Mask is Json
 
 pub fn Mask.blank_board(self) -> Board { Board(sketch.outline_of(@face)) }
+
+pub fn Mask.next(self) -> Mask? { Mask.all.get(Int(self) + 1) }

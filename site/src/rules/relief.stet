@@ -42,7 +42,7 @@ pub fn Relief.new(picture: Board, center: Point) -> Relief {
 
 pub fn Relief.radius(self) -> F64 {
   var radius = 0.0
-  for _, spot in @spots { radius = max(radius, spot.length()) }
+  for _, spot in @spots { radius = max(radius, spot.seen().length()) }
 
   radius
 }

@@ -1,0 +1,95 @@
+import test_tabs { css, wait }
+import ./player { Player }
+import ./rules/grid { Shade }
+import ./rules/puzzle { Puzzle }
+
+with test_tabs
+
+const pebble = Puzzle(:pebble, 1)
+
+fn lifted() -> Player {
+  player = Player.near_end(:pebble, 0)
+  player.tab.set_reduced_motion(true)
+  player.tab.reload()
+  wait(200ms)
+  player
+}
+
+fn canvas_size(player: Player) -> Point {
+  box = player.tab.bounding_box(css("canvas"))
+  Point { x: box.width, y: box.height }
+}
+
+// The brightness at the middle of each face of one shade, where it is while the relief is face on.
+fn brightness(player: Player, shade: Shade) -> List<Int> {
+  flat = Layout(pebble.answer, canvas_size(player))
+  shown = Sculpture(Relief(pebble.answer, flat.mask_center), colors.material_of(:pebble))
+  risen = shown.layout(flat, Pose { lift: 1.0 })
+  pebble.answer.diamonds().filter(diamond => diamond.shade == shade).map(diamond => {
+    pixel = risen.pixel(plane.middle(diamond) - flat.mask_center)
+    player.tab.color_at(css("canvas"), pixel.x, pixel.y).g
+  })
+}
+
+fn outshines(player: Player, brighter: Shade, darker: Shade) -> Bool {
+  others = brightness(player, darker)
+  brightness(player, brighter).all(level => others.all(other => level > other))
+}
+
+fn drag(player: Player, from: Point, to: Point) {
+  player.tab.point_at(css("canvas"), from.x, from.y)
+  player.tab.pointer_down()
+  player.tab.point_at(css("canvas"), to.x, to.y)
+  player.tab.pointer_up()
+  wait(2s)
+}
+
+test "the last diamond lifts the picture, which can be laid flat and lifted again" {
+  player = Player.near_end(:pebble, 1)
+  player.tap(pebble.answer.diamonds()[..1])
+  expect player.progress() == "Solved" and player.tab.is_visible("Pebble, solved")
+  expect player.tab.count(css("#gallery")) == 1
+  player.tab.click("Lay flat")
+  expect player.status() == "Solved. Every triangle is paired, and every clue is met."
+  player.tab.click("Lift")
+  player.tab.click("Next mask")
+  expect player.tab.is_visible("Cat no. 1")
+}
+
+// Faces nearer the lamp are brighter, so this compares the averages.
+test "at first the lamp gives each face about its flat shade" {
+  player = lifted()
+  for (shade, flat_green) in [(Shade.light, 0xe6), (Shade.middle, 0x8f), (Shade.dark, 0x44)] {
+    levels = brightness(player, shade)
+    expect (levels.sum() / levels.size - flat_green).abs() <= 6
+  }
+}
+
+test "dragging the lamp underneath swaps the bright faces and the dim ones" {
+  player = lifted()
+  expect outshines(player, :light, :middle)
+  size = canvas_size(player)
+  drag(player, Point { x: size.x / 2.0, y: 26.0 }, Point { x: size.x / 2.0, y: size.y - 26.0 })
+  expect player.tab.value("Lamp") == "180" and outshines(player, :middle, :light)
+  expect player.tab.has_text(css(".caption"), "turns inside out")
+}
+
+test "dragging the mask rocks it, and leaves the lamp alone" {
+  player = lifted()
+  before = brightness(player, :light)
+  center = canvas_size(player) / 2.0
+  drag(player, center, center + Point { x: 120.0 })
+  expect brightness(player, :light) != before and player.tab.value("Lamp") == "300"
+  drag(player, center, center - Point { x: 120.0 })
+  expect brightness(player, :light) == before
+}
+
+test "the lamp goes round by itself until it's paused" {
+  player = Player.near_end(:pebble, 0)
+  wait(8s)
+  expect player.tab.has_text(css(".caption"), "Lit from below")
+  player.tab.click("Pause")
+  stopped_at = player.tab.value("Lamp")
+  wait(1s)
+  expect player.tab.value("Lamp") == stopped_at
+}
