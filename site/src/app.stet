@@ -6,11 +6,12 @@ import ./controls { Controls, IconButton }
 import ./gallery { Gallery }
 import ./gallery_controls { GalleryControls }
 import ./game
+import ./keys
 import ./paint/colors
 import ./shelf { Shelf }
 
 view Page() {
-  <div class="studio dark">
+  <div class="studio dark" on.keydown={if not game.is_lifted { keys.press(event) }}>
     <Masthead/>
     <Shelf/>
     <main>

@@ -1,6 +1,8 @@
 // The canvas on which a puzzle is worked.
 import browser
 import ./game
+import ./keys
+import ./words
 import ./paint/advice
 import ./paint/brush { Brush, size_of }
 import ./paint/colors
@@ -39,6 +41,7 @@ fn point_of(event: PointerEvent) -> Point { @layout.point(Point { x: event.x, y:
 
 fn press(event: PointerEvent) {
   if game.stroke is not none and event.id != @pointer_id { return }
+  keys.hide_cursor()
   @pointer_id = event.id
   @hover = point_of(event)
   tool = if event.button == right_button or event.shift { Tool.pencil } else { game.tool }
@@ -60,14 +63,23 @@ fn paint() {
   }
 
   if game.hint is some(hint) { advice.paint(brush, hint, board, material) }
+  if keys.chosen is some(triangle) { pointers.paint_cursor(brush, triangle) }
   numbers.paint_counts(brush, @hung, board, material)
-  numbers.paint_depths(brush, game.puzzle.clues, board, false)
+  numbers.paint_depths(brush, game.puzzle.clues, board, game.shows_all_depths)
   if game.hint is some(hint) { advice.paint_depths(brush, hint) }
 }
 
 pub view Bench() {
   task repaint {
-    restart on @layout, @hung, @aimed, @studied_tag, game.shown_board, game.tool, game.hint
+    restart on @layout,
+      @hung,
+      @aimed,
+      @studied_tag,
+      game.shown_board,
+      game.tool,
+      game.hint,
+      game.shows_all_depths,
+      keys.chosen
 
     await next_draw()
     paint()
@@ -75,8 +87,9 @@ pub view Bench() {
 
   <canvas
     id="bench"
-    role="img"
-    aria-label="The {game.mask.title} mask"
+    role="application"
+    tabindex="0"
+    aria-label="The {game.mask.title} mask. The arrow keys move, and 1, 2 and 3 lay diamonds."
     class.aiming={@aimed is not none}
     on.mount={ResizeObserver(_ => @size = size_of(element)).observe(element)}
     on.pointerdown={press(event)}
@@ -86,4 +99,7 @@ pub view Bench() {
     on.pointerleave={@hover = none}
     on.contextmenu={event.prevent_default()}
   ></canvas>
+  <p class="sr-only cursor" aria-live="polite">
+    if keys.chosen is some(triangle) { {words.about_triangle(triangle, game.board)} }
+  </p>
 }

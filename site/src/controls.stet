@@ -49,6 +49,12 @@ pub view Controls() {
           disabled={game.board.is_blank()}
           on.click={game.clear()}
         />
+        <IconButton
+          label="Show every depth"
+          icon={icons.ruler}
+          aria-pressed={game.shows_all_depths}
+          on.click={game.toggle_depths()}
+        />
       </div>
       if game.is_solved {
         <button class="primary hint" on.click={game.lay_flat(false)}>

@@ -17,6 +17,7 @@ pub var number = @saved.value.work_on(@mask).number
 pub var board = @saved.value.work_on(@mask).board(@mask)
 pub var history = History<Board>.new()
 pub var tool = Tool.diamond
+pub var shows_all_depths = false
 pub var stroke: Stroke? = none
 
 // A solved picture rises by itself, but the player may lay it flat again.
@@ -61,6 +62,8 @@ fn begin(puzzle_number: Int, start: Board) {
 }
 
 pub fn lay_flat(is_flat: Bool) { @is_laid_flat = is_flat }
+
+pub fn toggle_depths() { @shows_all_depths = not @shows_all_depths }
 
 pub fn pick_tool(picked: Tool) { @tool = picked }
 

@@ -1,6 +1,7 @@
 // The sentences under the board.
 import ./rules/board { Board }
 import ./rules/clues { Line }
+import ./rules/grid { Triangle }
 import ./rules/hints { Hint }
 import ./rules/pockets { Pocket }
 import ./rules/stroke { Tool }
@@ -19,6 +20,13 @@ pub fn advice(board: Board, tool: Tool) -> Str {
       "Tap between two triangles, or drag across them, to lay a diamond. Tap it again to lift it."
     :pencil => "Tap between two triangles to forbid their pairing. Tap again to rub the mark out."
   }
+}
+
+pub fn about_triangle(triangle: Triangle, board: Board) -> Text {
+  row = board.outline.keys().filter(other => other.row == triangle.row)
+  place = row.find(triangle) else panic("the cursor stays inside the mask")
+  state = board.shades.get(triangle)?.name else "bare"
+  "Row {triangle.row + 1}, triangle {place + 1}, pointing {triangle.pointing.name}, {state}."
 }
 
 pub fn about_count(line: Line, wanted: Int, board: Board) -> Text {

@@ -19,6 +19,12 @@ pub fn paint_aim(brush: Brush, board: Board, tool: Tool, diamond: Diamond, mater
   brush.stroke([shape], chalk, 0.02, opacity: 0.55)
 }
 
+pub fn paint_cursor(brush: Brush, triangle: Triangle) {
+  shape = shapes.scaled(shapes.of_triangle(triangle), 0.62)
+  brush.stroke([shape], ink, 0.09)
+  brush.stroke([shape], chalk, 0.04)
+}
+
 pub fn paint_line(brush: Brush, board: Board, line: Line, color: Color) {
   paint_region(brush, board.outline.filter(triangle => line.holds(triangle)), color)
 }
