@@ -28,7 +28,8 @@ body { background: var(--ink) }
   display: flex;
   align-items: center;
   gap: 0.25rem 1rem;
-  padding: 0.5rem 1.25rem;
+  min-height: 3.25rem;
+  padding: 0.4rem 1.25rem;
   border-bottom: var(--hairline);
 }
 
@@ -55,7 +56,8 @@ main {
 
 .aiming { cursor: pointer }
 
-.masthead p { display: flex; gap: 0 0.9rem; margin: 0 0 0 auto; white-space: nowrap }
+.masthead p { margin: 0 0 0 auto }
+.puzzle-name { display: flex; gap: 0 0.9rem; white-space: nowrap }
 .progress { color: var(--faded); font-variant-numeric: tabular-nums }
 
 .controls { display: grid; justify-items: center; gap: 0.5rem; padding: 0 1rem 1rem }
@@ -82,3 +84,19 @@ main {
 
 .lamp { display: flex; align-items: center; gap: 0.5rem }
 .lamp input { width: 8rem }
+
+/* On a narrow screen the shelf goes above the board, and the rules go below it. */
+@media (max-width: 60rem) {
+  .studio { grid-template: "masthead" "shelf" "main" "rules" / minmax(0, 1fr); height: auto }
+  main { height: clamp(26rem, 100svh - 8rem, 110vw + 13rem) }
+}
+
+@media (max-width: 36rem) {
+  h1 { font-size: 1.15rem }
+  .masthead { gap: 0.4rem; padding: 0.4rem 0.4rem 0.4rem 0.8rem }
+  .puzzle-name { flex-direction: column; font-size: 0.72rem; line-height: 1.25; text-align: right }
+  .controls { padding-inline: 0.6rem }
+  .controls > p { height: 4.5rem; font-size: 0.875rem }
+  .buttons { gap: 0.5rem }
+  .tool-icons { order: 1; width: 100%; text-align: center }
+}

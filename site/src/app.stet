@@ -8,23 +8,55 @@ import ./gallery_controls { GalleryControls }
 import ./game
 import ./keys
 import ./paint/colors
+import ./primer { Primer }
+import ./rules/masks { Mask }
+import ./rules/pictures
 import ./shelf { Shelf }
 
+const showpiece = pictures.portrait(Mask.sun.blank_board())
+
 view Page() {
-  <div class="studio dark" on.keydown={if not game.is_lifted { keys.press(event) }}>
-    <Masthead/>
+  <div
+    class="studio dark"
+    on.keydown={if game.has_begun and not game.is_lifted { keys.press(event) }}
+  >
+    <header class="masthead">
+      <h1>"The Hollow Block Mask"</h1>
+      if game.has_begun {
+        <PuzzleBar/>
+      } else {
+        <p class="muted wide-only">"Fill a mask with diamonds, and it rises into cubes."</p>
+      }
+    </header>
     <Shelf/>
     <main>
-      if game.is_lifted {
+      if not game.has_begun {
+        <Welcome/>
+      } else if game.is_lifted {
         <Finished key={game.mask}/>
       } else {
         <div class="stage"><Bench/></div>
         <Controls/>
       }
     </main>
+    <Primer material={colors.material_of(game.mask)}/>
     <dialog.ConfirmDialog/>
     <tooltips.Tooltips/>
   </div>
+}
+
+view Welcome() {
+  <div class="stage">
+    <Gallery
+      title={Mask.sun.title}
+      picture={showpiece}
+      material={colors.material_of(:sun)}
+      depths={Map()}
+    />
+  </div>
+  <GalleryControls has_clues={false}>
+    <button class="primary" on.click={game.choose(:pebble)}>"Start the first mask"</button>
+  </GalleryControls>
 }
 
 view Finished() {
@@ -46,25 +78,22 @@ view Finished() {
   </GalleryControls>
 }
 
-view Masthead() {
-  <header class="masthead">
-    <h1>"The Hollow Block Mask"</h1>
-    <p>
-      <strong>"{game.mask.title} no. {game.number}"</strong>
-      <span class="progress" aria-live="polite">
-        if game.is_solved {
-          "Solved"
-        } else {
-          "{game.shown_board.diamonds().size} of {game.board.outline.size / 2} diamonds"
-        }
-      </span>
-    </p>
-    <IconButton
-      label="New puzzle for this mask"
-      icon={icons.dices}
-      on.click={await replace_puzzle()}
-    />
-  </header>
+view PuzzleBar() {
+  <p class="puzzle-name">
+    <strong>"{game.mask.title} no. {game.number}"</strong>
+    <span class="progress" aria-live="polite">
+      if game.is_solved {
+        "Solved"
+      } else {
+        "{game.shown_board.diamonds().size} of {game.board.outline.size / 2} diamonds"
+      }
+    </span>
+  </p>
+  <IconButton
+    label="New puzzle for this mask"
+    icon={icons.dices}
+    on.click={await replace_puzzle()}
+  />
 }
 
 fn replace_puzzle() {

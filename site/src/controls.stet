@@ -30,7 +30,7 @@ pub view Controls() {
           <Icon name={icons.pencil}/>"Pencil"
         </button>
       </div>
-      <div>
+      <div class="tool-icons">
         <IconButton
           label="Undo"
           icon={icons.undo_2}

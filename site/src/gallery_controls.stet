@@ -9,7 +9,7 @@ table caption(is_lit_from_below: Bool, is_rigid: Bool) -> Str {
   true  | true  => "The solid is held rigid. If it looks hollow now, your eyes turned it inside out."
 }
 
-pub view GalleryControls(children: view()) {
+pub view GalleryControls(children: view(), has_clues: Bool = true) {
   <div class="controls">
     <p class="caption">{caption(gallery.pose.is_lit_from_below(), gallery.is_rigid)}</p>
     <div class="buttons">
@@ -36,14 +36,16 @@ pub view GalleryControls(children: view()) {
           aria-pressed={gallery.is_rigid}
           on.click={gallery.set_rigid(not gallery.is_rigid)}
         />
-        <IconButton
-          label="Show the depth clues"
-          icon={icons.ruler}
-          aria-pressed={gallery.shows_depths}
-          on.click={gallery.set_showing_depths(not gallery.shows_depths)}
-        />
+        if has_clues {
+          <IconButton
+            label="Show the depth clues"
+            icon={icons.ruler}
+            aria-pressed={gallery.shows_depths}
+            on.click={gallery.set_showing_depths(not gallery.shows_depths)}
+          />
+        }
       </div>
-      children()
+      <div class="buttons">children()</div>
     </div>
   </div>
 }

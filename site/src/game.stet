@@ -12,6 +12,7 @@ import ./rules/stroke { Stroke, Tool, toggle }
 
 live saved = storage.slot("progress", Progress {}, on.outside_change: catch_up())
 
+pub var has_begun = @saved.value.last_mask is not none
 pub var mask = @saved.value.last_mask else Mask.pebble
 pub var number = @saved.value.work_on(@mask).number
 pub var board = @saved.value.work_on(@mask).board(@mask)
@@ -37,6 +38,7 @@ pub live is_lifted = @is_solved and not @is_laid_flat
 pub live won_masks = Mask.all.filter(mask => @saved.value.work_on(mask).is_won)
 
 pub fn choose(chosen: Mask) {
+  @has_begun = true
   @saved.change(it => it.last_mask = chosen)
   if chosen == @mask { return }
   @mask = chosen

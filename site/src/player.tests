@@ -12,6 +12,7 @@ pub data Player { tab: BrowserTab, mask: Mask = :pebble }
 
 pub fn Player.new() -> Player {
   tab = open_tab("/")
+  tab.click("Pebble")
   wait(100ms)
   Player { tab }
 }

@@ -17,7 +17,7 @@ pub view Shelf() {
         class="plain"
         class.won={is_won}
         aria-label={if is_won { "{mask.title}, solved" } else { "{mask.title}" }}
-        aria-pressed={mask == game.mask}
+        aria-pressed={game.has_begun and mask == game.mask}
         on.click={game.choose(mask)}
       >
         <Figure

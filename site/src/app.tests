@@ -1,0 +1,43 @@
+import test_tabs { css, open_tab }
+import ./player { Player }
+
+with test_tabs
+
+test "a first visit opens on a finished mask, and later ones go straight to the puzzle" {
+  tab = open_tab("/")
+  expect tab.count(css("#gallery")) == 1
+  tab.press("h")
+  tab.press("h")
+  tab.click("Start the first mask")
+  expect tab.is_disabled("Clear")
+  tab.reload()
+  expect tab.count(css("#bench")) == 1 and tab.is_visible("Pebble no. 1")
+}
+
+test "the primer's cube is 0 at its peak, and 1 and 2 in turn round its edge" {
+  expect Player().tab.texts(css(".compass text")).sorted() == ["0", "1", "1", "1", "2", "2", "2"]
+}
+
+test "hints alone finish a mask" {
+  player = Player()
+  for _ in 0..80 { player.tab.press("h") }
+  expect player.progress() == "Solved"
+}
+
+test "a full board that breaks a clue doesn't lift" {
+  player = Player()
+  player.tap(pictures.portrait(Mask.pebble.blank_board()).diamonds())
+  expect player.progress() == "25 of 25 diamonds" and player.tab.count(css("#bench")) == 1
+  expect player.status() == "Every triangle is paired, but the clues in red aren't met."
+}
+
+test "the puzzle and the relief both fit a phone" {
+  tab = Player.near_end(:owl, each(0, 9)).tab
+  tab.resize(360, 700)
+  expect not tab.overflows_horizontally(css("html"))
+}
+
+test "random use doesn't break the page" {
+  set_time_limit(120s)
+  Player().tab.run_random_steps(60)
+}
