@@ -8,6 +8,7 @@ import ./grid { Corner }
 import ./logic
 import ./masks { Mask }
 import ./pictures
+import ./plane { position }
 import ./tallies { Tally }
 
 pub data Puzzle { clues: Clues, answer: Board }
@@ -51,16 +52,23 @@ fn Puzzle.would_help(self, line: Line, board: Board) -> Bool {
   settled_by(tallies.of_line(board, line, line.light_count(@answer)), board) > 0
 }
 
-// Shows the depth that settles the most pairings at once.
+// Shows the depth that settles the most pairings at once. Neighbors would mostly repeat each other,
+// so they come last.
 fn Puzzle.show_best_depth(edit self, corners: [Corner], board: Board) {
   depths = depth.of_picture(@answer)
   known = tallies.known_depths(@clues, board)
   best = corners.filter(corner => not known.has(corner)).max_by(corner => {
-    tallies.of_depth(board, corner, depths[corner], known).sum(tally => settled_by(tally, board))
+    runs = tallies.of_depth(board, corner, depths[corner], known)
+    settled = runs.sum(tally => settled_by(tally, board))
+    (settled > 0, not @is_beside_a_depth(corner), settled)
   })
 
   chosen = best else panic("an unfinished picture has a corner of unknown depth")
   @clues.depths[chosen] = depths[chosen]
+}
+
+fn Puzzle.is_beside_a_depth(self, corner: Corner) -> Bool {
+  @clues.depths.any((other, _) => position(other).distance_to(position(corner)) < 1.9)
 }
 
 fn settled_by(tally: Tally, board: Board) -> Int {
