@@ -1,4 +1,5 @@
 import icons
+import site
 import widgets/dialog
 import widgets/tooltips
 import ./bench { Bench }
@@ -12,6 +13,8 @@ import ./primer { Primer }
 import ./rules/masks { Mask }
 import ./rules/pictures
 import ./shelf { Shelf }
+
+const config = site.Config { base: "./", wasm: ["site/src/rules/workshop"] }
 
 const showpiece = pictures.portrait(Mask.sun.blank_board())
 

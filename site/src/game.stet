@@ -8,6 +8,7 @@ import ./rules/masks { Mask }
 import ./rules/plane { Point }
 import ./rules/progress { Progress }
 import ./rules/puzzle { Puzzle }
+import ./rules/workshop
 import ./rules/stroke { Stroke, Tool, toggle }
 
 live saved = storage.slot("progress", Progress {}, on.outside_change: catch_up())
@@ -31,11 +32,19 @@ pub var refused: Diamond? = none
 var offered: List<Hint> = []
 
 pub live hint = @offered.first()
-pub live puzzle = Puzzle(@mask, @number)
+pub live puzzle = make_puzzle()
 pub live shown_board = @stroke?.draft else @board
 pub live is_solved = @puzzle.clues.are_solved_by(@board)
 pub live is_lifted = @is_solved and not @is_laid_flat
 pub live won_masks = Mask.all.filter(mask => @saved.value.work_on(mask).is_won)
+
+fn make_puzzle() -> Puzzle {
+  (clues, diamonds) = workshop.make(@mask, @number)
+  var answer = @mask.blank_board()
+  for diamond in diamonds { answer.lay(diamond) }
+
+  Puzzle { clues, answer }
+}
 
 pub fn choose(chosen: Mask) {
   @has_begun = true
