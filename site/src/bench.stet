@@ -44,8 +44,10 @@ fn press(event: PointerEvent) {
   keys.hide_cursor()
   @pointer_id = event.id
   @hover = point_of(event)
-  tool = if event.button == right_button or event.shift { Tool.pencil } else { game.tool }
-  game.begin_stroke(tool, point_of(event))
+
+  // On a Mac, a click with Control is a right click.
+  is_right_click = event.button == right_button or event.ctrl
+  game.begin_stroke(if is_right_click { Tool.pencil } else { game.tool }, point_of(event))
 }
 
 fn move(event: PointerEvent) {

@@ -1,7 +1,7 @@
 import test_tabs { css }
 import ./player { Player, inside }
 import ./rules/plane
-import ./rules/samples { dark, down, light, middle, up }
+import ./rules/samples { corner_at, dark, down, light, middle, up }
 
 with test_tabs
 
@@ -63,4 +63,24 @@ test "a count explains itself, and turns red when it's exceeded" {
   expect player.color_at(beside_figure) == 0xff6b6b
   player.point_at(beside_figure)
   expect player.status() == "This row needs 1 light diamond, and has 2."
+}
+
+test "a right click pencils, whichever tool is in hand" {
+  player = Player()
+  player.tab.right_click(css("canvas"))
+  expect player.progress() == "0 of 25 diamonds" and player.tab.is_enabled("Clear")
+  player.tab.right_click(css("canvas"))
+  expect player.tab.is_disabled("Clear")
+}
+
+test "a depth's ring turns red when it's wrong, and fades when it's right" {
+  player = Player()
+  ring = plane.position(corner_at(3, 1)) + Point { x: 0.203 }
+  expect player.color_at(ring) == 0xf4ecdd
+
+  // The clue is 0, one step down-right from a 2 on the rim. An edge makes that 3, and a face 0.
+  player.tap([middle(3, 0)])
+  expect player.color_at(ring) == 0xff6b6b
+  player.tap([middle(3, 0), light(2, 0)])
+  expect player.color_at(ring) == 0x9f9a93
 }

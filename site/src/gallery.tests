@@ -93,3 +93,15 @@ test "the lamp goes round by itself until it's paused" {
   wait(1s)
   expect player.tab.value("Lamp") == stopped_at
 }
+
+test "a tilted relief differs from the rigid solid only while the lamp is below" {
+  (lamp, differs) = each(("0", false), ("180", true))
+  player = lifted()
+  for _ in 0..5 { player.tab.press_in(css("canvas"), "right") }
+  player.tab.type("Lamp", lamp)
+  wait(2s)
+  as_it_looks = brightness(player, :light)
+  player.tab.click("Hold the solid rigid")
+  wait(2s)
+  expect (brightness(player, :light) != as_it_looks) == differs
+}

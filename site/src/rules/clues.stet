@@ -59,6 +59,10 @@ pub fn Clues.are_solved_by(self, board: Board) -> Bool {
     every line, wanted in @light_counts { line.light_count(board) == wanted }
   }
 
+  claim if result {
+    every corner, wanted in @depths { depth.survey(board, @rim).get(corner) == wanted }
+  }
+
   if not board.is_full() { return false }
   measured = depth.survey(board, @rim)
   @light_counts.all((line, wanted) => line.light_count(board) == wanted)

@@ -12,6 +12,10 @@ const foresight = 6
 
 // Gives every pocket first, and then one move.
 pub fn for_board(puzzle: Puzzle, board: Board) -> List<Hint> {
+  claim every hint in result {
+    if hint is :pocket(pocket) { pocket.is_stuck(board) }
+  }
+
   var hints = pockets.find(board).map(pocket => Hint.pocket(pocket))
   if next_move(puzzle, board) is some(hint) { hints.push(hint) }
   hints
