@@ -10,7 +10,7 @@ pub const chalk = rgb(0xf4ecdd)
 pub const alarm = rgb(0xff6b6b)
 pub const guide = rgb(0x6fe3ff)
 
-// What a mask is made of.
+// What a mask is made of. None is red, since that color is kept for mistakes.
 pub data Material { light: Color, middle: Color, dark: Color }
 
 pub table material_of(mask: Mask) -> Material {
@@ -18,8 +18,8 @@ pub table material_of(mask: Mask) -> Material {
   :cat    => material(0xe2f6da, 0x62b391, 0x22655c)
   :owl    => material(0xe4ebff, 0x8399e0, 0x3e4897)
   :elder  => material(0xf4e3bd, 0xb99357, 0x68492a)
-  :demon  => material(0xffdcc6, 0xe2604b, 0x862236)
-  :skull  => material(0xfaf4e8, 0xb9a7b4, 0x6a5573)
+  :demon  => material(0xf7dfff, 0xb873dc, 0x65308f)
+  :skull  => material(0xfaf4e8, 0xb8aca0, 0x6f625f)
   :sun    => material(0xfff3bd, 0xeeae36, 0x9c5418)
 }
 
