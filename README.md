@@ -51,8 +51,8 @@ These are only tested:
   puzzles of each mask.
 - The relief's faces are true squares. The lamp relights them, and flips the relief when it's low.
 - What the page draws and does: shades, marks, clues that turn red, interrupted gestures, undo,
-  keys, saving and two tabs at once. These tests read the canvas's colors. They can't read its
-  digits, which were checked by eye.
+  keys, saving and two tabs at once. These tests read colors and small numbers back from the
+  canvas.
 
 ## The code
 

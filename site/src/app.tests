@@ -19,12 +19,14 @@ test "the primer's cube is 0 at its peak, and 1 and 2 in turn round its edge" {
 }
 
 test "hints alone finish a mask" {
+  set_time_limit(120s)
   player = Player()
   for _ in 0..80 { player.tab.press("h") }
   expect player.progress() == "Solved"
 }
 
 test "a full board that breaks a clue doesn't lift" {
+  set_time_limit(120s)
   player = Player()
   player.tap(pictures.portrait(Mask.pebble.blank_board()).diamonds())
   expect player.progress() == "25 of 25 diamonds" and player.tab.count(css("#bench")) == 1

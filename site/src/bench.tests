@@ -84,3 +84,17 @@ test "a depth's ring turns red when it's wrong, and fades when it's right" {
   player.tap([middle(3, 0), light(2, 0)])
   expect player.color_at(ring) == 0x9f9a93
 }
+
+test "the canvas shows each clue's own number, whatever has been laid" {
+  player = Player()
+  player.tap([light(3, 3)])
+  for (rim, wanted) in [(middle(1, 1), 1), (light(1, 3), 2), (light(2, 4), 0)] {
+    tag = player.pixel(plane.middle(rim) - Point { x: 0.58 })
+    expect player.small_digit_at(tag, 15) == wanted
+  }
+
+  expect player.small_digit_at(player.pixel(plane.position(corner_at(3, 1))), 13) == 0
+  for (column, depth) in [(2, 2), (3, 1), (4, 0)] {
+    expect player.small_digit_at(player.pixel(plane.position(corner_at(column, 0))), 9) == depth
+  }
+}

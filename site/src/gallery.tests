@@ -20,13 +20,18 @@ fn canvas_size(player: Player) -> Point {
   Point { x: box.width, y: box.height }
 }
 
-// The brightness at the middle of each face of one shade, where it is while the relief is face on.
-fn brightness(player: Player, shade: Shade) -> List<Int> {
-  flat = Layout(pebble.answer, canvas_size(player))
+// Where a point of the flat picture is drawn while the relief is face on.
+fn face_on(point: Point, size: Point) -> Point {
+  flat = Layout(pebble.answer, size)
   shown = Sculpture(Relief(pebble.answer, flat.mask_center), colors.material_of(:pebble))
-  risen = shown.layout(flat, Pose { lift: 1.0 })
+  shown.layout(flat, Pose { lift: 1.0 }).pixel(point - flat.mask_center)
+}
+
+// The brightness at the middle of each face of one shade.
+fn brightness(player: Player, shade: Shade) -> List<Int> {
+  size = canvas_size(player)
   pebble.answer.diamonds().filter(diamond => diamond.shade == shade).map(diamond => {
-    pixel = risen.pixel(plane.middle(diamond) - flat.mask_center)
+    pixel = face_on(plane.middle(diamond), size)
     player.tab.color_at(css("canvas"), pixel.x, pixel.y).g
   })
 }
@@ -104,4 +109,13 @@ test "a tilted relief differs from the rigid solid only while the lamp is below"
   player.tab.click("Hold the solid rigid")
   wait(2s)
   expect (brightness(player, :light) != as_it_looks) == differs
+}
+
+test "a depth clue reads the same whether the relief bulges or is hollow" {
+  player = lifted()
+  player.tab.click("Show the depth clues")
+  player.tab.type("Lamp", each("0", "180"))
+  wait(2s)
+  clue = face_on(plane.position(Corner { column: 3, row: 1 }), canvas_size(player))
+  expect player.small_digit_at(clue, 11) == 0
 }

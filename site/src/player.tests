@@ -45,6 +45,25 @@ pub fn Player.color_at(self, point: Point) -> Int {
   (color.r << 16) | (color.g << 8) | color.b
 }
 
+// Reads a 0, a 1 or a 2 off the canvas, by how many strokes lie on the way down through its middle.
+pub fn Player.small_digit_at(self, pixel: Point, reach: Int) -> Int? {
+  levels = List.filled_by(2 * reach + 1, at => {
+    @tab.color_at(css("canvas"), pixel.x, pixel.y + F64(at - reach)).g
+  })
+  is_inked = levels.map(level => (level - levels[0]).abs() > 70)
+  var strokes = 0
+  for at in 1..is_inked.size {
+    if is_inked[at] and not is_inked[at - 1] { strokes += 1 }
+  }
+
+  match strokes {
+    1 => 1
+    2 => 0
+    3 => 2
+    else => none
+  }
+}
+
 pub fn Player.status(self) -> Text { @tab.texts(css(".controls [role=status]")).join("") }
 pub fn Player.progress(self) -> Text { @tab.texts(css(".progress")).join("") }
 
