@@ -50,6 +50,7 @@ pub fn Player.small_digit_at(self, pixel: Point, reach: Int) -> Int? {
   levels = List.filled_by(2 * reach + 1, at => {
     @tab.color_at(css("canvas"), pixel.x, pixel.y + F64(at - reach)).g
   })
+
   is_inked = levels.map(level => (level - levels[0]).abs() > 70)
   var strokes = 0
   for at in 1..is_inked.size {
