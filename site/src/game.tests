@@ -1,6 +1,6 @@
-import test_tabs { wait }
+import test_tabs { open_blank_tab, wait }
 import ./player { Player }
-import ./rules/samples { dark, light }
+import ./rules/samples { dark, light, middle }
 
 with test_tabs
 
@@ -41,4 +41,24 @@ test "two tabs share one board, and neither can undo the other's work" {
   second.tap([dark(4, 0)])
   wait(100ms)
   expect first.progress() == "2 of 25 diamonds" and first.tab.is_disabled("Undo")
+}
+
+// This is Pebble no. 2 as the first version saved it. Its last diamond is penciled out by mistake.
+const first_save: [u8] = embed "golden/first_save.json"
+
+test "a game that the first version saved can still be finished" {
+  player = Player { tab: open_blank_tab() }
+  player.tab.store(:local, "progress", first_save.utf8_lossy())
+  player.tab.visit("/")
+  wait(200ms)
+  expect player.tab.is_visible("Pebble no. 2")
+  for tool in ["Diamond", "Pencil", "Diamond"] {
+    expect player.progress() == "24 of 25 diamonds"
+    player.tab.click(tool)
+    player.tap([middle(6, 5)])
+  }
+
+  expect player.progress() == "Solved"
+  player.tab.click("Owl, solved")
+  expect player.tab.is_visible("Owl no. 7")
 }
