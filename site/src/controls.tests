@@ -1,7 +1,9 @@
 import test_tabs
 import ./player { Player, inside }
 import ./rules/plane
-import ./rules/samples { down, light, middle, up }
+import ./rules/masks { Mask }
+import ./rules/pockets
+import ./rules/samples { dark, down, light, middle, up }
 
 with test_tabs
 
@@ -27,4 +29,24 @@ test "a hint gives its reason, and makes its move only when asked" {
   player.tab.click("Do it")
   expect player.color_at(plane.middle(light(3, 4))) == 0xf4ecdd
   expect player.tab.is_enabled("Undo")
+}
+
+test "hints step through every pocket in turn, and only then point out a mistake" {
+  player = Player()
+  laid = [middle(2, 0), light(1, 1), light(3, 0), light(4, 1), dark(5, 1), light(3, 4), light(4, 5)]
+  player.tap(laid)
+  var board = Mask.pebble.blank_board()
+  for diamond in laid { board.lay(diamond) }
+
+  found = pockets.find(board)
+  expect found.map(pocket => pocket.crowd.size) == [1, 1, 1, 1, 3, 11]
+  bare = board.outline.filter(triangle => board.is_bare(triangle))
+  for pocket in found {
+    player.tab.press("h")
+    expect bare.filter(triangle => player.color_at(inside(triangle)) == 0xff6b6b) == pocket.crowd
+    expect bare.filter(triangle => player.color_at(inside(triangle)) == 0xf4ecdd) == pocket.partners
+  }
+
+  player.tab.press("h")
+  expect player.status() == "The outlined diamond isn't part of the answer. Lift it."
 }

@@ -13,12 +13,18 @@ const foresight = 6
 // Gives every pocket first, and then one move.
 pub fn for_board(puzzle: Puzzle, board: Board) -> List<Hint> {
   claim every hint in result {
-    if hint is :pocket(pocket) { pocket.is_stuck(board) }
+    if hint is :pocket(pocket) { pocket.is_stuck(board) and pocket.is_as_told(board) }
   }
+
+  claim pockets.leaves_nothing_stuck(pockets_among(result), board)
 
   var hints = pockets.find(board).map(pocket => Hint.pocket(pocket))
   if next_move(puzzle, board) is some(hint) { hints.push(hint) }
   hints
+}
+
+spec fn pockets_among(hints: [Hint]) -> [Pocket] {
+  hints.flat_map(hint => if hint is :pocket(pocket) { [pocket] } else { [] })
 }
 
 // Reasoning from a mistake would lead the player further astray, so mistakes come first.
