@@ -8,11 +8,16 @@ pub type Board {
   // These are the pairings that a pencil mark forbids.
   pub readonly marks: Set<Diamond> = Set(),
 }
+  claim every triangle in @outline { triangle.is_drawable() }
   claim every triangle, _ in @shades { @outline.has(triangle) }
   claim every triangle, shade in @shades { @shades.get(triangle.partner(shade)) == shade }
   claim every mark in @marks { @shades.get(mark.upward()) != mark.shade }
 
-pub fn Board.new(take outline: Set<Triangle>) -> Board { Board { outline } }
+pub fn Board.new(take outline: Set<Triangle>) -> Board {
+  proved require every triangle in outline { triangle.is_drawable() }
+
+  Board { outline }
+}
 
 pub fn Board.has(self, diamond: Diamond) -> Bool { @shades.get(diamond.upward()) == diamond.shade }
 
@@ -56,8 +61,11 @@ pub fn Board.open_diamonds(self) -> List<Diamond> {
 }
 
 // The pairings whose seams make up the outline, both round the mask and round its holes.
-pub fn Board.rim(self) -> List<Diamond> {
-  @outline.keys().flat_map(triangle => triangle.diamonds()).filter(diamond => not @fits(diamond))
+pub fn Board.rim(self) -> List<Diamond> { rim_of(@outline) }
+
+pub fn rim_of(region: Set<Triangle>) -> List<Diamond> {
+  diamonds = region.keys().flat_map(triangle => triangle.diamonds())
+  diamonds.filter(diamond => not (region.has(diamond.upward()) and region.has(diamond.downward())))
 }
 
 // Whether both of the diamond's triangles are bare.

@@ -4,6 +4,8 @@
 import ./board { Board }
 import ./grid { Corner, Diamond, Shade, Triangle }
 
+part proofs/depth
+
 pub const along_edge = 1
 
 // The hidden seam is a diagonal of a cube's face, so it spans two edges that run the other way.
@@ -25,12 +27,31 @@ pub proof fn depths_agree_round_a_triangle(board: Board, triangle: Triangle) {
 
 // Carries the known depths along every settled edge, to all the corners that can be reached.
 pub fn survey(board: Board, take known: Map<Corner, Int>) -> Map<Corner, Int> {
+  claim is_survey(result, board, old known)
+
   // A Map keeps its order, so it serves as the queue too.
   var next = 0
   while next < known.size {
+    invariant 0 <= next <= known.size
+      and includes(known, old known)
+      and are_measured(known, board, old known)
+    invariant every at in 0..next {
+      every shade: Shade { has_spread(known, board, known.key_at(at), shade) }
+    }
+
     (corner, depth) = (known.key_at(next), known.value_at(next))
     next += 1
-    for shade in Shade.all {
+    for turn, shade in Shade.all {
+      invariant 1 <= next <= known.size
+        and known.key_at(next - 1) == corner
+        and known.get(corner) == depth
+      invariant includes(known, old known) and are_measured(known, board, old known)
+      invariant every at in 0..next - 1 {
+        every done: Shade { has_spread(known, board, known.key_at(at), done) }
+      }
+
+      invariant every done in Shade.all[..turn] { has_spread(known, board, corner, done) }
+
       (ahead, behind) = (corner.seam_leaving(shade), corner.seam_arriving(shade))
       if not known.has(ahead.seam().to) and change_along(board, ahead) is some(change) {
         known[ahead.seam().to] = depth + change
@@ -44,6 +65,37 @@ pub fn survey(board: Board, take known: Map<Corner, Int>) -> Map<Corner, Int> {
 
   known
 }
+
+// A survey keeps the known depths, stops at no settled edge, and makes up no depth.
+pub spec fn is_survey(depths: Map<Corner, Int>, board: Board, known: Map<Corner, Int>) -> Bool {
+  includes(depths, known) and are_measured(depths, board, known) and every diamond: Diamond {
+    if change_along(board, diamond) is not none {
+      depths.has(diamond.seam().from) == depths.has(diamond.seam().to)
+    }
+  }
+}
+
+pub spec fn includes(depths: Map<Corner, Int>, known: Map<Corner, Int>) -> Bool {
+  every corner, depth in known { depths.get(corner) == depth }
+}
+
+// Each depth was either known, or measured along one edge from a corner that came before it.
+spec fn are_measured(depths: Map<Corner, Int>, board: Board, known: Map<Corner, Int>) -> Bool {
+  every corner, _ in depths {
+    known.has(corner) or any diamond: Diamond { leads_to(depths, board, diamond, corner) }
+  }
+}
+
+spec fn leads_to(depths: Map<Corner, Int>, board: Board, diamond: Diamond, corner: Corner) -> Bool {
+  change = change_along(board, diamond) else return false
+  (from, to) = (diamond.seam().from, diamond.seam().to)
+  depths.has(from)
+    and depths.has(to)
+    and depths[to] - depths[from] == change
+    and if turn_of(depths, from) < turn_of(depths, to) { corner == to } else { corner == from }
+}
+
+spec fn turn_of(depths: Map<Corner, Int>, corner: Corner) -> Int { depths.position(corner) else 0 }
 
 // The depths in a finished picture, where the corner that's nearest to the viewer is 0.
 pub fn of_picture(board: Board) -> Map<Corner, Int> {

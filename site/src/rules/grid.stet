@@ -49,6 +49,11 @@ pub fn Corner.seam_arriving(self, shade: Shade) -> Diamond {
   }
 }
 
+// Outlines are drawn as text, so they lie far from the ends of Int.
+pub spec fn Triangle.is_drawable(self) -> Bool {
+  0 <= @column <= Size.largest() and 0 <= @row <= Size.largest()
+}
+
 pub fn Triangle.corners(self) -> List<Corner> {
   cell = Corner { column: @column, row: @row }
   match @pointing {

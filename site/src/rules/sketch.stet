@@ -3,6 +3,8 @@ import ./grid { Triangle }
 
 // Which way a triangle points follows from its place, so a letter that disagrees is a typing slip.
 pub fn outline_of(sketch: Str) -> Set<Triangle> {
+  claim every triangle in result { triangle.is_drawable() }
+
   var outline = Set<Triangle>()
   for row, line in sketch.lines() {
     for place, letter in line.bytes {
