@@ -112,6 +112,22 @@ pub fn Board.mark(edit self, diamond: Diamond) {
 
 pub fn Board.unmark(edit self, diamond: Diamond) { @marks.swap_remove(diamond) }
 
+// Whether a player could get to `later` without lifting a diamond or overruling a pencil mark.
+pub spec fn Board.can_become(self, later: Board) -> Bool {
+  identical(later.outline, @outline) and every diamond: Diamond {
+    (not @has(diamond) or later.has(diamond)) and not (@marks.has(diamond) and later.has(diamond))
+  }
+}
+
+pub proof fn only_open_pairings_get_laid(board: Board, later: Board, diamond: Diamond) {
+  require board.can_become(later) and later.has(diamond)
+  claim board.has(diamond) or board.is_open(diamond)
+
+  prove every triangle, shade in board.shades { later.shades.get(triangle) == shade } by {
+    prove board.has(triangle.diamond(shade)) and later.has(triangle.diamond(shade))
+  }
+}
+
 pub proof fn diamonds_never_overlap(board: Board, a: Diamond, b: Diamond, triangle: Triangle) {
   claim if board.has(a) and board.has(b) and a.covers(triangle) and b.covers(triangle) { a == b }
 }

@@ -1,7 +1,7 @@
 // The one convention for depth. A visible edge goes one step deeper to the left, up to the right,
 // or down to the right. Those are the ways that seams run. Nothing here knows how the picture is
 // lit.
-import ./board { Board }
+import ./board { Board, only_open_pairings_get_laid }
 import ./grid { Corner, Diamond, Shade, Triangle }
 
 part proofs/depth
@@ -103,4 +103,161 @@ pub fn of_picture(board: Board) -> Map<Corner, Int> {
   depths = survey(board, Map.of_pairs([(start, 0)]))
   nearest = depths.values().min() else 0
   Map.of_pairs(depths.map((corner, depth) => (corner, depth - nearest)))
+}
+
+// Whether both ends of every edge have depths, and those differ by the change along it.
+pub fn are_consistent(depths: Map<Corner, Int>, board: Board) -> Bool {
+  claim result == fit_every_edge(depths, board)
+
+  board.outline.all(triangle => Shade.all.all(shade => {
+    diamond = triangle.diamond(shade)
+    from = depths.get(diamond.seam().from) else return false
+    to = depths.get(diamond.seam().to) else return false
+    change_along(board, diamond) == to - from
+  }))
+}
+
+pub spec fn fit_every_edge(depths: Map<Corner, Int>, board: Board) -> Bool {
+  every diamond: Diamond {
+    if board.touches(diamond) { fit_edge(depths, board, diamond) }
+  }
+}
+
+spec fn fit_edge(depths: Map<Corner, Int>, board: Board, diamond: Diamond) -> Bool {
+  (from, to) = (diamond.seam().from, diamond.seam().to)
+  depths.has(from)
+    and depths.has(to)
+    and change_along(board, diamond) is some(change)
+    and depths[to] - depths[from] == change
+}
+
+// This is the convention in the page's own words, with its own numbers. Along a diamond's edge, a
+// step left, up-right or down-right goes 1 deeper. The same step across its middle comes 2 nearer.
+pub proof fn depths_follow_the_stated_convention(
+  depths: Map<Corner, Int>,
+  board: Board,
+  diamond: Diamond,
+  from: Corner,
+  to: Corner,
+) {
+  require fit_every_edge(depths, board) and board.has(diamond)
+  require diamond.corners().has(from) and diamond.corners().has(to)
+  require is_left_or_slanting_right(from, to)
+  claim depths.has(from) and depths.has(to)
+  claim depths[to] - depths[from]
+    == if is_in_both_halves(diamond, from) and is_in_both_halves(diamond, to) { -2 } else { 1 }
+
+  prove diamond.upward().is_drawable() and diamond.downward().is_drawable()
+  prove every shade: Shade { fit_edge(depths, board, diamond.upward().diamond(shade)) }
+  prove every shade: Shade { fit_edge(depths, board, diamond.downward().diamond(shade)) }
+}
+
+// On the screen, each row starts half a side further left than the one above it.
+spec fn is_left_or_slanting_right(from: Corner, to: Corner) -> Bool {
+  rows_down = to.row - from.row
+  halves_right = 2 * (to.column - from.column) - rows_down
+  (halves_right == -2 and rows_down == 0) or (halves_right == 1 and rows_down.abs() == 1)
+}
+
+spec fn is_in_both_halves(diamond: Diamond, corner: Corner) -> Bool {
+  diamond.upward().corners().has(corner) and diamond.downward().corners().has(corner)
+}
+
+// Whether these are the depths that the outline alone gives, starting from one corner.
+pub spec fn is_rim(rim: Map<Corner, Int>, board: Board) -> Bool {
+  any blank: Board {
+    any start: Map<Corner, Int> {
+      blank.outline == board.outline
+        and blank.is_blank()
+        and start.size == 1
+        and is_survey(rim, blank, start)
+    }
+  }
+}
+
+// If the depths from the rim fit one way of filling an outline, they fit every way, even round the
+// holes.
+pub proof fn every_filling_has_consistent_depths(
+  rim: Map<Corner, Int>,
+  first: Board,
+  first_depths: Map<Corner, Int>,
+  second: Board,
+  second_depths: Map<Corner, Int>,
+) {
+  require first.is_full()
+    and second.is_full()
+    and identical(first.outline, second.outline)
+    and is_rim(rim, first)
+  require is_survey(first_depths, first, rim) and fit_every_edge(first_depths, first)
+  require is_survey(second_depths, second, rim)
+  claim fit_every_edge(second_depths, second)
+
+  prove every blank: Board {
+    every start: Map<Corner, Int> {
+      if blank.outline == first.outline
+          and blank.is_blank()
+          and start.size == 1
+          and is_survey(rim, blank, start) {
+        every corner, _ in rim {
+          sinking(first, second, corner) == sinking(first, second, start.key_at(0))
+        }
+      }
+    }
+  } by {
+    the_rim_sinks_as_one(rim, blank, start, first, second)
+  }
+
+  spec level = if rim.size == 0 { 0 } else { sinking(first, second, rim.key_at(0)) }
+  prove every corner, _ in rim { sinking(first, second, corner) == level }
+  prove every corner, _ in first_depths { second_depths.has(corner) } by {
+    surveys_reach_alike(first_depths, first, second_depths, second, rim, corner)
+  }
+
+  prove every diamond: Diamond {
+    if first.touches(diamond) {
+      sinking(first, second, diamond.seam().to) - sinking(first, second, diamond.seam().from)
+        == 3 * (laid(first, diamond) - laid(second, diamond))
+    }
+  } by {
+    sinking_along(first, second, diamond)
+  }
+
+  prove every corner, depth in second_depths {
+    depth == (first_depths.get(corner) else 0) + sinking(first, second, corner) - level
+  } by {
+    a_survey_finds(
+      second_depths,
+      second,
+      rim,
+      at => (first_depths.get(at) else 0) + sinking(first, second, at) - level,
+      corner,
+    )
+  }
+}
+
+// A depth that's measured on an unfinished board stays right, however the board is then filled.
+pub proof fn measured_depths_last(
+  measured: Map<Corner, Int>,
+  board: Board,
+  known: Map<Corner, Int>,
+  later: Board,
+  depths: Map<Corner, Int>,
+) {
+  require is_survey(measured, board, known) and board.can_become(later)
+  require fit_every_edge(depths, later) and includes(depths, known)
+  claim includes(depths, measured)
+
+  prove every diamond: Diamond {
+    if change_along(board, diamond) is some(change) {
+      later.touches(diamond) and change_along(later, diamond) == change
+    }
+  } by {
+    if later.has(diamond) { only_open_pairings_get_laid(board, later, diamond) }
+    prove fit_edge(depths, later, diamond)
+  }
+
+  prove every corner, _ in measured { depths.has(corner) }
+  prove every corner, depth in measured { depth == (depths.get(corner) else 0) } by {
+    a_survey_finds(measured, board, known, at => depths.get(at) else 0, corner)
+  }
 }

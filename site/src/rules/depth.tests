@@ -1,3 +1,6 @@
+import ./masks { Mask }
+import ./pictures
+import ./plane { position }
 import ./samples {
   board_of, completions, corner_at, cube, large_hexagon, light, nook, small_hexagon,
 }
@@ -25,4 +28,27 @@ test "each of a hexagon's twenty pictures has its own depths" {
   corners = of_picture(pictures[0]).keys()
   reliefs = pictures.map(of_picture).map(depths => corners.map(corner => depths[corner]))
   expect pictures.size == 20 and Set.of(reliefs).size == 20
+}
+
+// The proof of the convention takes each row to start half a side further left. This goes by where
+// corners are really drawn.
+test "on the screen, a step left, up-right or down-right along an edge goes 1 deeper" {
+  picture = pictures.portrait(Mask.all[each(0..Mask.all.size)].blank_board())
+  depths = of_picture(picture)
+  deeper_ways = [270.0, 30.0, 150.0].map(plane.heading)
+  for diamond in picture.diamonds() {
+    corners = diamond.corners()
+    for at, from in corners {
+      to = corners[(at + 1) % 4]
+      is_deeper = deeper_ways.any(way => way.distance_to(position(to) - position(from)) < 1e-9)
+      expect depths[to] - depths[from] == if is_deeper { 1 } else { -1 }
+    }
+  }
+
+  expect depths.values().min() == 0 and are_consistent(depths, picture)
+}
+
+test "no depths fit round a hole that has more triangles pointing one way" {
+  rings = completions(board_of("AVAVA\nVA.AV\n VAV"), _ => true)
+  expect rings.map(ring => are_consistent(of_picture(ring), ring)) == [false, false]
 }
