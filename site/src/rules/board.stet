@@ -48,6 +48,8 @@ pub fn Board.diamond_on(self, triangle: Triangle) -> Diamond? {
 }
 
 pub fn Board.diamonds(self) -> List<Diamond> {
+  claim every diamond: Diamond { result.has(diamond) == @has(diamond) }
+
   @outline.filter_map(triangle => if triangle.pointing == :up {
     @diamond_on(triangle)
   } else {
@@ -125,6 +127,27 @@ pub proof fn only_open_pairings_get_laid(board: Board, later: Board, diamond: Di
 
   prove every triangle, shade in board.shades { later.shades.get(triangle) == shade } by {
     prove board.has(triangle.diamond(shade)) and later.has(triangle.diamond(shade))
+  }
+}
+
+pub proof fn counts_grow_into_open_pairings(diamonds: [Diamond], board: Board, later: Board) {
+  require board.can_become(later)
+
+  spec laid = diamonds.count(diamond => board.has(diamond))
+  spec room = diamonds.count(diamond => board.is_open(diamond))
+  spec total = diamonds.count(diamond => later.has(diamond))
+  claim laid <= total <= laid + room
+  claim if total == laid {
+    every diamond in diamonds { not (board.is_open(diamond) and later.has(diamond)) }
+  }
+
+  claim if total == laid + room {
+    every diamond in diamonds { not board.is_open(diamond) or later.has(diamond) }
+  }
+
+  if diamonds.last() is some(last) {
+    counts_grow_into_open_pairings(diamonds[..diamonds.size - 1], board, later)
+    if later.has(last) { only_open_pairings_get_laid(board, later, last) }
   }
 }
 
