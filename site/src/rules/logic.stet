@@ -16,16 +16,62 @@ pub fn Step.reason(self) -> Tally {
   }
 }
 
-pub fn Step.apply(self, edit board: Board) {
+// Whether the picture has all that this step lays, and nothing that it forbids.
+pub spec fn Step.agrees_with(self, picture: Board) -> Bool {
   match self {
-    :lay(_, diamonds) => for diamond in diamonds { board.lay(diamond) }
-    :forbid(_, diamonds) => for diamond in diamonds { board.mark(diamond) }
+    :lay(_, diamonds) => every diamond in diamonds { picture.has(diamond) }
+    :forbid(_, diamonds) => every diamond in diamonds { not picture.has(diamond) }
+    :rule_out(tried, _, _) => not picture.has(tried)
+  }
+}
+
+// A step is no guess if it agrees with every answer that the board could still become.
+pub spec fn Step.is_forced(self, clues: Clues, board: Board) -> Bool {
+  every answer: Board {
+    if board.can_become(answer) and clues.allow(answer) { @agrees_with(answer) }
+  }
+}
+
+// Whether this step is about at least one pairing, and only about open ones.
+pub spec fn Step.is_news(self, board: Board) -> Bool {
+  match self {
+    :lay(_, diamonds) | :forbid(_, diamonds) => diamonds.size > 0
+      and every diamond in diamonds { board.is_open(diamond) }
+    :rule_out(tried, _, _) => board.is_open(tried)
+  }
+}
+
+pub fn Step.apply(self, edit board: Board) {
+  claim identical(board.outline, old board.outline)
+  claim every picture: Board {
+    if (old board).can_become(picture) and @agrees_with(picture) { board.can_become(picture) }
+  }
+
+  match self {
+    :lay(_, diamonds) => for diamond in diamonds {
+      invariant identical(board.outline, old board.outline)
+      invariant every picture: Board {
+        if (old board).can_become(picture) and @agrees_with(picture) { board.can_become(picture) }
+      }
+
+      board.lay(diamond)
+    }
+    :forbid(_, diamonds) => for diamond in diamonds {
+      invariant identical(board.outline, old board.outline)
+      invariant every picture: Board {
+        if (old board).can_become(picture) and @agrees_with(picture) { board.can_become(picture) }
+      }
+
+      board.mark(diamond)
+    }
     :rule_out(tried, _, _) => board.mark(tried)
   }
 }
 
 // The plainest step that the clues allow, if there's any within that many rounds of foresight.
 pub fn next_step(clues: Clues, board: Board, foresight: Int) -> Step? {
+  claim if result is some(step) { step.is_forced(clues, board) and step.is_news(board) }
+
   for triangle in board.outline {
     if board.shades.has(triangle) { continue }
     if step_from(tallies.of_triangle(triangle), board) is some(step) { return step }
@@ -42,10 +88,28 @@ pub fn next_step(clues: Clues, board: Board, foresight: Int) -> Step? {
 
 // Takes steps until there are none left.
 pub fn advance(clues: Clues, edit board: Board, foresight: Int) {
-  while next_step(clues, board, foresight) is some(step) { step.apply(edit board) }
+  claim identical(board.outline, old board.outline)
+  claim every answer: Board {
+    if (old board).can_become(answer) and clues.allow(answer) { board.can_become(answer) }
+  }
+
+  while next_step(clues, board, foresight) is some(step) {
+    invariant identical(board.outline, old board.outline)
+    invariant every answer: Board {
+      if (old board).can_become(answer) and clues.allow(answer) { board.can_become(answer) }
+    }
+
+    step.apply(edit board)
+  }
 }
 
 pub fn step_from(tally: Tally, board: Board) -> Step? {
+  claim if result is some(step) {
+    step.is_news(board) and every picture: Board {
+      if board.can_become(picture) and tally.is_met_by(picture) { step.agrees_with(picture) }
+    }
+  }
+
   match tally.verdict(board) {
     :lay_the_rest => :lay(tally, tally.open_diamonds(board))
     :forbid_the_rest => :forbid(tally, tally.open_diamonds(board))
@@ -54,11 +118,26 @@ pub fn step_from(tally: Tally, board: Board) -> Step? {
 }
 
 fn shortest_dead_end(clue_tallies: [Tally], take board: Board, foresight: Int) -> Step? {
+  claim if result is some(step) {
+    step.is_news(old board) and every picture: Board {
+      if is_possible(picture, clue_tallies, old board) { step.agrees_with(picture) }
+    }
+  }
+
   for rounds in 1..=foresight {
+    invariant is_with(board, old board, [])
+
+    proof unchanged_boards_have_the_same_room(board, old board)
     for tried in board.open_diamonds() {
+      invariant is_with(board, old board, [])
+
       (chain, broken) = follow(tried, clue_tallies, edit board, rounds)
       if broken is some(tally) { return :rule_out(tried, chain[1..], tally) }
-      for diamond in chain { board.lift(diamond) }
+      for at, diamond in chain {
+        invariant is_with(board, old board, chain[at..])
+
+        board.lift(diamond)
+      }
     }
   }
 
@@ -74,9 +153,30 @@ fn follow(
   edit board: Board,
   rounds: Int,
 ) -> (List<Diamond>, Tally?) {
+  claim is_with(board, old board, result.0)
+  claim if result.1 is not none {
+    every picture: Board {
+      not (is_possible(picture, clue_tallies, old board) and picture.has(tried))
+    }
+  }
+
   var chain = List<Diamond>(), affected = List<Tally>(), forced: List<Diamond> = [tried]
   for _ in 0..rounds {
+    invariant is_with(board, old board, chain)
+    invariant every picture: Board {
+      if is_possible(picture, clue_tallies, old board) and picture.has(tried) {
+        is_possible(picture, affected, board) and every diamond in forced { picture.has(diamond) }
+      }
+    }
+
     for diamond in forced {
+      invariant is_with(board, old board, chain)
+      invariant every picture: Board {
+        if is_possible(picture, clue_tallies, old board) and picture.has(tried) {
+          is_possible(picture, affected, board)
+        }
+      }
+
       if not board.is_open(diamond) { continue }
       affected += tallies_disturbed_by(diamond, clue_tallies, board)
       board.lay(diamond)
@@ -86,17 +186,43 @@ fn follow(
       }
     }
 
-    cornered = affected.filter(tally => {
-      tally.source is :triangle(_) and tally.verdict(board) == :lay_the_rest
-    })
-
-    forced = cornered.flat_map(tally => tally.open_diamonds(board))
+    forced = last_choices(affected, board)
   }
 
   (chain, none)
 }
 
+// The diamonds that are all that's left to some triangle.
+fn last_choices(affected: [Tally], board: Board) -> List<Diamond> {
+  claim every picture: Board {
+    if is_possible(picture, affected, board) {
+      every diamond in result { picture.has(diamond) }
+    }
+  }
+
+  var choices = List<Diamond>()
+  for tally in affected {
+    invariant every picture: Board {
+      if is_possible(picture, affected, board) {
+        every diamond in choices { picture.has(diamond) }
+      }
+    }
+
+    if tally.source is :triangle(_) and tally.verdict(board) == :lay_the_rest {
+      choices += tally.open_diamonds(board)
+    }
+  }
+
+  choices
+}
+
 fn tallies_disturbed_by(laid: Diamond, clue_tallies: [Tally], board: Board) -> List<Tally> {
+  claim every picture: Board {
+    if is_possible(picture, clue_tallies, board) {
+      every tally in result { tally.is_met_by(picture) }
+    }
+  }
+
   (upward, downward) = (laid.upward(), laid.downward())
   sides = Shade.all.filter(shade => shade != laid.shade)
   neighbors = sides.flat_map(shade => [upward.partner(shade), downward.partner(shade)])
@@ -104,4 +230,30 @@ fn tallies_disturbed_by(laid: Diamond, clue_tallies: [Tally], board: Board) -> L
     + clue_tallies.filter(tally => {
       tally.diamonds.any(diamond => diamond.covers(upward) or diamond.covers(downward))
     })
+}
+
+spec fn is_possible(picture: Board, wanted: [Tally], board: Board) -> Bool {
+  picture.is_full()
+    and board.can_become(picture)
+    and every tally in wanted { tally.is_met_by(picture) }
+}
+
+// Whether the board is as it was before, but for these new diamonds.
+spec fn is_with(board: Board, before: Board, added: [Diamond]) -> Bool {
+  identical(board.outline, before.outline)
+    and identical(board.marks, before.marks)
+    and added.all_distinct(diamond => diamond)
+    and (every diamond in added { not before.has(diamond) })
+    and every diamond: Diamond {
+      board.has(diamond) == (before.has(diamond) or added.has(diamond))
+    }
+}
+
+proof fn unchanged_boards_have_the_same_room(board: Board, before: Board) {
+  require is_with(board, before, [])
+  claim every diamond: Diamond { not board.is_open(diamond) or before.is_open(diamond) }
+
+  prove every triangle, shade in before.shades { board.shades.has(triangle) } by {
+    prove before.has(triangle.diamond(shade)) and board.has(triangle.diamond(shade))
+  }
 }
