@@ -12,15 +12,27 @@ const foresight = 6
 
 // Gives every pocket first, and then one move.
 pub fn for_board(puzzle: Puzzle, board: Board) -> List<Hint> {
-  claim every hint in result {
-    if hint is :pocket(pocket) { pocket.is_stuck(board) and pocket.is_as_told(board) }
-  }
-
+  claim every hint in result { hint.is_right(puzzle, board) }
   claim pockets.leaves_nothing_stuck(pockets_among(result), board)
 
   var hints = pockets.find(board).map(pocket => Hint.pocket(pocket))
   if next_move(puzzle, board) is some(hint) { hints.push(hint) }
   hints
+}
+
+// Only a real mistake is called one. A step comes only when there's none, and then it's new, it's
+// forced by the clues, and it agrees with the answer.
+spec fn Hint.is_right(self, puzzle: Puzzle, board: Board) -> Bool {
+  match self {
+    :pocket(pocket) => pocket.is_stuck(board) and pocket.is_as_told(board)
+    :wrong_diamond(diamond) => board.has(diamond) and not puzzle.answer.has(diamond)
+    :wrong_mark(diamond) => board.marks.has(diamond) and puzzle.answer.has(diamond)
+    :step(step) => step.is_news(board)
+      and step.is_forced(puzzle.clues, board)
+      and if puzzle.is_fair() and identical(puzzle.answer.outline, board.outline) {
+        board.can_become(puzzle.answer) and step.agrees_with(puzzle.answer)
+      }
+  }
 }
 
 spec fn pockets_among(hints: [Hint]) -> [Pocket] {
@@ -29,6 +41,8 @@ spec fn pockets_among(hints: [Hint]) -> [Pocket] {
 
 // Reasoning from a mistake would lead the player further astray, so mistakes come first.
 fn next_move(puzzle: Puzzle, board: Board) -> Hint? {
+  claim if result is some(hint) { hint is not :pocket(_) and hint.is_right(puzzle, board) }
+
   if board.diamonds().first_where(laid => not puzzle.answer.has(laid)) is some(wrong) {
     return :wrong_diamond(wrong)
   }

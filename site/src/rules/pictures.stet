@@ -9,6 +9,8 @@ const stirs_per_triangle = 12
 
 // Stirring can't change how deep the rim of an eye lies, so each draft starts from a new pairing.
 pub fn invent(blank: Board, edit rng: Rng) -> Board {
+  claim identical(result.outline, blank.outline)
+
   pictures = List.filled_by(drafts, _ => stirred(filled(blank, edit rng), edit rng))
   pictures.max_by(cube_count) else panic("there's always a draft")
 }

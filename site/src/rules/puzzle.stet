@@ -1,32 +1,47 @@
 // Makes puzzles. The maker plays each one itself, and adds a clue whenever it's stuck. Every step
 // that it takes is forced, so a puzzle has one answer, and needs no guessing.
 import random { Rng }
-import ./board { Board }
-import ./clues { Clues, Line, lines_through }
-import ./depth
-import ./grid { Corner }
+import ./board { Board, only_open_pairings_get_laid }
+import ./clues { Clues, Line, lights_in, lines_through }
+import ./depth { includes, is_rim, is_survey }
+import ./grid { Corner, Diamond }
 import ./logic
 import ./masks { Mask }
 import ./pictures
 import ./plane { position }
 import ./tallies { Tally }
 
+part proofs/puzzle
+
 pub data Puzzle { clues: Clues, answer: Board }
 
 // The same mask and number always give the same puzzle.
 pub fn Puzzle.new(mask: Mask, number: Int) -> Puzzle {
+  claim result.is_fair()
+
   var rng = random.stream(number, Int(mask)), board = mask.blank_board()
   answer = pictures.invent(board, edit rng)
   var puzzle = Puzzle { clues: Clues(answer), answer }
   lines = shuffled_lines(board, edit rng)
-  for line in lines[..mask.counts] { puzzle.show_count(line) }
+  for line in lines[..mask.counts] {
+    invariant puzzle.is_drawn_on(board)
+
+    puzzle.show_count(line)
+  }
 
   var corners = board.corners().filter(corner => not puzzle.clues.rim.has(corner))
   rng.shuffle(edit corners)
   loop {
+    invariant puzzle.is_drawn_on(board) and puzzle.forces(board)
+
     if puzzle.clues.depths.size >= mask.depths {
       logic.advance(puzzle.clues, edit board, mask.foresight)
-      if board.is_full() { return puzzle }
+      if board.is_full() {
+        puzzle.check_answer()
+        proof a_forced_picture_is_the_only_answer(puzzle, board)
+        return puzzle
+      }
+
       if lines.first_where(line => puzzle.would_help(line, board)) is some(line) {
         puzzle.show_count(line)
         continue
@@ -34,6 +49,69 @@ pub fn Puzzle.new(mask: Mask, number: Int) -> Puzzle {
     }
 
     puzzle.show_best_depth(corners, board)
+  }
+}
+
+// The answer meets the clues, and no other picture does.
+pub spec fn Puzzle.is_fair(self) -> Bool {
+  is_rim(@clues.rim, @answer) and @has_measured_answer() and every picture: Board {
+    if identical(picture.outline, @answer.outline) and @clues.allow(picture) { @is_answer(picture) }
+  }
+}
+
+spec fn Puzzle.has_measured_answer(self) -> Bool {
+  any depths: Map<Corner, Int> {
+    is_survey(depths, @answer, @clues.rim) and @clues.are_met_by(@answer, depths)
+  }
+}
+
+spec fn Puzzle.is_answer(self, board: Board) -> Bool {
+  every diamond: Diamond { board.has(diamond) == @answer.has(diamond) }
+}
+
+// The proofs start from one picture whose depths fit. A mask that can't be filled, or that has a
+// lopsided hole, has none.
+fn Puzzle.check_answer(self) {
+  proved require @clues.has_counts_of(@answer)
+  claim @has_measured_answer()
+
+  depths = depth.survey(@answer, @clues.rim)
+  has_each_depth = @clues.depths.all((corner, wanted) => depths.get(corner) == wanted)
+  if not (@answer.is_full() and has_each_depth and depth.are_consistent(depths, @answer)) {
+    panic("a puzzle's answer meets its own clues")
+  }
+}
+
+// However a player fills the mask, and whatever pencil marks are left on it, the answer wins and
+// nothing else does.
+pub proof fn just_the_answer_wins(puzzle: Puzzle, board: Board) {
+  require puzzle.is_fair() and identical(board.outline, puzzle.answer.outline)
+  claim if puzzle.clues.are_solved_by(board) returns is_won { is_won == puzzle.is_answer(board) }
+
+  if puzzle.is_answer(board) { the_answer_fills_the_board(puzzle, board) }
+  prove every depths: Map<Corner, Int> {
+    if board.is_full() and is_survey(depths, board, puzzle.clues.rim) {
+      puzzle.is_answer(board)
+        == (puzzle.clues.has_counts_of(board) and includes(depths, puzzle.clues.depths))
+    }
+  } by {
+    clues_tell_the_answer(puzzle, board, depths)
+  }
+}
+
+// The depths that are measured on any full board of a puzzle fit every edge.
+pub proof fn measured_depths_fit(puzzle: Puzzle, board: Board, depths: Map<Corner, Int>) {
+  require puzzle.is_fair() and identical(board.outline, puzzle.answer.outline)
+  require board.is_full() and is_survey(depths, board, puzzle.clues.rim)
+  claim depth.fit_every_edge(depths, board)
+
+  prove every first: Map<Corner, Int> {
+    if is_survey(first, puzzle.answer, puzzle.clues.rim)
+        and puzzle.clues.are_met_by(puzzle.answer, first) {
+      depth.fit_every_edge(depths, board)
+    }
+  } by {
+    depth.every_filling_has_consistent_depths(puzzle.clues.rim, puzzle.answer, first, board, depths)
   }
 }
 
@@ -45,6 +123,9 @@ fn shuffled_lines(board: Board, edit rng: Rng) -> List<Line> {
 }
 
 fn Puzzle.show_count(edit self, line: Line) {
+  proved require @clues.has_counts_of(@answer)
+  claim @clues.has_counts_of(@answer) and @adds_clues_to(old self)
+
   @clues.light_counts[line] = line.light_count(@answer)
 }
 
@@ -55,6 +136,8 @@ fn Puzzle.would_help(self, line: Line, board: Board) -> Bool {
 // Shows the depth that settles the most pairings at once. Neighbors would mostly repeat each other,
 // so they come last.
 fn Puzzle.show_best_depth(edit self, corners: [Corner], board: Board) {
+  claim identical(@clues.light_counts, old @clues.light_counts) and @adds_clues_to(old self)
+
   depths = depth.of_picture(@answer)
   known = tallies.known_depths(@clues, board)
   best = corners.filter(corner => not known.has(corner)).max_by(corner => {
