@@ -1,5 +1,6 @@
 import test_tabs { css }
 import ./player { Player, inside }
+import ./reader { ring_type, small_type, tag_type }
 import ./rules/plane
 import ./rules/samples { corner_at, dark, down, light, middle, up }
 
@@ -88,13 +89,13 @@ test "a depth's ring turns red when it's wrong, and fades when it's right" {
 test "the canvas shows each clue's own number, whatever has been laid" {
   player = Player()
   player.tap([light(3, 3)])
+  player.look_closely()
   for (rim, wanted) in [(middle(1, 1), 1), (light(1, 3), 2), (light(2, 4), 0)] {
-    tag = player.pixel(plane.middle(rim) - Point { x: 0.58 })
-    expect player.small_digit_at(tag, 15) == wanted
+    expect player.digit_at(plane.middle(rim) - Point { x: 0.58 }, tag_type) == wanted
   }
 
-  expect player.small_digit_at(player.pixel(plane.position(corner_at(3, 1))), 13) == 0
+  expect player.digit_at(plane.position(corner_at(3, 1)), ring_type) == 0
   for (column, depth) in [(2, 2), (3, 1), (4, 0)] {
-    expect player.small_digit_at(player.pixel(plane.position(corner_at(column, 0))), 9) == depth
+    expect player.digit_at(plane.position(corner_at(column, 0)), small_type) == depth
   }
 }

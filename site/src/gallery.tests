@@ -1,14 +1,16 @@
 import test_tabs { css, wait }
 import ./player { Player }
+import ./reader { digit_at, ring_type }
 import ./rules/grid { Shade }
+import ./rules/masks { Mask }
 import ./rules/puzzle { Puzzle }
 
 with test_tabs
 
 const pebble = Puzzle(:pebble, 1)
 
-fn lifted() -> Player {
-  player = Player.near_end(:pebble, 0)
+fn lifted(mask: Mask = :pebble) -> Player {
+  player = Player.near_end(mask, 0)
   player.tab.set_reduced_motion(true)
   player.tab.reload()
   wait(200ms)
@@ -21,9 +23,9 @@ fn canvas_size(player: Player) -> Point {
 }
 
 // Where a point of the flat picture is drawn while the relief is face on.
-fn face_on(point: Point, size: Point) -> Point {
-  flat = Layout(pebble.answer, size)
-  shown = Sculpture(Relief(pebble.answer, flat.mask_center), colors.material_of(:pebble))
+fn face_on(point: Point, size: Point, picture: Board = pebble.answer) -> Point {
+  flat = Layout(picture, size)
+  shown = Sculpture(Relief(picture, flat.mask_center), colors.material_of(:pebble))
   shown.layout(flat, Pose { lift: 1.0 }).pixel(point - flat.mask_center)
 }
 
@@ -111,11 +113,19 @@ test "a tilted relief differs from the rigid solid only while the lamp is below"
   expect (brightness(player, :light) != as_it_looks) == differs
 }
 
-test "a depth clue reads the same whether the relief bulges or is hollow" {
-  player = lifted()
+test "each depth clue reads the same whether the relief bulges or is hollow" {
+  set_time_limit(120s)
+  mask = each(Mask.pebble, Mask.sun)
+  puzzle = Puzzle(mask, 1)
+  player = lifted(mask: mask)
   player.tab.click("Show the depth clues")
   player.tab.type("Lamp", each("0", "180"))
   wait(2s)
-  clue = face_on(plane.position(Corner { column: 3, row: 1 }), canvas_size(player))
-  expect player.small_digit_at(clue, 11) == 0
+  player.look_closely()
+  size = canvas_size(player)
+  for corner, wanted in puzzle.clues.depths {
+    center = face_on(plane.position(corner), size, picture: puzzle.answer)
+    beside = face_on(plane.position(corner) + Point { x: ring_type }, size, picture: puzzle.answer)
+    expect digit_at(player.tab, center, center.distance_to(beside)) == wanted
+  }
 }

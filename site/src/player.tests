@@ -1,6 +1,7 @@
 // Plays the page as a person would, for the page tests.
 import json
 import test_tabs { BrowserTab, css, open_blank_tab, open_tab, wait }
+import ./reader
 import ./rules/progress { Progress, Work }
 import ./rules/puzzle { Puzzle }
 import ./paint/layout { Layout }
@@ -45,24 +46,16 @@ pub fn Player.color_at(self, point: Point) -> Int {
   (color.r << 16) | (color.g << 8) | color.b
 }
 
-// Reads a 0, a 1 or a 2 off the canvas, by how many strokes lie on the way down through its middle.
-pub fn Player.small_digit_at(self, pixel: Point, reach: Int) -> Int? {
-  levels = List.filled_by(2 * reach + 1, at => {
-    @tab.color_at(css("canvas"), pixel.x, pixel.y + F64(at - reach)).g
-  })
+// The digit at a point of the flat board, whose type has that size in the grid's units.
+pub fn Player.digit_at(self, point: Point, size: F64) -> Int? {
+  center = @pixel(point)
+  reader.digit_at(@tab, center, @pixel(point + Point { x: size }).distance_to(center))
+}
 
-  is_inked = levels.map(level => (level - levels[0]).abs() > 70)
-  var strokes = 0
-  for at in 1..is_inked.size {
-    if is_inked[at] and not is_inked[at - 1] { strokes += 1 }
-  }
-
-  match strokes {
-    1 => 1
-    2 => 0
-    3 => 2
-    else => none
-  }
+// Makes the window large and sharp, so that even the rim's digits can be read.
+pub fn Player.look_closely(self) {
+  @tab.resize(2000, 1600, pixel_ratio: 3.0)
+  wait(200ms)
 }
 
 pub fn Player.status(self) -> Text { @tab.texts(css(".controls [role=status]")).join("") }
@@ -72,7 +65,10 @@ pub fn inside(triangle: Triangle) -> Point { plane.center(triangle.corners()) }
 
 // Opens a mask's first puzzle with all but `left` of its diamonds in place.
 pub fn Player.near_end(mask: Mask, left: Int) -> Player {
-  work = Work { diamonds: Puzzle(mask, 1).answer.diamonds()[left..] }
+  Player.resuming(mask, Work { diamonds: Puzzle(mask, 1).answer.diamonds()[left..] })
+}
+
+pub fn Player.resuming(mask: Mask, work: Work) -> Player {
   tab = open_blank_tab()
   progress = Progress { works: Map.of_pairs([(mask, work)]), last_mask: mask }
   tab.store(:local, "progress", json.encode(progress))

@@ -1,0 +1,65 @@
+import test_tabs
+import ../player { Player }
+import ../reader { ring_type, small_type, tag_type }
+import ../rules/logic
+import ../rules/masks { Mask }
+import ../rules/pictures
+import ../rules/progress { Work }
+import ../rules/puzzle { Puzzle }
+
+with test_tabs
+
+// Half of some other picture is laid, so that what's measured differs from what's asked for.
+test "every count, ringed depth and rim depth of each mask is drawn as its own number" {
+  set_time_limit(5m)
+  mask = Mask.all[each(0..Mask.all.size)]
+  clues = Puzzle(mask, 4).clues
+  wrong = pictures.portrait(mask.blank_board()).diamonds()
+  player = Player.resuming(mask, Work { number: 4, diamonds: wrong[..wrong.size / 2] })
+  player.look_closely()
+  hung = tags.hang(clues, mask.blank_board())
+  expect Map.of(hung, tag => (tag.line, player.digit_at(tag.center, tag_type) else -1))
+    == clues.light_counts
+  for corner, wanted in clues.depths {
+    expect player.digit_at(position(corner), ring_type) == wanted
+  }
+
+  for corner, wanted in clues.rim {
+    expect player.digit_at(position(corner), small_type) == wanted
+  }
+}
+
+test "asking for every depth numbers each inner corner as the picture has it" {
+  set_time_limit(120s)
+  puzzle = Puzzle(:cat, 1)
+  player = Player.resuming(:cat, Work { diamonds: puzzle.answer.diamonds()[1..] })
+  player.look_closely()
+  player.tab.click("Show every depth")
+  for corner, wanted in depth.of_picture(puzzle.answer) {
+    if puzzle.clues.rim.has(corner) or puzzle.clues.depths.has(corner) { continue }
+    expect player.digit_at(position(corner), small_type) == wanted
+  }
+}
+
+test "a hint about a run rings the depth at each of its ends" {
+  set_time_limit(120s)
+  puzzle = Puzzle(:sun, 1)
+  depths = depth.of_picture(puzzle.answer)
+  var board = Mask.sun.blank_board()
+  loop {
+    step =
+      logic.next_step(puzzle.clues, board, Mask.sun.foresight) else panic("no hint is about a run")
+    if step.reason().source is :run(run) and depths[run.from] != depths[run.to] {
+      player = Player.resuming(:sun, Work { diamonds: board.diamonds(), marks: board.marks.keys() })
+      player.look_closely()
+      player.tab.click("Hint")
+      for end in [run.from, run.to] {
+        expect player.digit_at(position(end), ring_type) == depths[end]
+      }
+
+      return
+    }
+
+    step.apply(edit board)
+  }
+}
