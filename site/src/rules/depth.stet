@@ -160,7 +160,15 @@ spec fn is_left_or_slanting_right(from: Corner, to: Corner) -> Bool {
 }
 
 spec fn is_in_both_halves(diamond: Diamond, corner: Corner) -> Bool {
-  diamond.upward().corners().has(corner) and diamond.downward().corners().has(corner)
+  is_corner_of(diamond.upward(), corner) and is_corner_of(diamond.downward(), corner)
+}
+
+// See the drawing in grid.stet: both of a cell's triangles have A and C, and one has D or B.
+spec fn is_corner_of(triangle: Triangle, corner: Corner) -> Bool {
+  (columns, rows) = (corner.column - triangle.column, corner.row - triangle.row)
+  0 <= columns <= 1
+    and 0 <= rows <= 1
+    and if triangle.pointing == :up { columns <= rows } else { rows <= columns }
 }
 
 // Whether these are the depths that the outline alone gives, starting from one corner.
