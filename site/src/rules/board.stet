@@ -12,6 +12,9 @@ pub type Board {
   claim every triangle, _ in @shades { @outline.has(triangle) }
   claim every triangle, shade in @shades { @shades.get(triangle.partner(shade)) == shade }
   claim every mark in @marks { @shades.get(mark.upward()) != mark.shade }
+  claim every mark in @marks {
+    @outline.has(mark.upward()) and @outline.has(mark.downward())
+  }
 
 pub fn Board.new(take outline: Set<Triangle>) -> Board {
   proved require every triangle in outline { triangle.is_drawable() }

@@ -1,6 +1,6 @@
 // What's kept between visits.
 import json { Json }
-import ./board { Board }
+import ./board { Board, only_open_pairings_get_laid }
 import ./grid { Diamond }
 import ./masks { Mask }
 
@@ -20,6 +20,12 @@ pub Progress is Json
 pub fn Progress.work_on(self, mask: Mask) -> Work { @works.get(mask) else Work {} }
 
 pub fn Progress.keep(edit self, mask: Mask, number: Int, board: Board, is_solved: Bool) {
+  claim @work_on(mask).number == number and @work_on(mask).records(board)
+  claim @work_on(mask).is_won == (is_solved or (old self).work_on(mask).is_won)
+  claim every other: Mask {
+    other == mask or @works.get(other) == (old @works).get(other)
+  }
+
   is_won = is_solved or @work_on(mask).is_won
   @works[mask] = Work { number, diamonds: board.diamonds(), marks: board.marks.keys(), is_won }
   @last_mask = mask
@@ -28,9 +34,47 @@ pub fn Progress.keep(edit self, mask: Mask, number: Int, board: Board, is_solved
 // The moves are made again, so even a save that was edited by hand can't break the board's rules.
 // The marks go first, since a diamond may since have covered them.
 pub fn Work.board(self, mask: Mask) -> Board {
+  // What was kept comes back, with every diamond and every pencil mark.
+  claim every kept: Board {
+    if identical(kept.outline, result.outline) and @records(kept) { @records(result) }
+  }
+
   var board = mask.blank_board()
-  for mark in @marks { board.mark(mark) }
-  for diamond in @diamonds { board.lay(diamond) }
+  spec outline = board.outline
+  for at, mark in @marks {
+    invariant identical(board.outline, outline) and board.shades.is_empty()
+    invariant every other: Diamond {
+      board.marks.has(other) == (@marks[..at].has(other) and board.fits(other))
+    }
+
+    board.mark(mark)
+  }
+
+  spec marks = board.marks
+  for at, diamond in @diamonds {
+    invariant identical(board.outline, outline) and identical(board.marks, marks)
+    invariant every kept: Board {
+      if identical(kept.outline, outline) and @records(kept) {
+        every other: Diamond { board.has(other) == @diamonds[..at].has(other) }
+      }
+    }
+
+    prove every kept: Board {
+      if identical(kept.outline, outline) and @records(kept) {
+        board.has(diamond) or board.is_open(diamond)
+      }
+    } by {
+      only_open_pairings_get_laid(board, kept, diamond)
+    }
+
+    board.lay(diamond)
+  }
 
   board
+}
+
+spec fn Work.records(self, board: Board) -> Bool {
+  every diamond: Diamond {
+    @diamonds.has(diamond) == board.has(diamond) and @marks.has(diamond) == board.marks.has(diamond)
+  }
 }

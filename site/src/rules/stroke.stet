@@ -86,6 +86,16 @@ pub fn toggle(edit board: Board, tool: Tool, diamond: Diamond) {
 
   claim if old board.marks.has(diamond) { not board.has(diamond) }
 
+  // It does put its tool's work on an open pairing, and does take that off again.
+  claim if tool == :diamond {
+    board.has(diamond) == old board.is_open(diamond) and identical(board.marks, old board.marks)
+  }
+
+  claim if tool == :pencil {
+    board.marks.has(diamond) == old board.is_open(diamond)
+      and identical(board.shades, old board.shades)
+  }
+
   match tool {
     :diamond => if board.has(diamond) { board.lift(diamond) } else { board.lay(diamond) }
     :pencil => if board.marks.has(diamond) { board.unmark(diamond) } else { board.mark(diamond) }
