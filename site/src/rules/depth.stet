@@ -261,10 +261,8 @@ pub proof fn measured_depths_last(
     }
   } by {
     if later.has(diamond) { only_open_pairings_get_laid(board, later, diamond) }
-    prove fit_edge(depths, later, diamond)
   }
 
-  prove every corner, _ in measured { depths.has(corner) }
   prove every corner, depth in measured { depth == (depths.get(corner) else 0) } by {
     a_survey_finds(measured, board, known, at => depths.get(at) else 0, corner)
   }

@@ -4,6 +4,8 @@ import ./clues { Clues }
 import ./grid { Diamond, Shade, Triangle }
 import ./tallies { Tally }
 
+part proofs/logic
+
 pub type Step =
   | lay(tally: Tally, diamonds: List<Diamond>)
   | forbid(tally: Tally, diamonds: List<Diamond>)
@@ -93,14 +95,7 @@ pub fn advance(clues: Clues, edit board: Board, foresight: Int) {
     if (old board).can_become(answer) and clues.allow(answer) { board.can_become(answer) }
   }
 
-  while next_step(clues, board, foresight) is some(step) {
-    invariant identical(board.outline, old board.outline)
-    invariant every answer: Board {
-      if (old board).can_become(answer) and clues.allow(answer) { board.can_become(answer) }
-    }
-
-    step.apply(edit board)
-  }
+  while next_step(clues, board, foresight) is some(step) { step.apply(edit board) }
 }
 
 pub fn step_from(tally: Tally, board: Board) -> Step? {
@@ -129,8 +124,6 @@ fn shortest_dead_end(clue_tallies: [Tally], take board: Board, foresight: Int) -
 
     proof unchanged_boards_have_the_same_room(board, old board)
     for tried in board.open_diamonds() {
-      invariant is_with(board, old board, [])
-
       (chain, broken) = follow(tried, clue_tallies, edit board, rounds)
       if broken is some(tally) { return :rule_out(tried, chain[1..], tally) }
       for at, diamond in chain {
@@ -202,12 +195,6 @@ fn last_choices(affected: [Tally], board: Board) -> List<Diamond> {
 
   var choices = List<Diamond>()
   for tally in affected {
-    invariant every picture: Board {
-      if is_possible(picture, affected, board) {
-        every diamond in choices { picture.has(diamond) }
-      }
-    }
-
     if tally.source is :triangle(_) and tally.verdict(board) == :lay_the_rest {
       choices += tally.open_diamonds(board)
     }
@@ -230,30 +217,4 @@ fn tallies_disturbed_by(laid: Diamond, clue_tallies: [Tally], board: Board) -> L
     + clue_tallies.filter(tally => {
       tally.diamonds.any(diamond => diamond.covers(upward) or diamond.covers(downward))
     })
-}
-
-spec fn is_possible(picture: Board, wanted: [Tally], board: Board) -> Bool {
-  picture.is_full()
-    and board.can_become(picture)
-    and every tally in wanted { tally.is_met_by(picture) }
-}
-
-// Whether the board is as it was before, but for these new diamonds.
-spec fn is_with(board: Board, before: Board, added: [Diamond]) -> Bool {
-  identical(board.outline, before.outline)
-    and identical(board.marks, before.marks)
-    and added.all_distinct(diamond => diamond)
-    and (every diamond in added { not before.has(diamond) })
-    and every diamond: Diamond {
-      board.has(diamond) == (before.has(diamond) or added.has(diamond))
-    }
-}
-
-proof fn unchanged_boards_have_the_same_room(board: Board, before: Board) {
-  require is_with(board, before, [])
-  claim every diamond: Diamond { not board.is_open(diamond) or before.is_open(diamond) }
-
-  prove every triangle, shade in before.shades { board.shades.has(triangle) } by {
-    prove before.has(triangle.diamond(shade)) and board.has(triangle.diamond(shade))
-  }
 }

@@ -2,6 +2,8 @@
 import ./board { Board }
 import ./grid { Diamond, Shade, Triangle }
 
+part proofs/pairing
+
 // Gives the shade of each triangle that found a partner. The order of the upward triangles in
 // `order` decides which of the largest pairings this is.
 pub fn largest(board: Board, order: [Triangle]) -> Map<Triangle, Shade> {
@@ -11,6 +13,8 @@ pub fn largest(board: Board, order: [Triangle]) -> Map<Triangle, Shade> {
   }
 
   var paired = Map<Triangle, Shade>()
+
+  // These are the downward triangles that a failed search has asked. No later search can free one.
   spec var scarce = SpecSet<Triangle>()
   for at, triangle in order {
     invariant is_pairing(board, paired) and are_used_up(board, paired, scarce)
@@ -97,6 +101,7 @@ fn find_partner(
     other.pointing == :up or paired.get(other) == (old paired).get(other)
   }
 
+  // A search that strays among the scarce triangles fails, so they keep their partners.
   claim if is_confined(board, triangle, scarce) { not result }
   claim every other in scarce.keys() { paired.get(other) == (old paired).get(other) }
 
@@ -111,10 +116,16 @@ fn find_partner(
       (old asked).has(other) or is_held_fast(board, paired, other, asked)
     }
 
+    spec before = asked
     neighbor = triangle.partner(shade)
     if not board.is_open(triangle.diamond(shade)) or not asked.add(neighbor) { continue }
     rival = paired.get(neighbor).map(taken => neighbor.partner(taken))
     if rival is some(other) and not find_partner(board, other, edit paired, edit asked, scarce) {
+      prove is_held_fast(board, paired, neighbor, asked)
+      prove every held in before {
+        (old asked).has(held) or is_held_fast(board, paired, held, asked)
+      }
+
       continue
     }
 
@@ -168,30 +179,4 @@ pub spec fn is_in_demand(
     } else {
       not scarce.has(mate(paired, triangle))
     }
-}
-
-spec fn is_confined(board: Board, triangle: Triangle, partners: SpecSet<Triangle>) -> Bool {
-  every shade: Shade {
-    not board.is_open(triangle.diamond(shade)) or partners.has(triangle.partner(shade))
-  }
-}
-
-spec fn are_used_up(board: Board, paired: Map<Triangle, Shade>, scarce: SpecSet<Triangle>) -> Bool {
-  every triangle in scarce.keys() {
-    triangle.pointing == :down
-      and paired.has(triangle)
-      and is_confined(board, mate(paired, triangle), scarce)
-  }
-}
-
-spec fn is_held_fast(
-  board: Board,
-  paired: Map<Triangle, Shade>,
-  triangle: Triangle,
-  asked: Set<Triangle>,
-) -> Bool {
-  holder = mate(paired, triangle)
-  triangle.pointing == :down and paired.has(triangle) and every shade: Shade {
-    not board.is_open(holder.diamond(shade)) or asked.has(holder.partner(shade))
-  }
 }

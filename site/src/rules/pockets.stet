@@ -18,17 +18,12 @@ pub fn find(board: Board) -> List<Pocket> {
   bare = board.outline.keys().filter(triangle => board.is_bare(triangle))
   paired = pairing.largest(board, bare)
   var pockets = List<Pocket>()
-  for at, triangle in bare {
+  for triangle in bare {
     invariant every pocket in pockets { pocket.is_closed(board, paired) }
-    invariant every done in bare[..at] { paired.has(done) or is_crowded(pockets, done) }
 
     if not paired.has(triangle) {
-      merge(
-        edit pockets,
-        pocket_around(triangle, board, paired),
-        proof_only(board),
-        proof_only(paired),
-      )
+      found = pocket_around(triangle, board, paired)
+      merge(edit pockets, found, proof_only(board), proof_only(paired))
     }
   }
 
@@ -55,14 +50,17 @@ fn Pocket.confines(self, board: Board, triangle: Triangle) -> Bool {
 
 // A hint says which way the crowd points, and how many partners it can reach.
 pub spec fn Pocket.is_as_told(self, board: Board) -> Bool {
-  (every a in @crowd {
-    every b in @crowd { a.pointing == b.pointing }
-  })
-    and every partner in @partners {
-      any shade: Shade {
-        board.is_open(partner.diamond(shade)) and @crowd.has(partner.partner(shade))
-      }
+  @points_one_way() and every partner in @partners {
+    any shade: Shade {
+      board.is_open(partner.diamond(shade)) and @crowd.has(partner.partner(shade))
     }
+  }
+}
+
+spec fn Pocket.points_one_way(self) -> Bool {
+  every a in @crowd {
+    every b in @crowd { a.pointing == b.pointing }
+  }
 }
 
 // All the bare triangles outside these pockets' crowds can be paired at once, with no help from the
@@ -105,7 +103,7 @@ pub proof fn a_pocket_is_a_dead_end(pocket: Pocket, board: Board, later: Board) 
 }
 
 // No pocket is missed. Take any pocket at all: the part of it that's shown is short of at least as
-// many partners as the whole is. So one with no smaller pocket inside it is shown in full.
+// many partners as the whole is.
 pub proof fn every_pocket_is_shown(pocket: Pocket, board: Board, shown: [Pocket]) {
   require pocket.is_stuck(board) and leaves_nothing_stuck(shown, board)
   claim pocket.crowd.keys().count(triangle => is_crowded(shown, triangle))

@@ -4,6 +4,8 @@ import ./clues { Clues, Line, lights_in }
 import ./depth { fit_every_edge, includes }
 import ./grid { Corner, Diamond, Shade, Triangle }
 
+part proofs/tallies
+
 // A straight stretch of the grid between two corners whose depths are known. It runs the deeper
 // way.
 pub data Run { from: Corner, from_depth: Int, to: Corner, to_depth: Int }
@@ -114,14 +116,7 @@ pub fn known_depths(clues: Clues, board: Board) -> Map<Corner, Int> {
     depth.measured_depths_last(known, board, clues.rim, answer, depths)
   }
 
-  spec measured = known
-  for corner, wanted in clues.depths {
-    invariant every other, value in known {
-      measured.get(other) == value or clues.depths.get(other) == value
-    }
-
-    known[corner] = wanted
-  }
+  for corner, wanted in clues.depths { known[corner] = wanted }
 
   known
 }
@@ -151,25 +146,6 @@ pub fn of_depth(board: Board, corner: Corner, wanted: Int, known: Map<Corner, In
   tallies.sorted_by(tally => tally.diamonds.size)
 }
 
-spec fn Tally.is_true_run(
-  self,
-  board: Board,
-  corner: Corner,
-  wanted: Int,
-  known: Map<Corner, Int>,
-) -> Bool {
-  every picture: Board {
-    every depths: Map<Corner, Int> {
-      if identical(picture.outline, board.outline)
-          and fit_every_edge(depths, picture)
-          and includes(depths, known)
-          and depths.get(corner) == wanted {
-        @is_met_by(picture)
-      }
-    }
-  }
-}
-
 // Each diamond that lies across a run leaves its far end three steps nearer.
 fn of_run(run: Run, take diamonds: List<Diamond>) -> Tally {
   claim every picture: Board {
@@ -178,10 +154,6 @@ fn of_run(run: Run, take diamonds: List<Diamond>) -> Tally {
 
   shortfall = run.from_depth + diamonds.size * depth.along_edge - run.to_depth
   Tally { source: :run(run), diamonds, wanted: shortfall / (depth.along_edge - depth.across_face) }
-}
-
-spec fn descent(seams: [Diamond], picture: Board) -> Int {
-  seams.size - 3 * seams.count(diamond => picture.has(diamond))
 }
 
 type Way = deeper | nearer
@@ -209,24 +181,5 @@ fn walk(
     passed.push(next)
     at = if way == :deeper { next.seam().to } else { next.seam().from }
     if known.has(at) { found.push((at, passed)) }
-  }
-}
-
-// However the board is filled, these seams make up the difference in depth between the two corners.
-spec fn leads(seams: [Diamond], way: Way, start: Corner, end: Corner, board: Board) -> Bool {
-  every picture: Board {
-    every depths: Map<Corner, Int> {
-      if identical(picture.outline, board.outline)
-          and fit_every_edge(depths, picture)
-          and depths.has(start) {
-        depths.has(end)
-          and descent(seams, picture)
-            == if way == :deeper {
-              depths[end] - depths[start]
-            } else {
-              depths[start] - depths[end]
-            }
-      }
-    }
   }
 }

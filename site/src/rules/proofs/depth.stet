@@ -127,6 +127,8 @@ proof fn sinking_along(first: Board, second: Board, diamond: Diamond) {
     == 3 * (laid(first, diamond) - laid(second, diamond))
 
   if diamond.shade != :dark { darks_balance(first, second, diamond.column, diamond.row) }
+
+  // A light seam is the third side of its upward triangle, which both fillings cover once.
   if diamond.shade == :light {
     covered_once(first, diamond.upward())
     covered_once(second, diamond.upward())

@@ -4,9 +4,7 @@ part of pockets
 spec fn Pocket.is_closed(self, board: Board, paired: Map<Triangle, Shade>) -> Bool {
   (every triangle in @crowd { @confines(board, triangle) })
     and (every partner in @partners { paired.has(partner) and @crowd.has(mate(paired, partner)) })
-    and (every a in @crowd {
-      every b in @crowd { a.pointing == b.pointing }
-    })
+    and @points_one_way()
     and any triangle in @crowd { not paired.has(triangle) }
 }
 

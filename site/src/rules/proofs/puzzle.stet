@@ -39,8 +39,6 @@ proof fn a_forced_picture_is_the_only_answer(puzzle: Puzzle, board: Board) {
   } by {
     if picture.has(diamond) { only_open_pairings_get_laid(board, picture, diamond) }
   }
-
-  prove puzzle.clues.allow(puzzle.answer)
 }
 
 proof fn the_answer_fills_the_board(puzzle: Puzzle, board: Board) {
@@ -75,7 +73,5 @@ proof fn clues_tell_the_answer(puzzle: Puzzle, board: Board, depths: Map<Corner,
     } by {
       depth.measured_depths_last(first, puzzle.answer, puzzle.clues.rim, board, depths)
     }
-  } else {
-    prove not puzzle.clues.are_met_by(board, depths)
   }
 }
