@@ -18,6 +18,13 @@ test "the primer's cube is 0 at its peak, and 1 and 2 in turn round its edge" {
   expect Player().tab.texts(css(".compass text")).sorted() == ["0", "1", "1", "1", "2", "2", "2"]
 }
 
+// depth.stet proves these two sentences, so if they're reworded, see that its claim still agrees.
+test "the primer states the convention that's proved" {
+  tab = open_tab("/")
+  expect tab.has_text(css("aside"), "a step left, up-right or down-right goes 1 deeper")
+  expect tab.has_text(css("aside"), "The same step across a diamond's middle comes 2 nearer.")
+}
+
 test "hints alone finish a mask" {
   set_time_limit(120s)
   player = Player()
