@@ -30,40 +30,66 @@ and leaves the flip to your eyes.
 
 ## The rules that it keeps
 
-These are proved, for calls that return:
+### Proved
 
-- No triangle is ever in two diamonds, and no diamond crosses the outline. On a board that counts as
-  solved, every triangle is in exactly one.
-- Two diamonds have the same shade exactly when they lie in the same direction.
-- No diamond lies on a pairing that a pencil mark forbids. Toggling one pairing changes no other.
-  Which pairing a tap or a drag is meant for is only tested.
-- A pocket in a hint is a true dead end. The board can't be filled unless a diamond is lifted or a
-  mark is overruled.
-- The steps of depth round any covered triangle add up to zero.
-- A board counts as solved only if each count and depth, as measured, equals its clue. The counting
-  and the measuring are only tested, and so is accepting a right answer.
+These hold for calls that return. That a call ends, and doesn't panic, is only tested.
 
-These are only tested:
+- **Diamonds.** No triangle is ever in two, and none crosses the outline or lies on a pairing that a
+  pencil mark forbids. On a solved board, every triangle is in exactly one. Two diamonds have the
+  same shade exactly when they lie in the same direction.
+- **Moves.** Toggling a pairing puts a diamond or a mark on it if it's open, or takes that off, and
+  changes no other.
+- **Counts.** A line's count is the number of light diamonds in it. It's judged broken only if no
+  more diamonds can mend it, and settled only if none can spoil it.
+- **Depths.** However a puzzle's mask is filled, the depths that are measured from the rim follow
+  the convention above along every edge and across every diamond, even round the eyes. A depth
+  that's measured part way stays right if the board is then filled with nothing lifted and no mark
+  overruled. On a board that can't be filled like that, the depths may disagree.
+- **One answer.** Just one picture meets a puzzle's clues, for every mask and number. A board counts
+  as solved exactly when it has that picture's diamonds.
+- **Pockets.** Each one in a hint is a true dead end: its triangles point one way, and outnumber the
+  neighbors that they can reach. None is missed, since all the bare triangles outside those pockets
+  can be paired off at once. So if hints show no pocket, the board can be filled.
+- **Hints.** A diamond or a mark is called a mistake only if it goes against the answer. A step is
+  offered only when there's no mistake. It's about open pairings, and the clues force it.
+- **Saving.** Keeping a board and rebuilding it gives the same diamonds and marks. Keeping one mask's
+  work changes no other's, and never takes away a win.
 
-- No dead end is missed. On a small board, there's a pocket exactly when a plain search can't fill it.
-- Every route to a corner gives it the same depth, even round the eyes, by the convention above.
-- A puzzle has one answer, and hints lead to it with no guessing. That's tried on the first few
-  puzzles of each mask.
+### Checked each time a puzzle is made
+
+The maker panics unless its picture fills the mask, has depths that fit every edge, and meets its
+depth clues. The proofs about depths and the one answer start from that picture. A new mask whose
+hole has more triangles pointing one way would fail here.
+
+### Only tested
+
+- Hints never run out before the mask is solved. That's tried on the first twelve puzzles of each
+  mask, and 150 of the Owl's. A hint's reason, as it's worded and drawn, is tried on examples.
+- A pocket takes in no triangle that isn't to blame, and is shown in one piece. That's compared with
+  a plain search of every group of triangles, on muddled patches of every mask.
+- A number gives the puzzle that it always has. Fifteen puzzles of each mask are pinned, and a game
+  in the first version's save format is played to its end.
+- A puzzle comes out of Wasm unchanged, and a save comes back from its JSON unchanged.
+- The grid lies on the screen as the proof of the convention takes it to.
+- Which pairing a tap or a drag is meant for.
 - The relief's faces are true squares. The lamp relights them, and flips the relief when it's low.
-- What the page draws and does: shades, marks, clues that turn red, interrupted gestures, undo,
-  keys, saving and two tabs at once. These tests read colors and small numbers back from the
-  canvas.
+- What the page draws and does: shades, marks, each pocket in turn, clues that turn red, interrupted
+  gestures, undo, keys, saving and two tabs at once. These tests read colors back from the canvas.
+- The numbers on the canvas. Every count, ringed depth and rim depth is read back on one puzzle of
+  each mask, and on a few puzzles so are the inner depths, a hint's and the relief's. The reader
+  knows single digits, and has been tried only with DejaVu Sans as the system's font.
 
 ## The code
 
-- `site/src/rules/` has no vars or views. Start with `grid` and `board`. `pockets` has the main
-  proof, `logic` deduces moves, and `puzzle` uses it to choose the clues.
+- `site/src/rules/` has no vars or views. Start with `grid` and `board`. `logic` deduces moves, and
+  `puzzle` uses it to choose the clues. The main claims are in `pockets`, `depth`, `puzzle` and
+  `hints`, and their lemmas are in `site/src/rules/proofs/`.
 - `site/src/paint/` draws on the canvas.
 - `site/src/` has the state, in `game`, and the views. `bench` is the flat board, and `gallery` is
   the relief.
 
-A save holds a puzzle's number and not its clues, so a change to the puzzle maker changes the clues
-of puzzles that are under way.
+A save holds a puzzle's number and not its clues, so a change to the puzzle maker would change the
+clues of puzzles that are under way. `site/src/rules/workshop.tests` is there to catch that.
 
 The page uses Stet's look, icons, dialog, tooltips, shortcuts and extra/undo. It leaves three parts
 that might have fitted:
