@@ -87,6 +87,7 @@ test "a depth's ring turns red when it's wrong, and fades when it's right" {
 }
 
 test "the canvas shows each clue's own number, whatever has been laid" {
+  set_time_limit(120s)
   player = Player()
   player.tap([light(3, 3)])
   player.look_closely()

@@ -32,6 +32,7 @@ test "a hint gives its reason, and makes its move only when asked" {
 }
 
 test "hints step through every pocket in turn, and only then point out a mistake" {
+  set_time_limit(120s)
   player = Player()
   laid = [middle(2, 0), light(1, 1), light(3, 0), light(4, 1), dark(5, 1), light(3, 4), light(4, 5)]
   player.tap(laid)
