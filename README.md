@@ -47,13 +47,13 @@ These hold for calls that return. That a call ends, and doesn't panic, is only t
   overruled. On a board that can't be filled like that, the depths may disagree.
 - **One answer.** Just one picture meets a puzzle's clues, for every mask and number. A board counts
   as solved exactly when it has that picture's diamonds.
-- **Pockets.** Each one in a hint is a true dead end: its triangles point one way, and outnumber the
-  neighbors that they can reach. None is missed, since all the bare triangles outside those pockets
-  can be paired off at once. So if hints show no pocket, the board can be filled.
+- **Pockets.** Each one in a hint is a true dead end, in which triangles that point one way
+  outnumber the neighbors that they can reach. None is missed, since all the bare triangles outside
+  those pockets can be paired off at once. So if hints show no pocket, the board can be filled.
 - **Hints.** A diamond or a mark is called a mistake only if it goes against the answer. A step is
   offered only when there's no mistake. It's about open pairings, and the clues force it.
-- **Saving.** Keeping a board and rebuilding it gives the same diamonds and marks. Keeping one mask's
-  work changes no other's, and never takes away a win.
+- **Saving.** Keeping a board and rebuilding it gives the same diamonds and marks. Keeping one
+  mask's work changes no other's, and never takes away a win.
 
 ### Checked each time a puzzle is made
 
@@ -63,8 +63,9 @@ hole has more triangles pointing one way would fail here.
 
 ### Only tested
 
-- Hints never run out before the mask is solved. That's tried on the first twelve puzzles of each
-  mask, and 150 of the Owl's. A hint's reason, as it's worded and drawn, is tried on examples.
+- Hints never run out before the mask is solved. The deductions are tried on the first twelve
+  puzzles of each mask and 150 of the Owl's, and hints from a muddle on the first four of each. A
+  hint's reason, as it's worded and drawn, is tried on examples.
 - A pocket takes in no triangle that isn't to blame, and is shown in one piece. That's compared with
   a plain search of every group of triangles, on muddled patches of every mask.
 - A number gives the puzzle that it always has. Fifteen puzzles of each mask are pinned, and a game
