@@ -1,5 +1,6 @@
 import test_tabs { open_blank_tab, wait }
 import ./player { Player }
+import ./rules/progress { Work }
 import ./rules/samples { dark, light, middle }
 
 with test_tabs
@@ -41,6 +42,21 @@ test "two tabs share one board, and neither can undo the other's work" {
   second.tap([dark(4, 0)])
   wait(100ms)
   expect first.progress() == "2 of 25 diamonds" and first.tab.is_disabled("Undo")
+}
+
+test "a tab that missed another's save doesn't write over it" {
+  player = Player()
+  player.miss_a_save(:pebble, Work { number: 2, diamonds: [dark(4, 0), middle(5, 5)] })
+  player.tap([light(3, 4)])
+  player.tab.reload()
+  expect player.tab.is_visible("Pebble no. 2") and player.progress() == "2 of 25 diamonds"
+}
+
+test "a missed save of another mask doesn't cost a move on this one" {
+  player = Player()
+  player.miss_a_save(:owl, Work { number: 2 })
+  player.tap([light(3, 4), dark(4, 0)])
+  expect player.progress() == "2 of 25 diamonds"
 }
 
 // This is Pebble no. 2 as the first version saved it. Its last diamond is penciled out by mistake.

@@ -61,6 +61,17 @@ pub fn Player.look_closely(self) {
 pub fn Player.status(self) -> Text { @tab.texts(css(".controls [role=status]")).join("") }
 pub fn Player.progress(self) -> Text { @tab.texts(css(".progress")).join("") }
 
+pub fn Player.saved(self) -> Progress {
+  json.decode<Progress>(@tab.stored(:local, "progress") else panic("nothing has been saved"))
+}
+
+// Saves work as another tab would, at a moment when this one doesn't hear of it.
+pub fn Player.miss_a_save(self, mask: Mask, work: Work) {
+  var progress = @saved()
+  progress.works[mask] = work
+  @tab.store(:local, "progress", json.encode(progress), is_heard: false)
+}
+
 pub fn inside(triangle: Triangle) -> Point { plane.center(triangle.corners()) }
 
 // Opens a mask's first puzzle with all but `left` of its diamonds in place.
