@@ -146,5 +146,6 @@ fn settle() {
 
 fn save() {
   (kept_mask, kept_number, kept_board, is_won) = (@mask, @number, @board, @is_solved)
-  @saved.change(it => it.keep(kept_mask, kept_number, kept_board, is_won))
+  seen = @saved.value.work_on(@mask)
+  _ = @saved.change(it => it.keep(kept_mask, seen, kept_number, kept_board, is_won))
 }

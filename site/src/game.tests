@@ -1,5 +1,6 @@
-import test_tabs { open_blank_tab, wait }
+import test_tabs { css, open_blank_tab, wait }
 import ./player { Player }
+import ./rules/masks { Mask }
 import ./rules/progress { Work }
 import ./rules/samples { dark, light, middle }
 
@@ -57,6 +58,31 @@ test "a missed save of another mask doesn't cost a move on this one" {
   player.miss_a_save(:owl, Work { number: 2 })
   player.tap([light(3, 4), dark(4, 0)])
   expect player.progress() == "2 of 25 diamonds"
+}
+
+test "whatever is done after a missed save, that save survives, and the page shows what's kept" {
+  set_time_limit(120s)
+  (buttons, outcome) = each(
+    ("Undo", "Pebble no. 1 0 of 25 diamonds"),
+    ("Redo", "Pebble no. 1 2 of 25 diamonds"),
+    ("Clear", "Pebble no. 1 0 of 25 diamonds"),
+    ("Hint,Do it", "Pebble no. 1 0 of 25 diamonds"),
+    ("New puzzle for this mask,New puzzle", "Pebble no. 2 0 of 25 diamonds"),
+    ("Cat,Pebble", "Pebble no. 1 1 of 25 diamonds"),
+  )
+
+  missed = each(Mask.pebble, Mask.owl)
+  player = Player()
+  player.tap([light(1, 0), dark(4, 0)])
+  player.tab.click("Undo")
+  theirs = Work { number: 5, diamonds: [light(2, 1)] }
+  player.miss_a_save(missed, theirs)
+  for button in buttons.split(',') { player.tab.click(button) }
+  expect player.saved().work_on(missed) == theirs
+  wanted = if missed == :pebble { "Pebble no. 5 1 of 25 diamonds" } else { outcome }
+  expect player.tab.texts(css(".puzzle-name")) == [wanted]
+  player.tab.reload()
+  expect player.tab.texts(css(".puzzle-name")) == [wanted]
 }
 
 // This is Pebble no. 2 as the first version saved it. Its last diamond is penciled out by mistake.

@@ -19,9 +19,20 @@ pub Progress is Json
 
 pub fn Progress.work_on(self, mask: Mask) -> Work { @works.get(mask) else Work {} }
 
-pub fn Progress.keep(edit self, mask: Mask, number: Int, board: Board, is_solved: Bool) {
-  claim @work_on(mask).number == number and @work_on(mask).records(board)
-  claim @work_on(mask).is_won == (is_solved or (old self).work_on(mask).is_won)
+// `seen` is the saved work that the move was made on. Another tab may have replaced that since.
+pub fn Progress.keep(
+  edit self,
+  mask: Mask,
+  seen: Work,
+  number: Int,
+  board: Board,
+  is_solved: Bool,
+) -> ignorable Bool {
+  // Work that the player hasn't seen is never written over, and nothing else is refused.
+  claim result == ((old self).work_on(mask) == seen)
+  claim result or identical(self, old self)
+  claim if result { @work_on(mask).number == number and @work_on(mask).records(board) }
+  claim @work_on(mask).is_won == ((result and is_solved) or (old self).work_on(mask).is_won)
   claim every other: Mask {
     other == mask or @works.get(other) == (old @works).get(other)
   }
@@ -29,6 +40,7 @@ pub fn Progress.keep(edit self, mask: Mask, number: Int, board: Board, is_solved
   is_won = is_solved or @work_on(mask).is_won
   @works[mask] = Work { number, diamonds: board.diamonds(), marks: board.marks.keys(), is_won }
   @last_mask = mask
+  true
 }
 
 // The moves are made again, so even a save that was edited by hand can't break the board's rules.

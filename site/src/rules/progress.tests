@@ -8,7 +8,7 @@ test "a mark that a diamond has covered is still kept" {
   var board = Mask.pebble.blank_board(), progress = Progress {}
   board.mark(light(3, 4))
   board.lay(middle(3, 4))
-  progress.keep(:pebble, 1, board, false)
+  progress.keep(:pebble, Work {}, 1, board, false)
   expect progress.work_on(:pebble).board(:pebble) == board
 }
 
@@ -26,7 +26,7 @@ test "any taps on any masks come back from the saved text" (seed: u32) {
       toggle(edit board, Tool.all[rng.below(2)], diamond)
     }
 
-    progress.keep(mask, seed, board, false)
+    progress.keep(mask, Work {}, seed, board, false)
     boards[mask] = board
   }
 
