@@ -61,8 +61,8 @@ fn catch_up() {
 }
 
 pub fn start_next_puzzle() {
-  begin(@number +% 1, @mask.blank_board())
-  save()
+  (next, blank) = (@number +% 1, @mask.blank_board())
+  if save(next, blank, false) { begin(next, blank) }
 }
 
 fn begin(puzzle_number: Int, start: Board) {
@@ -116,24 +116,26 @@ pub fn advance_hint() {
 pub fn clear() { play(@mask.blank_board()) }
 
 pub fn go_back() {
-  if @history.undo(edit @board) { after_change() }
+  var earlier = copy @board
+  if @history.undo(edit earlier) { move_to(earlier) }
 }
 
 pub fn go_forward() {
-  if @history.redo(edit @board) { after_change() }
+  var later = copy @board
+  if @history.redo(edit later) { move_to(later) }
 }
 
 // Makes a change as one step that can be undone.
 fn play(changed: Board) {
   if changed == @board { return }
   @history.record(@board)
-  @board = changed
-  after_change()
+  move_to(changed)
 }
 
-fn after_change() {
+fn move_to(changed: Board) {
+  if not save(@number, changed, @puzzle.clues.are_solved_by(changed)) { return }
+  @board = changed
   settle()
-  save()
 }
 
 // Drops everything that was about the board as it stood before.
@@ -144,8 +146,12 @@ fn settle() {
   @is_laid_flat = false
 }
 
-fn save() {
-  (kept_mask, kept_number, kept_board, is_won) = (@mask, @number, @board, @is_solved)
-  seen = @saved.value.work_on(@mask)
-  _ = @saved.change(it => it.keep(kept_mask, seen, kept_number, kept_board, is_won))
+// A change is saved before it's shown, since saving may bring news from another tab. If that tab
+// has worked on this mask, the change is refused, and that tab's work is taken up instead.
+fn save(puzzle_number: Int, changed: Board, is_won: Bool) -> Bool {
+  (kept_mask, seen) = (@mask, @saved.value.work_on(@mask))
+  if @saved.change(it => it.keep(kept_mask, seen, puzzle_number, changed, is_won)) { return true }
+  work = @saved.value.work_on(@mask)
+  begin(work.number, work.board(@mask))
+  false
 }

@@ -25,6 +25,18 @@ test "choosing the open mask again loses nothing" {
   expect player.progress() == "1 of 25 diamonds" and player.tab.is_enabled("Undo")
 }
 
+test "moves that storage has no room for stay in play, and are saved once it has" {
+  player = Player()
+  player.tab.set_storage_full(true)
+  player.tap([light(3, 4), dark(4, 0)])
+  player.tab.click("Owl")
+  player.tab.click("Pebble")
+  player.tab.set_storage_full(false)
+  player.tap([middle(5, 5)])
+  player.tab.reload()
+  expect player.progress() == "3 of 25 diamonds"
+}
+
 test "a new puzzle asks before it throws work away" {
   player = Player()
   player.tap([light(3, 4)])
@@ -73,7 +85,7 @@ test "whatever is done after a missed save, that save survives, and the page sho
 
   missed = each(Mask.pebble, Mask.owl)
   player = Player()
-  player.tap([light(1, 0), dark(4, 0)])
+  player.tap([light(3, 4), dark(4, 0)])
   player.tab.click("Undo")
   theirs = Work { number: 5, diamonds: [light(2, 1)] }
   player.miss_a_save(missed, theirs)

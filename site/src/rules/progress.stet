@@ -31,13 +31,17 @@ pub fn Progress.keep(
   // Work that the player hasn't seen is never written over, and nothing else is refused.
   claim result == ((old self).work_on(mask) == seen)
   claim result or identical(self, old self)
-  claim if result { @work_on(mask).number == number and @work_on(mask).records(board) }
+  claim if result {
+    @work_on(mask).number == number and @work_on(mask).records(board)
+  }
+
   claim @work_on(mask).is_won == ((result and is_solved) or (old self).work_on(mask).is_won)
   claim every other: Mask {
     other == mask or @works.get(other) == (old @works).get(other)
   }
 
-  is_won = is_solved or @work_on(mask).is_won
+  if @work_on(mask) != seen { return false }
+  is_won = is_solved or seen.is_won
   @works[mask] = Work { number, diamonds: board.diamonds(), marks: board.marks.keys(), is_won }
   @last_mask = mask
   true
