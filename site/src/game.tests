@@ -37,6 +37,13 @@ test "moves that storage has no room for stay in play, and are saved once it has
   expect player.progress() == "3 of 25 diamonds"
 }
 
+// A test can't kill its browser, so this asks where the move went.
+test "a move is kept in the area of storage that outlasts a crash" {
+  player = Player()
+  player.tap([light(3, 4)])
+  expect player.tab.stored_keys(:unsent) == ["progress"]
+}
+
 test "a new puzzle asks before it throws work away" {
   player = Player()
   player.tap([light(3, 4)])
