@@ -11,7 +11,12 @@ import ./rules/puzzle { Puzzle }
 import ./rules/workshop
 import ./rules/stroke { Stroke, Tool, toggle }
 
-live saved = storage.slot("progress", Progress {}, on.outside_change: catch_up())
+// Earlier versions saved here. This is only read, and stands in until the first save below.
+live saved_before = storage.slot("progress", Progress {})
+
+// The area `:unsent` outlasts a crash, in which `:local` loses its last minute.
+live saved =
+  storage.slot("progress", @saved_before.value, area: :unsent, on.outside_change: catch_up())
 
 pub var has_begun = @saved.value.last_mask is not none
 pub var mask = @saved.value.last_mask else Mask.pebble

@@ -119,6 +119,7 @@ test "a game that the first version saved can still be finished" {
     player.tap([middle(6, 5)])
   }
 
+  player.tab.reload()
   expect player.progress() == "Solved"
   player.tab.click("Owl, solved")
   expect player.tab.is_visible("Owl no. 7")

@@ -62,14 +62,14 @@ pub fn Player.status(self) -> Text { @tab.texts(css(".controls [role=status]")).
 pub fn Player.progress(self) -> Text { @tab.texts(css(".progress")).join("") }
 
 pub fn Player.saved(self) -> Progress {
-  json.decode<Progress>(@tab.stored(:local, "progress") else panic("nothing has been saved"))
+  json.decode<Progress>(@tab.stored(:unsent, "progress") else panic("nothing has been saved"))
 }
 
 // Saves work as another tab would, at a moment when this one doesn't hear of it.
 pub fn Player.miss_a_save(self, mask: Mask, work: Work) {
   var progress = @saved()
   progress.works[mask] = work
-  @tab.store(:local, "progress", json.encode(progress), is_heard: false)
+  @tab.store(:unsent, "progress", json.encode(progress), is_heard: false)
 }
 
 pub fn inside(triangle: Triangle) -> Point { plane.center(triangle.corners()) }
@@ -82,9 +82,10 @@ pub fn Player.near_end(mask: Mask, left: Int) -> Player {
 pub fn Player.resuming(mask: Mask, work: Work) -> Player {
   tab = open_blank_tab()
   progress = Progress { works: Map.of_pairs([(mask, work)]), last_mask: mask }
-  tab.store(:local, "progress", json.encode(progress))
   tab.set_frame_rate(10)
   tab.visit("/")
+  tab.store(:unsent, "progress", json.encode(progress), is_heard: false)
+  tab.reload()
   wait(200ms)
   Player { tab, mask }
 }
