@@ -2,6 +2,8 @@ import test_tabs { css }
 import ./player { Player, inside }
 import ./reader { ring_type, small_type, tag_type }
 import ./rules/plane
+import ./rules/progress { Work }
+import ./rules/puzzle { Puzzle }
 import ./rules/samples { corner_at, dark, down, light, middle, up }
 
 with test_tabs
@@ -54,6 +56,44 @@ test "a second finger can't take over a stroke, and a canceled stroke leaves not
   expect player.progress() == "1 of 25 diamonds"
   player.tab.cancel_touch()
   expect player.progress() == "0 of 25 diamonds" and player.tab.is_disabled("Undo")
+}
+
+// Solves the Pebble by a tap, at a place where the Cat has room for a diamond too.
+fn solve_by_a_tap() -> Player {
+  answer = Puzzle(:pebble, 1).answer.diamonds()
+  last = answer[10]
+  player = Player.resuming(:pebble, Work { diamonds: answer.filter(diamond => diamond != last) })
+  player.point_at(plane.middle(last))
+  player.tab.pointer_down()
+  player.tab.pointer_up()
+  player
+}
+
+// Lifts the solved Pebble by a key while the pointer is down, and lets go over the relief.
+fn lift_in_mid_stroke() -> Player {
+  player = Player.near_end(:pebble, 0)
+  player.tab.click("Lay flat")
+  player.point_at(inside(up(1, 0)))
+  player.tab.pointer_down()
+  player.tab.press_in("Lift", "enter")
+  player.tab.pointer_up()
+  player
+}
+
+test "the tap that solves a mask leaves no ghost of a diamond on the next" {
+  player = solve_by_a_tap()
+  player.tab.click("Next mask")
+  expect player.tab.count(css("#bench.aiming")) == 0
+  Player { ..player, mask: :cat }.point_at(inside(up(4, 4)))
+  expect player.tab.count(css("#bench.aiming")) == 1
+}
+
+test "a stroke that the relief cuts short doesn't go on when it's laid flat" {
+  player = lift_in_mid_stroke()
+  player.tab.click("Lay flat")
+  before = player.color_at(inside(up(1, 0)))
+  player.point_at(inside(up(3, 4)))
+  expect player.color_at(inside(up(1, 0))) == before
 }
 
 test "a count explains itself, and turns red when it's exceeded" {
