@@ -1,4 +1,4 @@
-import test_tabs { css }
+import test_tabs { css, wait }
 import ./player { Player, inside }
 import ./reader { ring_type, small_type, tag_type }
 import ./rules/plane
@@ -94,6 +94,42 @@ test "a stroke that the relief cuts short doesn't go on when it's laid flat" {
   before = player.color_at(inside(up(1, 0)))
   player.point_at(inside(up(3, 4)))
   expect player.color_at(inside(up(1, 0))) == before
+}
+
+type Arrival = after_a_win | after_a_lift | by_keys | by_resizing
+
+fn looks(player: Player) -> (Text, List<Int>) {
+  (player.status(), player.mask.blank_board().outline.map(it => player.color_at(inside(it))))
+}
+
+test "however a board is come to, it looks as it would on a fresh page with the pointer there" {
+  set_time_limit(120s)
+  arrival = Arrival.all[each(0..Arrival.all.size)]
+  tab = match arrival {
+    :after_a_win => solve_by_a_tap().tab
+    :after_a_lift => lift_in_mid_stroke().tab
+    :by_keys | :by_resizing => Player().tab
+  }
+
+  // The pointer ends on this pixel of the canvas, unless it's left on a button.
+  (x, y) = (400.0, 420.0)
+  if arrival != :after_a_win { tab.point_at(css("canvas"), x, y) }
+  match arrival {
+    :after_a_win => tab.click("Next mask")
+    :after_a_lift => tab.press_in("Lay flat", "enter")
+    :by_keys => tab.press_in("Cat", "enter")
+    :by_resizing => tab.resize(1280, 650)
+  }
+
+  if arrival == :after_a_lift { tab.point_at(css("canvas"), x, y) }
+  wait(200ms)
+  player = Player { tab, mask: if arrival is :after_a_win | :by_keys { :cat } else { :pebble } }
+  found = looks(player)
+  tab.reload()
+  wait(200ms)
+  if arrival == :after_a_lift { tab.click("Lay flat") }
+  if arrival != :after_a_win { tab.point_at(css("canvas"), x, y) }
+  expect found == looks(player)
 }
 
 test "a count explains itself, and turns red when it's exceeded" {
