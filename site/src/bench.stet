@@ -18,13 +18,16 @@ import ./rules/stroke { Tool }
 const right_button = 2
 
 var size = Point {}
-var hover: Point? = none
+
+// This is in pixels, since the board can change size under a pointer that stays still.
+var hovered_pixel: Point? = none
 
 // Only the pointer that began a stroke can go on with it.
 var pointer_id = 0
 
 live layout = Layout(game.puzzle.answer, @size)
 live hung = tags.hang(game.puzzle.clues, game.puzzle.answer)
+live hover = @hovered_pixel.map(pixel => @layout.point(pixel))
 live aimed = aimed_at(@hover)
 pub live studied_tag = tag_at(@hover)
 
@@ -37,13 +40,21 @@ fn tag_at(point: Point?) -> Tag? {
   @hung.first_where(tag => tag.center.distance_to(place) < 0.4)
 }
 
-fn point_of(event: PointerEvent) -> Point { @layout.point(Point { x: event.x, y: event.y }) }
+fn pixel_of(event: PointerEvent) -> Point { Point { x: event.x, y: event.y } }
+fn point_of(event: PointerEvent) -> Point { @layout.point(pixel_of(event)) }
+
+// A canvas that's removed never hears the pointer rise or leave, so a new one starts afresh.
+fn set_up(canvas: HTMLCanvasElement) {
+  @hovered_pixel = none
+  game.drop_stroke()
+  ResizeObserver(_ => @size = size_of(canvas)).observe(canvas)
+}
 
 fn press(event: PointerEvent) {
   if game.stroke is not none and event.id != @pointer_id { return }
   keys.hide_cursor()
   @pointer_id = event.id
-  @hover = point_of(event)
+  @hovered_pixel = pixel_of(event)
 
   // On a Mac, a click with Control is a right click.
   is_right_click = event.button == right_button or event.ctrl
@@ -51,7 +62,7 @@ fn press(event: PointerEvent) {
 }
 
 fn move(event: PointerEvent) {
-  @hover = point_of(event)
+  @hovered_pixel = pixel_of(event)
   if event.id == @pointer_id { game.move_stroke(point_of(event)) }
 }
 
@@ -93,12 +104,12 @@ pub view Bench() {
     tabindex="0"
     aria-label="The {game.mask.title} mask. The arrow keys move, and 1, 2 and 3 lay diamonds."
     class.aiming={@aimed is not none}
-    on.mount={ResizeObserver(_ => @size = size_of(element)).observe(element)}
+    on.mount={set_up(element)}
     on.pointerdown={press(event)}
     on.pointermove={move(event)}
     on.pointerup={if event.id == @pointer_id { game.end_stroke() }}
     on.pointercancel={if event.id == @pointer_id { game.drop_stroke() }}
-    on.pointerleave={@hover = none}
+    on.pointerleave={@hovered_pixel = none}
     on.contextmenu={event.prevent_default()}
   ></canvas>
   <p class="sr-only cursor" aria-live="polite">
