@@ -1,6 +1,6 @@
 import test_tabs
 import ./player { Player, inside }
-import ./rules/plane
+import ./rules/plane { Point }
 import ./rules/masks { Mask }
 import ./rules/pockets
 import ./rules/samples { dark, down, light, middle, up }
@@ -29,6 +29,16 @@ test "a hint gives its reason, and makes its move only when asked" {
   player.tab.click("Do it")
   expect player.color_at(plane.middle(light(3, 4))) == 0xf4ecdd
   expect player.tab.is_enabled("Undo")
+}
+
+const top_tag = plane.middle(middle(1, 1)) - Point { x: 0.58 }
+
+test "a hint gives its reason while the pointer rests on a tag" {
+  player = Player()
+  player.point_at(top_tag)
+  expect player.status() == "This row needs 1 light diamond, and has 0."
+  player.tab.press("h")
+  expect player.status() == "This row takes no light diamonds. Pencil in each blue cross."
 }
 
 test "hints step through every pocket in turn, and only then point out a mistake" {
