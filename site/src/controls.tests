@@ -1,4 +1,4 @@
-import test_tabs
+import test_tabs { css }
 import ./player { Player, inside }
 import ./rules/plane { Point }
 import ./rules/masks { Mask }
@@ -38,6 +38,30 @@ test "a hint gives its reason while the pointer rests on a tag" {
   player.point_at(top_tag)
   expect player.status() == "This row needs 1 light diamond, and has 0."
   player.tab.press("h")
+  expect player.status() == "This row takes no light diamonds. Pencil in each blue cross."
+}
+
+test "whatever the keys have to say is said while the pointer rests on a tag" {
+  keys = each("right p 1 p 1", "right 1 h", "right 2 right 3 h h", "h h")
+  var said = List<Text>()
+  for rests_on_a_tag in [false, true] {
+    player = Player()
+    if rests_on_a_tag { player.point_at(top_tag) }
+    for key in keys.split(' ') { player.tab.press(key) }
+    said.push(player.status())
+    player.tab.click("Clear")
+    player.tab.close()
+  }
+
+  expect said[1] == said[0]
+}
+
+test "a tag can be studied during a hint, whose words then come back" {
+  player = Player()
+  player.tab.click("Hint")
+  player.point_at(top_tag)
+  expect player.status() == "This row needs 1 light diamond, and has 0."
+  player.tab.hover(css("h1"))
   expect player.status() == "This row takes no light diamonds. Pencil in each blue cross."
 }
 
