@@ -27,17 +27,21 @@ var pointer_id = 0
 
 live layout = Layout(game.puzzle.answer, @size)
 live hung = tags.hang(game.puzzle.clues, game.puzzle.answer)
-live hover = @hovered_pixel.map(pixel => @layout.point(pixel))
-live aimed = aimed_at(@hover)
-pub live studied_tag = tag_at(@hover)
+live aimed = aimed_at(@hovered_pixel)
 
-fn aimed_at(point: Point?) -> Diamond? {
-  if game.stroke is none { stroke.aim(game.board, game.tool, try point) } else { none }
+fn aimed_at(pixel: Point?) -> Diamond? {
+  point = @layout.point(try pixel)
+  if game.stroke is none { stroke.aim(game.board, game.tool, point) } else { none }
 }
 
-fn tag_at(point: Point?) -> Tag? {
-  place = try point
-  @hung.first_where(tag => tag.center.distance_to(place) < 0.4)
+fn tag_at(pixel: Point?) -> Tag? {
+  point = @layout.point(try pixel)
+  @hung.first_where(tag => tag.center.distance_to(point) < 0.4)
+}
+
+fn hover(pixel: Point?) {
+  @hovered_pixel = pixel
+  game.study(tag_at(pixel)?.line)
 }
 
 fn pixel_of(event: PointerEvent) -> Point { Point { x: event.x, y: event.y } }
@@ -45,7 +49,7 @@ fn point_of(event: PointerEvent) -> Point { @layout.point(pixel_of(event)) }
 
 // A canvas that's removed never hears the pointer rise or leave, so a new one starts afresh.
 fn set_up(canvas: HTMLCanvasElement) {
-  @hovered_pixel = none
+  hover(none)
   game.drop_stroke()
   ResizeObserver(_ => @size = size_of(canvas)).observe(canvas)
 }
@@ -54,7 +58,7 @@ fn press(event: PointerEvent) {
   if game.stroke is not none and event.id != @pointer_id { return }
   keys.hide_cursor()
   @pointer_id = event.id
-  @hovered_pixel = pixel_of(event)
+  hover(pixel_of(event))
 
   // On a Mac, a click with Control is a right click.
   is_right_click = event.button == right_button or event.ctrl
@@ -62,7 +66,7 @@ fn press(event: PointerEvent) {
 }
 
 fn move(event: PointerEvent) {
-  @hovered_pixel = pixel_of(event)
+  hover(pixel_of(event))
   if event.id == @pointer_id { game.move_stroke(point_of(event)) }
 }
 
@@ -70,7 +74,7 @@ fn paint() {
   brush = Brush.begin(document.element("canvas#bench"), @layout) else return
   (board, material) = (game.shown_board, colors.material_of(game.mask))
   tiles.paint(brush, board, material)
-  if @studied_tag is some(tag) { pointers.paint_line(brush, board, tag.line, colors.chalk) }
+  if game.studied is some(line) { pointers.paint_line(brush, board, line, colors.chalk) }
   if @aimed is some(diamond) {
     pointers.paint_aim(brush, board, game.tool, diamond, material)
   }
@@ -87,7 +91,7 @@ pub view Bench() {
     restart on @layout,
       @hung,
       @aimed,
-      @studied_tag,
+      game.studied,
       game.shown_board,
       game.tool,
       game.hint,
@@ -109,7 +113,7 @@ pub view Bench() {
     on.pointermove={move(event)}
     on.pointerup={if event.id == @pointer_id { game.end_stroke() }}
     on.pointercancel={if event.id == @pointer_id { game.drop_stroke() }}
-    on.pointerleave={@hovered_pixel = none}
+    on.pointerleave={hover(none)}
     on.contextmenu={event.prevent_default()}
   ></canvas>
   <p class="sr-only cursor" aria-live="polite">

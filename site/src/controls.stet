@@ -1,13 +1,15 @@
 // The status line and the buttons under the board.
 import icons { Icon }
-import ./bench
 import ./game
 import ./words
 
 live status = status_text()
 
 fn status_text() -> Text {
-  if bench.studied_tag is some(tag) { return words.about_count(tag.line, tag.wanted, game.board) }
+  if game.studied is some(line) {
+    return words.about_count(line, game.puzzle.clues.light_counts[line], game.board)
+  }
+
   if game.refused is not none { return words.refusal }
   if game.hint is some(hint) { return words.about_hint(hint) }
   if game.is_solved { return words.success }

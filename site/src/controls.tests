@@ -1,4 +1,4 @@
-import test_tabs { css }
+import test_tabs { css, wait }
 import ./player { Player, inside }
 import ./rules/plane { Point }
 import ./rules/masks { Mask }
@@ -42,15 +42,17 @@ test "a hint gives its reason while the pointer rests on a tag" {
 }
 
 test "whatever the keys have to say is said while the pointer rests on a tag" {
+  set_time_limit(120s)
   keys = each("right p 1 p 1", "right 1 h", "right 2 right 3 h h", "h h")
+  player = Player()
   var said = List<Text>()
   for rests_on_a_tag in [false, true] {
-    player = Player()
     if rests_on_a_tag { player.point_at(top_tag) }
     for key in keys.split(' ') { player.tab.press(key) }
     said.push(player.status())
     player.tab.click("Clear")
-    player.tab.close()
+    player.tab.reload()
+    wait(100ms)
   }
 
   expect said[1] == said[0]

@@ -2,6 +2,7 @@
 import storage
 import extra/undo { History }
 import ./rules/board { Board }
+import ./rules/clues { Line }
 import ./rules/grid { Diamond }
 import ./rules/hints { Hint }
 import ./rules/masks { Mask }
@@ -32,6 +33,9 @@ var is_laid_flat = false
 
 // This is a diamond that the player just tried to lay over a pencil mark.
 pub var refused: Diamond? = none
+
+// This is the line whose tag the player is asking about, until there's something newer to say.
+pub var studied: Line? = none
 
 // The first of these is on show, and the rest are waiting their turn.
 var offered: List<Hint> = []
@@ -83,6 +87,8 @@ pub fn toggle_depths() { @shows_all_depths = not @shows_all_depths }
 
 pub fn pick_tool(picked: Tool) { @tool = picked }
 
+pub fn study(line: Line?) { @studied = line }
+
 pub fn begin_stroke(used: Tool, point: Point) { @stroke = Stroke(@board, used, point) }
 
 pub fn move_stroke(point: Point) {
@@ -99,6 +105,7 @@ pub fn end_stroke() {
 pub fn tap(used: Tool, diamond: Diamond) {
   var changed = copy @board
   toggle(edit changed, used, diamond)
+  @studied = none
   play(changed)
   if used == :diamond and @board.marks.has(diamond) { @refused = diamond }
 }
@@ -107,6 +114,7 @@ pub fn tap(used: Tool, diamond: Diamond) {
 pub fn advance_hint() {
   @stroke = none
   @refused = none
+  @studied = none
   match @hint {
     none => @offered = hints.for_board(@puzzle, @board)
     some(:pocket(_)) => _ = @offered.remove(0)
@@ -147,6 +155,7 @@ fn move_to(changed: Board) {
 fn settle() {
   @stroke = none
   @refused = none
+  @studied = none
   @offered = []
   @is_laid_flat = false
 }
