@@ -34,3 +34,11 @@ test "an inner corner gets its number only when every depth is asked for" {
   player.tab.press("d")
   expect player.color_at(beside_corner) == 0x15131b
 }
+
+test "a key shows a tag's line and says what it has, as pointing at the tag does" {
+  player = Player()
+  expect player.color_at(inside(down(1, 1))) == 0x2c2a39
+  player.tab.press("t")
+  expect player.status() == "This row needs 1 light diamond, and has 0."
+  expect player.color_at(inside(down(1, 1))) != 0x2c2a39
+}
