@@ -1,6 +1,8 @@
 import test_tabs { css }
+import ./paint/tags
 import ./player { Player, inside }
 import ./rules/plane { Point }
+import ./rules/puzzle { Puzzle }
 import ./rules/samples { corner_at, dark, down, light, up }
 
 with test_tabs
@@ -41,4 +43,35 @@ test "a key shows a tag's line and says what it has, as pointing at the tag does
   player.tab.press("t")
   expect player.status() == "This row needs 1 light diamond, and has 0."
   expect player.color_at(inside(down(1, 1))) != 0x2c2a39
+}
+
+// The words, and enough colors to tell which line is lit up.
+fn study_of(player: Player) -> (Text, List<Int>) {
+  triangles = player.mask.blank_board().outline.keys().filter(it => it.pointing == :up)
+  (player.status(), triangles.map(triangle => player.color_at(inside(triangle))))
+}
+
+test "the keys go through all that pointing at each tag shows, either way, and then stop" {
+  set_time_limit(5m)
+  puzzle = Puzzle(:pebble, 1)
+  player = Player.near_end(:pebble, 12)
+  at_rest = study_of(player)
+  var pointed = Set<(Text, List<Int>)>()
+  for tag in tags.hang(puzzle.clues, puzzle.answer) {
+    player.point_at(tag.center)
+    pointed.add(study_of(player))
+  }
+
+  player.tab.hover(css("h1"))
+  var keyed = List<(Text, List<Int>)>()
+  for _ in puzzle.clues.light_counts.keys() {
+    player.tab.press("t")
+    keyed.push(study_of(player))
+  }
+
+  expect Set.of(keyed) == pointed and pointed.size == keyed.size
+  player.tab.press("t")
+  expect study_of(player) == at_rest
+  player.tab.press("shift+t")
+  expect study_of(player) == keyed[keyed.size - 1]
 }
