@@ -1,10 +1,18 @@
 // Playing by keyboard.
 import widgets/shortcuts { Command }
 import ./game
-import ./rules/cursor { Direction, moved }
+import ./rules/cursor { Direction, moved, next_line }
 import ./rules/grid { Shade, Triangle }
 
-type Action = move(Direction) | pair(Shade) | switch_tool | hint | depths | undo | redo
+type Action =
+  | move(Direction)
+  | pair(Shade)
+  | switch_tool
+  | tag(is_backward: Bool)
+  | hint
+  | depths
+  | undo
+  | redo
 
 const commands: List<Command<Action>> = [
   Command { id: :move(:left), label: "Move left", keys: "left" },
@@ -15,6 +23,8 @@ const commands: List<Command<Action>> = [
   Command { id: :pair(:middle), label: "Middle diamond", keys: "2" },
   Command { id: :pair(:dark), label: "Dark diamond", keys: "3" },
   Command { id: :switch_tool, label: "Pencil on or off", keys: "p" },
+  Command { id: :tag(false), label: "Next tag", keys: "t" },
+  Command { id: :tag(true), label: "Previous tag", keys: "shift+t" },
   Command { id: :hint, label: "Hint", keys: "h" },
   Command { id: :depths, label: "Show every depth", keys: "d" },
   Command { id: :undo, label: "Undo", keys: "mod+z" },
@@ -39,6 +49,7 @@ pub fn press(event: KeyEvent) {
     :move(direction) => move(direction)
     :pair(shade) => if @chosen is some(triangle) { game.tap(game.tool, triangle.diamond(shade)) }
     :switch_tool => game.pick_tool(if game.tool == :pencil { :diamond } else { :pencil })
+    :tag(is_backward) => game.study(next_line(game.puzzle.clues, game.studied, is_backward))
     :hint => game.advance_hint()
     :depths => game.toggle_depths()
     :undo => game.go_back()

@@ -29,7 +29,7 @@ pub view Primer(material: Material) {
     <h2>"Count the light faces"</h2>
     <p>
       "A tag counts the light diamonds in its row or slanting column, on both sides of any hole. "
-      "Point at a tag to see its line."
+      "Point at a tag, or press T, to see its line."
     </p>
     <h2>"Match the depths"</h2>
     <p>

@@ -1,5 +1,6 @@
-// Moves the keyboard's cursor from one triangle to another.
+// Moves the keyboard's cursor from one triangle to another, and from one tag to another.
 import ./board { Board }
+import ./clues { Clues, Line }
 import ./grid { Triangle }
 
 pub type Direction = left | right | up | down
@@ -19,4 +20,16 @@ pub fn moved(board: Board, from: Triangle, direction: Direction) -> Triangle {
 // How far right a triangle's center is, in half sides.
 fn across(triangle: Triangle) -> Int {
   2 * triangle.column - triangle.row + (if triangle.pointing == :up { 0 } else { 1 })
+}
+
+// Goes through the rows that have tags, and then the columns. Past either end there's none.
+pub fn next_line(clues: Clues, from: Line?, is_backward: Bool) -> Line? {
+  var lines = clues.light_counts.keys().sorted_by(line => match line {
+    :row(row) => (0, row)
+    :column(column) => (1, column)
+  })
+
+  if is_backward { lines.reverse() }
+  current = from else return lines.first()
+  lines.get((lines.find(current) else panic("a line that's studied has a tag")) + 1)
 }
