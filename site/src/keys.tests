@@ -75,3 +75,11 @@ test "the keys go through all that pointing at each tag shows, either way, and t
   player.tab.press("shift+t")
   expect study_of(player) == keyed[keyed.size - 1]
 }
+
+test "keys neither rub out nor blame a pencil mark that a diamond hides" {
+  player = Player()
+  for key in ["right", "p", "1", "p", "3", "p", "1", "p", "3"] { player.tab.press(key) }
+  expect player.color_at(plane.middle(light(1, 0))) == 0xf4ecdd
+  for key in ["3", "1"] { player.tab.press(key) }
+  expect player.progress() == "1 of 25 diamonds" and player.status().starts_with("Tap between")
+}
