@@ -86,13 +86,18 @@ pub fn toggle(edit board: Board, tool: Tool, diamond: Diamond) {
 
   claim if old board.marks.has(diamond) { not board.has(diamond) }
 
+  // A mark isn't drawn while a diamond covers part of its pairing, and what's unseen stays put.
+  spec is_covered =
+    old board.shades.has(diamond.upward()) or old board.shades.has(diamond.downward())
+  claim if is_covered { board.marks.has(diamond) == old board.marks.has(diamond) }
+
   // It does put its tool's work on an open pairing, and does take that off again.
   claim if tool == :diamond {
     board.has(diamond) == old board.is_open(diamond) and identical(board.marks, old board.marks)
   }
 
   claim if tool == :pencil {
-    board.marks.has(diamond) == old board.is_open(diamond)
+    (is_covered or board.marks.has(diamond) == old board.is_open(diamond))
       and identical(board.shades, old board.shades)
   }
 
