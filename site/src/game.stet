@@ -107,7 +107,7 @@ pub fn tap(used: Tool, diamond: Diamond) {
   toggle(edit changed, used, diamond)
   @studied = none
   play(changed)
-  if used == :diamond and @board.marks.has(diamond) { @refused = diamond }
+  if used == :diamond and @board.shows_mark(diamond) { @refused = diamond }
 }
 
 // Shows a hint, or goes on from a pocket to the next hint, or makes the move that's on show.

@@ -9,7 +9,7 @@ import ../rules/plane { Point }
 pub fn paint(brush: Brush, board: Board, material: Material) {
   paint_grid(brush, board)
   for mark in board.marks {
-    if board.has_room_for(mark) { paint_mark(brush, mark) }
+    if board.shows_mark(mark) { paint_mark(brush, mark) }
   }
 
   for diamond in board.diamonds() {

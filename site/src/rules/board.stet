@@ -78,6 +78,11 @@ pub fn Board.has_room_for(self, diamond: Diamond) -> Bool {
   @is_bare(diamond.upward()) and @is_bare(diamond.downward())
 }
 
+// A mark is hidden while a diamond covers either of its triangles.
+pub fn Board.shows_mark(self, diamond: Diamond) -> Bool {
+  @marks.has(diamond) and @has_room_for(diamond)
+}
+
 pub fn Board.corners(self) -> List<Corner> {
   Set.of(@outline.keys().flat_map(triangle => triangle.corners())).into_list()
 }

@@ -103,6 +103,6 @@ pub fn toggle(edit board: Board, tool: Tool, diamond: Diamond) {
 
   match tool {
     :diamond => if board.has(diamond) { board.lift(diamond) } else { board.lay(diamond) }
-    :pencil => if board.marks.has(diamond) { board.unmark(diamond) } else { board.mark(diamond) }
+    :pencil => if board.shows_mark(diamond) { board.unmark(diamond) } else { board.mark(diamond) }
   }
 }
