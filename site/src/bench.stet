@@ -54,15 +54,18 @@ fn set_up(canvas: HTMLCanvasElement) {
   ResizeObserver(_ => @size = size_of(canvas)).observe(canvas)
 }
 
+// On a Mac, a click with Control is a right click.
+fn tool_for(event: PointerEvent, in_hand: Tool) -> Tool? {
+  if event.button == right_button or event.ctrl { Tool.pencil } else { in_hand }
+}
+
 fn press(event: PointerEvent) {
   if game.stroke is not none and event.id != @pointer_id { return }
+  used = tool_for(event, game.tool) else return
   keys.hide_cursor()
   @pointer_id = event.id
   hover(pixel_of(event))
-
-  // On a Mac, a click with Control is a right click.
-  is_right_click = event.button == right_button or event.ctrl
-  game.begin_stroke(if is_right_click { Tool.pencil } else { game.tool }, point_of(event))
+  game.begin_stroke(used, point_of(event))
 }
 
 fn move(event: PointerEvent) {

@@ -150,6 +150,14 @@ test "a right click pencils, whichever tool is in hand" {
   expect player.tab.is_disabled("Clear")
 }
 
+// A test's tab has only two buttons, so this asks the function. These are the wheel, Back and
+// Forward.
+test "only the two main buttons of a mouse draw" (in_hand: Tool, ctrl: Bool) {
+  expect tool_for(PointerEvent { button: 0, ctrl }, in_hand) == if ctrl { :pencil } else { in_hand }
+  expect tool_for(PointerEvent { button: 2, ctrl }, in_hand) == Tool.pencil
+  expect tool_for(PointerEvent { button: each(1, 3, 4), ctrl }, in_hand) is none
+}
+
 test "a depth's ring turns red when it's wrong, and fades when it's right" {
   player = Player()
   ring = plane.position(corner_at(3, 1)) + Point { x: 0.203 }
