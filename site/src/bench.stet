@@ -15,6 +15,7 @@ import ./rules/grid { Diamond }
 import ./rules/plane { Point }
 import ./rules/stroke { Tool }
 
+const main_button = 0
 const right_button = 2
 
 var size = Point {}
@@ -56,7 +57,9 @@ fn set_up(canvas: HTMLCanvasElement) {
 
 // On a Mac, a click with Control is a right click.
 fn tool_for(event: PointerEvent, in_hand: Tool) -> Tool? {
-  if event.button == right_button or event.ctrl { Tool.pencil } else { in_hand }
+  if event.button == right_button { return Tool.pencil }
+  if event.button != main_button { return none }
+  if event.ctrl { Tool.pencil } else { in_hand }
 }
 
 fn press(event: PointerEvent) {
