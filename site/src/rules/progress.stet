@@ -50,6 +50,8 @@ pub fn Progress.keep(
 // The moves are made again, so even a save that was edited by hand can't break the board's rules.
 // The marks go first, since a diamond may since have covered them.
 pub fn Work.board(self, mask: Mask) -> Board {
+  claim identical(result.outline, mask.blank_board().outline)
+
   // What was kept comes back, with every diamond and every pencil mark.
   claim every kept: Board {
     if identical(kept.outline, result.outline) and @records(kept) { @records(result) }

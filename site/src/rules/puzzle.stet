@@ -18,6 +18,7 @@ pub data Puzzle { clues: Clues, answer: Board }
 // The same mask and number always give the same puzzle.
 pub fn Puzzle.new(mask: Mask, number: Int) -> Puzzle {
   claim result.is_fair()
+  claim identical(result.answer.outline, mask.blank_board().outline)
 
   var rng = random.stream(number, Int(mask)), board = mask.blank_board()
   answer = pictures.invent(board, edit rng)
