@@ -101,7 +101,7 @@ spec fn turn_of(depths: Map<Corner, Int>, corner: Corner) -> Int { depths.positi
 pub fn of_picture(board: Board) -> Map<Corner, Int> {
   start = board.outline.key_at(0).corners()[0]
   depths = survey(board, Map.of_pairs([(start, 0)]))
-  nearest = depths.values().min() else 0
+  nearest = depths.values().min() else panic("a survey keeps its start")
   Map.of_pairs(depths.map((corner, depth) => (corner, depth - nearest)))
 }
 

@@ -14,6 +14,7 @@ const foresight = 6
 pub fn for_board(puzzle: Puzzle, board: Board) -> List<Hint> {
   claim every hint in result { hint.is_right(puzzle, board) }
   claim pockets.leaves_nothing_stuck(pockets_among(result), board)
+  claim board.is_full() or any hint in result { hint is not :pocket(_) }
 
   var hints = pockets.find(board).map(pocket => Hint.pocket(pocket))
   if next_move(puzzle, board) is some(hint) { hints.push(hint) }
@@ -42,6 +43,7 @@ spec fn pockets_among(hints: [Hint]) -> [Pocket] {
 // Reasoning from a mistake would lead the player further astray, so mistakes come first.
 fn next_move(puzzle: Puzzle, board: Board) -> Hint? {
   claim if result is some(hint) { hint is not :pocket(_) and hint.is_right(puzzle, board) }
+  claim board.is_full() or result is not none
 
   if board.diamonds().first_where(laid => not puzzle.answer.has(laid)) is some(wrong) {
     return :wrong_diamond(wrong)
@@ -51,7 +53,8 @@ fn next_move(puzzle: Puzzle, board: Board) -> Hint? {
     return :wrong_mark(wrong)
   }
 
-  :step(try logic.next_step(puzzle.clues, board, foresight))
+  if board.is_full() { return none }
+  :step(logic.next_step(puzzle.clues, board, foresight) else panic("a puzzle needs no guessing"))
 }
 
 pub fn Hint.apply(self, edit board: Board) {
