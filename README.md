@@ -11,12 +11,34 @@ It's written in Stet, whose pages are experimental, and has been tried only in C
     stet prove
     stet release        # writes the site to site/dist
 
+## Questions for the owner
+
+The spec is silent on these, so each is as it was built.
+
+- **Should depths be hidden on a board that has a pocket?** No numbering fits round a stranded
+  triangle, so the measured depths there can break the convention, and a ring is judged by its
+  shortest route from the rim. Two dark diamonds in the Pebble's top row are enough. They could be
+  hidden until the pocket is gone, but that would give the mistake away unasked.
+- **Should a save hold its clues?** It holds the puzzle's number, so a change to the maker, or to
+  Stet's random numbers, would change puzzles that are under way. The pins notice only if one of
+  their 105 changes. Saving the clues and the answer would end that, with a new save format.
+- **May the shelf show an answer?** A mask's portrait is the answer to about one Pebble in 55,
+  starting with no. 7, and one Cat in 500. The Pebble also repeats its answers, of which there were
+  120 in 1,500 puzzles. The page could skip those numbers.
+- **How many is "a few depth numbers"?** In 1,500 puzzles of each, the Pebble had up to 2 and the
+  Sun up to 16. A cap would change the puzzles that saved numbers stand for.
+- **Should more be kept?** A new puzzle replaces a solved one without asking, and there's no way
+  back to it. Clear doesn't ask either, and can't be undone after a reload or a change of mask. A
+  save that can't be read is set aside under "progress.unread", and the player isn't told.
+
 ## How to play
 
 - **Tap** between two triangles, or drag across them, to lay a diamond. Tap one to lift it, or drag
   from one to lift several.
-- **The pencil**, or a right click, forbids a single pairing.
+- **The pencil**, or a right click, forbids a single pairing. A mark is hidden while a diamond
+  covers part of it, and comes back when that's lifted.
 - **A tag** counts the light diamonds in its row or slanting column, on both sides of any hole.
+  Point at one, or step through them with T, to see its line and what it has so far.
 - **A ringed number** is the depth of a corner. Along a diamond's edge, a step left, up-right or
   down-right goes 1 deeper. The same step across a diamond's middle comes 2 nearer. Count from the
   small numbers on the rim.
@@ -28,6 +50,9 @@ is shaded just like a hollow that's lit from above. Not everyone sees that unaid
 lamp is low the relief is also drawn to move as the hollow would. The padlock holds the solid rigid,
 and leaves the flip to your eyes.
 
+Tabs share their work. If you move in a tab that hasn't yet heard of another's work on that mask,
+the move is dropped, and the other's work is shown.
+
 ## The rules that it keeps
 
 ### Proved
@@ -38,7 +63,7 @@ These hold for calls that return. That a call ends, and doesn't panic, is only t
   pencil mark forbids. On a solved board, every triangle is in exactly one. Two diamonds have the
   same shade exactly when they lie in the same direction.
 - **Moves.** Toggling a pairing puts a diamond or a mark on it if it's open, or takes that off, and
-  changes no other.
+  changes no other. It leaves a hidden mark as it is.
 - **Counts.** A line's count is the number of light diamonds in it. It's judged broken only if no
   more diamonds can mend it, and settled only if none can spoil it.
 - **Depths.** However a puzzle's mask is filled, the depths that are measured from the rim follow
@@ -53,24 +78,30 @@ These hold for calls that return. That a call ends, and doesn't panic, is only t
 - **Hints.** A diamond or a mark is called a mistake only if it goes against the answer. A step is
   offered only when there's no mistake. It's about open pairings, and the clues force it.
 - **Saving.** Keeping a board and rebuilding it gives the same diamonds and marks. Keeping one
-  mask's work changes no other's, and never takes away a win.
+  mask's work changes no other's, and never takes away a win. It's refused, and changes nothing,
+  exactly when that mask's saved work isn't what the move is said to have been made on.
 
-### Checked each time a puzzle is made
+### Checked on every call
 
 The maker panics unless its picture fills the mask, has depths that fit every edge, and meets its
 depth clues. The proofs about depths and the one answer start from that picture. A new mask whose
 hole has more triangles pointing one way would fail here.
 
+A hint panics if it has no move to offer on an unfinished board.
+
 ### Only tested
 
 - Hints never run out before the mask is solved. The deductions are tried on the first twelve
-  puzzles of each mask and 150 of the Owl's, and hints from a muddle on the first four of each. A
-  hint's reason, as it's worded and drawn, is tried on examples.
+  puzzles of each mask and 150 of the Owl's, and hints from a muddle on the first four of each.
+- A hint's reason is true, and enough for its step, all through three puzzles of each mask. Its
+  words and its drawing are tried on examples. Doing as hints say leads to the answer.
 - A pocket takes in no triangle that isn't to blame, and is shown in one piece. That's compared with
   a plain search of every group of triangles, on muddled patches of every mask.
 - A number gives the puzzle that it always has. Fifteen puzzles of each mask are pinned, and a game
   in the first version's save format is played to its end.
 - A puzzle comes out of Wasm unchanged, and a save comes back from its JSON unchanged.
+- The page tells a save which work it last saw, and takes up a save that it missed. Work is kept
+  where it outlasts a crash, though killing the browser has only been tried by hand.
 - The grid lies on the screen as the proof of the convention takes it to.
 - Which pairing a tap or a drag is meant for.
 - The relief's faces are true squares. The lamp relights them, and flips the relief when it's low.
@@ -89,8 +120,10 @@ hole has more triangles pointing one way would fail here.
 - `site/src/` has the state, in `game`, and the views. `bench` is the flat board, and `gallery` is
   the relief.
 
-A save holds a puzzle's number and not its clues, so a change to the puzzle maker would change the
-clues of puzzles that are under way. `site/src/rules/workshop.tests` is there to catch that.
+Before you change the puzzle maker, read the top of `site/src/rules/workshop.tests`.
+
+Work is saved in the storage area `:unsent`. The first versions used `:local`, which is read until
+there's a newer save, and never written. So those versions can't see later work.
 
 The page uses Stet's look, icons, dialog, tooltips, shortcuts and extra/undo. It leaves three parts
 that might have fitted:
