@@ -176,11 +176,11 @@ test "the canvas shows each clue's own number, whatever has been laid" {
   player.tap([light(3, 3)])
   player.look_closely()
   for (rim, wanted) in [(middle(1, 1), 1), (light(1, 3), 2), (light(2, 4), 0)] {
-    expect player.digit_at(plane.middle(rim) - Point { x: 0.58 }, tag_type) == wanted
+    expect player.number_at(plane.middle(rim) - Point { x: 0.58 }, tag_type) == wanted
   }
 
-  expect player.digit_at(plane.position(corner_at(3, 1)), ring_type) == 0
+  expect player.number_at(plane.position(corner_at(3, 1)), ring_type) == 0
   for (column, depth) in [(2, 2), (3, 1), (4, 0)] {
-    expect player.digit_at(plane.position(corner_at(column, 0)), small_type) == depth
+    expect player.number_at(plane.position(corner_at(column, 0)), small_type) == depth
   }
 }

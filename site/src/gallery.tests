@@ -1,6 +1,6 @@
 import test_tabs { css, wait }
 import ./player { Player }
-import ./reader { digit_at, ring_type }
+import ./reader { number_at, ring_type }
 import ./rules/grid { Shade }
 import ./rules/masks { Mask }
 import ./rules/puzzle { Puzzle }
@@ -126,6 +126,6 @@ test "each depth clue reads the same whether the relief bulges or is hollow" {
   for corner, wanted in puzzle.clues.depths {
     center = face_on(plane.position(corner), size, picture: puzzle.answer)
     beside = face_on(plane.position(corner) + Point { x: ring_type }, size, picture: puzzle.answer)
-    expect digit_at(player.tab, center, center.distance_to(beside)) == wanted
+    expect number_at(player.tab, center, center.distance_to(beside)) == wanted
   }
 }

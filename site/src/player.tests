@@ -46,10 +46,10 @@ pub fn Player.color_at(self, point: Point) -> Int {
   (color.r << 16) | (color.g << 8) | color.b
 }
 
-// The digit at a point of the flat board, whose type has that size in the grid's units.
-pub fn Player.digit_at(self, point: Point, size: F64) -> Int? {
+// The number at a point of the flat board, whose type has that size in the grid's units.
+pub fn Player.number_at(self, point: Point, size: F64) -> Int? {
   center = @pixel(point)
-  reader.digit_at(@tab, center, @pixel(point + Point { x: size }).distance_to(center))
+  reader.number_at(@tab, center, @pixel(point + Point { x: size }).distance_to(center))
 }
 
 // Makes the window large and sharp, so that even the rim's digits can be read.

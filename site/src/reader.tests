@@ -1,4 +1,4 @@
-// Reads digits back from the canvas, for the page tests.
+// Reads numbers back from the canvas, for the page tests.
 import test_tabs { BrowserTab, css }
 import ./rules/plane { Point }
 
@@ -20,16 +20,49 @@ const digits = """
   ?#?  ?#?  ###  ?#?  ..?  ?#?  ?#?  ??.  ?#?  ?#?
   """
 
-// The digit that's centered on this pixel, if just one fits what's there.
-pub fn digit_at(tab: BrowserTab, center: Point, type_size: F64) -> Int? {
-  paper = level_at(tab, center + Point { x: -0.42 * type_size })
-  contrasts = rows.map(
-    y => columns.map(x => (level_at(tab, center + Point { x, y } * type_size) - paper).abs())
-  )
+// These are shares of the type's size too. A minus sign lies a little below the middle.
+const digit_width = 0.696
+const minus_width = 0.415
+const minus_row = 0.07
+
+// The whole number that's centered on this pixel, if it has one or two digits and perhaps a sign.
+pub fn number_at(tab: BrowserTab, center: Point, type_size: F64) -> Int? {
+  paper = level_at(tab, center + Point { y: -0.55 * type_size })
+  patch = Patch { tab, center, type_size, paper }
+  for (is_negative, digit_count) in [(false, 1), (true, 1), (false, 2), (true, 2)] {
+    if patch.read_as(is_negative, digit_count) is some(number) { return number }
+  }
+
+  none
+}
+
+data Patch { tab: BrowserTab, center: Point, type_size: F64, paper: Int }
+
+fn Patch.read_as(self, is_negative: Bool, digit_count: Int) -> Int? {
+  sign_width = if is_negative { minus_width } else { 0.0 }
+  left = -(sign_width + digit_width * F64(digit_count)) / 2.0
+  var number = 0
+  for place in 0..digit_count {
+    number = 10 * number + try @digit_at(left + sign_width + digit_width * (F64(place) + 0.5))
+  }
+
+  // Where a minus sign would be, there has to be one, or else nothing.
+  sign_middle = if is_negative { left + minus_width / 2.0 } else { left - 0.05 }
+  if (@contrast_at(sign_middle, minus_row) > 60) != is_negative { return none }
+  if is_negative { -number } else { number }
+}
+
+// The digit whose middle is that far to the right, if just one fits what's there.
+fn Patch.digit_at(self, middle: F64) -> Int? {
+  contrasts = rows.map(y => columns.map(x => @contrast_at(middle + x, y)))
   strongest = contrasts.flat_map(row => row).max() else 0
   is_inked = contrasts.map(row => row.map(contrast => contrast > max(strongest / 2, 30)))
   [digit] = List.filled_by(10, it => it).filter(it => fits(it, is_inked)) else return none
   digit
+}
+
+fn Patch.contrast_at(self, x: F64, y: F64) -> Int {
+  (level_at(@tab, @center + Point { x, y } * @type_size) - @paper).abs()
 }
 
 fn level_at(tab: BrowserTab, pixel: Point) -> Int {

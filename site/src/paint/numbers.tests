@@ -6,6 +6,7 @@ import ../rules/masks { Mask }
 import ../rules/pictures
 import ../rules/progress { Work }
 import ../rules/puzzle { Puzzle }
+import ../rules/samples { corner_at, dark, light }
 
 with test_tabs
 
@@ -18,14 +19,14 @@ test "every count, ringed depth and rim depth of each mask is drawn as its own n
   player = Player.resuming(mask, Work { number: 4, diamonds: wrong[..wrong.size / 2] })
   player.look_closely()
   hung = tags.hang(clues, mask.blank_board())
-  expect Map.of(hung, tag => (tag.line, player.digit_at(tag.center, tag_type) else -1))
+  expect Map.of(hung, tag => (tag.line, player.number_at(tag.center, tag_type) else -1))
     == clues.light_counts
   for corner, wanted in clues.depths {
-    expect player.digit_at(position(corner), ring_type) == wanted
+    expect player.number_at(position(corner), ring_type) == wanted
   }
 
   for corner, wanted in clues.rim {
-    expect player.digit_at(position(corner), small_type) == wanted
+    expect player.number_at(position(corner), small_type) == wanted
   }
 }
 
@@ -37,7 +38,31 @@ test "asking for every depth numbers each inner corner as the picture has it" {
   player.tab.click("Show every depth")
   for corner, wanted in depth.of_picture(puzzle.answer) {
     if puzzle.clues.rim.has(corner) or puzzle.clues.depths.has(corner) { continue }
-    expect player.digit_at(position(corner), small_type) == wanted
+    expect player.number_at(position(corner), small_type) == wanted
+  }
+}
+
+test "one diamond brings a negative depth, which is drawn with its sign" {
+  player = Player.resuming(:pebble, Work { diamonds: [light(3, 0)] })
+  player.look_closely()
+  player.tab.click("Show every depth")
+  expect player.number_at(position(corner_at(4, 1)), small_type) == -1
+}
+
+// Pencil marks run from the Sun's left or right rim, and stop one step short of the other.
+test "a depth is drawn as it was measured, whatever its sign and length" {
+  set_time_limit(120s)
+  (first_mark, wanted) = each(
+    (3, [2, 1, 0, -1, -2, -3, -4, -5, -6, -7, -8, -9]),
+    (4, [17, 16, 15, 14, 13, 12, 11, 10, 9, 8, 7, 6]),
+  )
+
+  marks = List.filled_by(12, at => dark(first_mark + at, 6))
+  player = Player.resuming(:sun, Work { number: 5, marks })
+  player.look_closely()
+  player.tab.click("Show every depth")
+  for at, value in wanted {
+    expect player.number_at(position(corner_at(4 + at, 7)), small_type) == value
   }
 }
 
@@ -54,7 +79,7 @@ test "a hint about a run rings the depth at each of its ends" {
       player.look_closely()
       player.tab.click("Hint")
       for end in [run.from, run.to] {
-        expect player.digit_at(position(end), ring_type) == depths[end]
+        expect player.number_at(position(end), ring_type) == depths[end]
       }
 
       return
