@@ -5,7 +5,7 @@ import ./reader
 import ./rules/progress { Progress, Work }
 import ./rules/puzzle { Puzzle }
 import ./paint/layout { Layout }
-import ./rules/grid { Diamond, Triangle }
+import ./rules/grid { Corner, Diamond, Triangle }
 import ./rules/masks { Mask }
 import ./rules/plane { Point }
 
@@ -50,6 +50,22 @@ pub fn Player.color_at(self, point: Point) -> Int {
 pub fn Player.number_at(self, point: Point, size: F64) -> Int? {
   center = @pixel(point)
   reader.number_at(@tab, center, @pixel(point + Point { x: size }).distance_to(center))
+}
+
+// The small number at a corner, if it has the dark disc that one is drawn on.
+pub fn Player.depth_at(self, corner: Corner) -> Int? {
+  center = plane.position(corner)
+  if @color_at(center + Point { y: -0.1 }) != 0x15131b { return none }
+  @number_at(center, reader.small_type) else panic("a depth can't be read")
+}
+
+pub fn Player.ring_at(self, corner: Corner) -> Text {
+  match @color_at(plane.position(corner) + Point { x: 0.203 }) {
+    0xf4ecdd => "plain"
+    0x9f9a93 => "faded"
+    0xff6b6b => "red"
+    else => panic("there's no ring")
+  }
 }
 
 // Makes the window large and sharp, so that even the rim's digits can be read.
