@@ -88,7 +88,7 @@ fn paint() {
   if game.hint is some(hint) { advice.paint(brush, hint, board, material) }
   if keys.chosen is some(triangle) { pointers.paint_cursor(brush, triangle) }
   numbers.paint_counts(brush, @hung, board, material)
-  numbers.paint_depths(brush, game.puzzle.clues, board, game.shows_all_depths)
+  numbers.paint_depths(brush, game.puzzle.clues, game.depths, game.shows_all_depths)
   if game.hint is some(hint) { advice.paint_depths(brush, hint) }
 }
 
@@ -99,6 +99,7 @@ pub view Bench() {
       @aimed,
       game.studied,
       game.shown_board,
+      game.depths,
       game.tool,
       game.hint,
       game.shows_all_depths,

@@ -3,6 +3,7 @@ import storage
 import extra/undo { History }
 import ./rules/board { Board }
 import ./rules/clues { Line }
+import ./rules/depth
 import ./rules/grid { Diamond }
 import ./rules/hints { Hint }
 import ./rules/masks { Mask }
@@ -43,6 +44,7 @@ var offered: List<Hint> = []
 pub live hint = @offered.first()
 pub live puzzle = make_puzzle()
 pub live shown_board = @stroke?.draft else @board
+pub live depths = depth.measure(@shown_board, @puzzle.clues.rim)
 pub live is_solved = @puzzle.clues.are_solved_by(@board)
 pub live is_lifted = @is_solved and not @is_laid_flat
 pub live won_masks = Mask.all.filter(mask => @saved.value.work_on(mask).is_won)

@@ -5,8 +5,7 @@ import ./shapes
 import ./tags { Tag }
 import ../rules/board { Board }
 import ../rules/clues { Clues, Standing, depth_standing }
-import ../rules/depth
-import ../rules/grid { Diamond }
+import ../rules/grid { Corner, Diamond }
 import ../rules/plane { Point, position }
 
 const faded = chalk.toward(ink, 0.38)
@@ -33,14 +32,12 @@ fn tag_shape(center: Point) -> List<Point> {
 }
 
 // The rim always has its depths. With `shows_all`, so does every corner that can be measured.
-pub fn paint_depths(brush: Brush, clues: Clues, board: Board, shows_all: Bool) {
-  measured = depth.survey(board, clues.rim)
-  for corner, value in measured {
-    if shows_all or clues.rim.has(corner) { paint_measured(brush, value, position(corner)) }
-  }
+pub fn paint_depths(brush: Brush, clues: Clues, measured: Map<Corner, Int>?, shows_all: Bool) {
+  numbered = if shows_all { measured else clues.rim } else { clues.rim }
+  for corner, value in numbered { paint_measured(brush, value, position(corner)) }
 
   for corner, wanted in clues.depths {
-    color = ring_color(depth_standing(measured.get(corner), wanted))
+    color = ring_color(depth_standing(measured?.get(corner), wanted))
     paint_ringed(brush, wanted, position(corner), color)
   }
 }

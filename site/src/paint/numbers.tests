@@ -1,6 +1,7 @@
 import test_tabs
 import ../player { Player }
 import ../reader { ring_type, small_type, tag_type }
+import ../rules/depth
 import ../rules/logic
 import ../rules/masks { Mask }
 import ../rules/pictures

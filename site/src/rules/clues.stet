@@ -1,6 +1,6 @@
 // A puzzle's clues, and whether a board meets them.
 import ./board { Board, counts_grow_into_open_pairings }
-import ./depth { fit_every_edge, includes, is_rim, is_survey }
+import ./depth { Route, fit_every_edge, includes, is_rim, is_survey, some_route_gives }
 import ./grid { Corner, Diamond, Triangle }
 
 part proofs/clues
@@ -99,6 +99,31 @@ pub fn Line.standing(self, board: Board, wanted: Int) -> Standing {
 
 pub fn depth_standing(measured: Int?, wanted: Int) -> Standing {
   if measured is none { :pending } else if measured == wanted { :settled } else { :broken }
+}
+
+// On any board, a ring fades only if every route gives its number, and turns red only if they all
+// give the same other one. Either way there has to be a route.
+pub proof fn rings_go_by_every_route(
+  board: Board,
+  rim: Map<Corner, Int>,
+  corner: Corner,
+  wanted: Int,
+) {
+  claim if depth.measure(board, rim) returns measured {
+    match depth_standing(measured?.get(corner), wanted) {
+      :pending => true
+      :met | :settled => every_route_gives(board, rim, corner, wanted)
+      :broken => any other: Int {
+        other != wanted and every_route_gives(board, rim, corner, other)
+      }
+    }
+  }
+}
+
+spec fn every_route_gives(board: Board, rim: Map<Corner, Int>, corner: Corner, given: Int) -> Bool {
+  some_route_gives(board, rim, corner, given) and every route: Route {
+    if route.end == corner and route.runs_on(board, rim) { route.depth(board, rim) == given }
+  }
 }
 
 // A board is judged by the clues that the player sees, and not by a stored answer.

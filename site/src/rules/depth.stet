@@ -97,6 +97,81 @@ spec fn leads_to(depths: Map<Corner, Int>, board: Board, diamond: Diamond, corne
 
 spec fn turn_of(depths: Map<Corner, Int>, corner: Corner) -> Int { depths.position(corner) else 0 }
 
+// The depths that a player may be shown. There are none while they clash.
+pub fn measure(board: Board, rim: Map<Corner, Int>) -> Map<Corner, Int>? {
+  claim (result is none) == do_routes_clash(board, rim)
+  claim if result is some(depths) { are_given_by_routes(depths, board, rim) }
+
+  survey(board, rim)
+}
+
+// A walk of any length, which may go round in circles. Each step is along a pairing's seam, in
+// either direction.
+pub spec data Route { steps: [Diamond], end: Corner }
+
+// Whether the route starts at the rim, and keeps to seams that are settled.
+pub spec fn Route.runs_on(self, board: Board, rim: Map<Corner, Int>) -> Bool {
+  decreases @steps.size
+
+  last = @steps.last() else return rim.has(@end)
+  can_arrive(board, last, @end)
+    and Route { steps: @steps[..@steps.size - 1], end: far_end(last, @end) }.runs_on(board, rim)
+}
+
+// The depth that a player comes to by counting along the route.
+pub spec fn Route.depth(self, board: Board, rim: Map<Corner, Int>) -> Int {
+  decreases @steps.size
+
+  last = @steps.last() else return rim.get(@end) else 0
+  if not can_arrive(board, last, @end) { return 0 }
+  Route { steps: @steps[..@steps.size - 1], end: far_end(last, @end) }.depth(board, rim)
+    + change_toward(board, last, @end)
+}
+
+spec fn can_arrive(board: Board, step: Diamond, end: Corner) -> Bool {
+  change_along(board, step) is not none and (step.seam().from == end or step.seam().to == end)
+}
+
+spec fn change_toward(board: Board, step: Diamond, end: Corner) -> Int {
+  change = change_along(board, step) else return 0
+  if step.seam().to == end { change } else { -change }
+}
+
+pub spec fn do_routes_clash(board: Board, rim: Map<Corner, Int>) -> Bool {
+  any first: Route {
+    any second: Route {
+      first.runs_on(board, rim)
+        and second.runs_on(board, rim)
+        and first.end == second.end
+        and first.depth(board, rim) != second.depth(board, rim)
+    }
+  }
+}
+
+// Every route gives the depth that's at its end, and there's no depth where no route goes.
+pub spec fn are_given_by_routes(
+  depths: Map<Corner, Int>,
+  board: Board,
+  rim: Map<Corner, Int>,
+) -> Bool {
+  (every route: Route {
+    if route.runs_on(board, rim) {
+      depths.has(route.end) and depths[route.end] == route.depth(board, rim)
+    }
+  }) and every corner, depth in depths { some_route_gives(board, rim, corner, depth) }
+}
+
+pub spec fn some_route_gives(
+  board: Board,
+  rim: Map<Corner, Int>,
+  corner: Corner,
+  depth: Int,
+) -> Bool {
+  any route: Route {
+    route.end == corner and route.runs_on(board, rim) and route.depth(board, rim) == depth
+  }
+}
+
 // The depths in a finished picture, where the corner that's nearest to the viewer is 0.
 pub fn of_picture(board: Board) -> Map<Corner, Int> {
   start = board.outline.key_at(0).corners()[0]
