@@ -15,10 +15,6 @@ It's written in Stet, whose pages are experimental, and has been tried only in C
 
 The spec is silent on these, so each is as it was built.
 
-- **Should depths be hidden on a board that has a pocket?** No numbering fits round a stranded
-  triangle, so the measured depths there can break the convention, and a ring is judged by its
-  shortest route from the rim. Two dark diamonds in the Pebble's top row are enough. They could be
-  hidden until the pocket is gone, but that would give the mistake away unasked.
 - **Should a save hold its clues?** It holds the puzzle's number, so a change to the maker, or to
   Stet's random numbers, would change puzzles that are under way. The pins notice only if one of
   their 105 changes. Saving the clues and the answer would end that, with a new save format.
@@ -45,6 +41,13 @@ The spec is silent on these, so each is as it was built.
 - **Hint** shows each pocket that can't pair off, and then a mistake or the next deduction, with its
   reason. The keys are listed on the page.
 
+The page measures depths along *routes*. A route starts at the rim, and follows the outline (holes
+too), the edges and middles of laid diamonds, and edges that a pencil mark forbids a diamond to
+cross. The depths *clash* when two routes give some corner different depths, and while they do,
+**depths aren't measured**. Only the rim's numbers and the ringed clues are shown, every ring is
+plain, and the status line says why, unless it has a hint, a refusal or a tag to speak of. That goes
+for a drag that's under way too. A pocket without a clash hides nothing.
+
 Once a mask is solved, drag it to rock it, and drag the lamp round it. A bulge that's lit from below
 is shaded just like a hollow that's lit from above. Not everyone sees that unaided, so while the
 lamp is low the relief is also drawn to move as the hollow would. The padlock holds the solid rigid,
@@ -69,7 +72,11 @@ These hold for calls that return. That a call ends, and doesn't panic, is only t
 - **Depths.** However a puzzle's mask is filled, the depths that are measured from the rim follow
   the convention above along every edge and across every diamond, even round the eyes. A depth
   that's measured part way stays right if the board is then filled with nothing lifted and no mark
-  overruled. On a board that can't be filled like that, the depths may disagree.
+  overruled.
+- **Clashes.** On any board at all, depths go unmeasured exactly when two routes clash. Otherwise
+  just the corners that a route comes to are measured, each at the depth that every route gives it.
+  A ring is judged met only if every route gives its number, and broken only if they all give the
+  same other number.
 - **One answer.** Just one picture meets a puzzle's clues, for every mask and number. A board counts
   as solved exactly when it has that picture's diamonds.
 - **Pockets.** Each one in a hint is a true dead end, in which triangles that point one way
@@ -97,6 +104,9 @@ A hint panics if it has no move to offer on an unfinished board.
   words and its drawing are tried on examples. Doing as hints say leads to the answer.
 - A pocket takes in no triangle that isn't to blame, and is shown in one piece. That's compared with
   a plain search of every group of triangles, on muddled patches of every mask.
+- Routes follow just the lines that are named above, and a clash always has a pocket for Hint to
+  show. That's compared with a plain walk, on careless boards of every mask. What the page shows
+  during a clash is tried on examples.
 - A number gives the puzzle that it always has. Fifteen puzzles of each mask are pinned, and a game
   in the first version's save format is played to its end.
 - A puzzle comes out of Wasm unchanged, and a save comes back from its JSON unchanged.
@@ -108,8 +118,9 @@ A hint panics if it has no move to offer on an unfinished board.
 - What the page draws and does: shades, marks, each pocket in turn, clues that turn red, interrupted
   gestures, undo, keys, saving and two tabs at once. These tests read colors back from the canvas.
 - The numbers on the canvas. Every count, ringed depth and rim depth is read back on one puzzle of
-  each mask, and on a few puzzles so are the inner depths, a hint's and the relief's. The reader
-  knows single digits, and has been tried only with DejaVu Sans as the system's font.
+  each mask, and on a few puzzles so are the inner depths, a hint's and the relief's. Inner depths
+  are read from -9 to 17, sign included. The reader has been tried only with DejaVu Sans as the
+  system's font.
 
 ## The code
 

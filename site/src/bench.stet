@@ -89,7 +89,9 @@ fn paint() {
   if keys.chosen is some(triangle) { pointers.paint_cursor(brush, triangle) }
   numbers.paint_counts(brush, @hung, board, material)
   numbers.paint_depths(brush, game.puzzle.clues, game.depths, game.shows_all_depths)
-  if game.hint is some(hint) { advice.paint_depths(brush, hint) }
+
+  // A hint stays through a drag, which may make the depths clash before it ends.
+  if game.hint is some(hint) and game.depths is not none { advice.paint_depths(brush, hint) }
 }
 
 pub view Bench() {

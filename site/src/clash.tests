@@ -1,9 +1,9 @@
 // What the page shows when two routes from the rim give a corner different depths.
 import test_tabs
-import ./player { Player }
+import ./player { Player, inside }
 import ./rules/masks { Mask }
 import ./rules/puzzle { Puzzle }
-import ./rules/samples { corner_at, dark, light, middle }
+import ./rules/samples { corner_at, dark, down, light, middle, up }
 
 with test_tabs
 
@@ -81,4 +81,28 @@ test "a depth that's nearer than 0 is no clash" {
   player = measuring()
   player.tap([light(3, 0)])
   expect line_of(player) == "2 . faded -1 1"
+}
+
+test "a tag, a refusal and a hint are each said in place of a clash" {
+  player = Player()
+  for key in ["right", "p", "1", "right", "2", "p"] { player.tab.press(key) }
+  expect player.status() == clash
+  (key, said) = each(
+    ("t", "This row needs 1 light diamond, and has 0."),
+    ("1", "Your pencil mark forbids that diamond. Tap it with the pencil to rub it out."),
+    ("h", "This downward triangle has no upward one left to pair with."),
+  )
+
+  player.tab.press(key)
+  expect player.status() == said
+}
+
+test "a drag that makes a clash says so before it ends" {
+  player = Player()
+  player.tap([light(2, 0)])
+  player.point_at(inside(up(1, 0)))
+  player.tab.pointer_down()
+  expect player.ring_at(ring) == "faded" and gives_usual_advice(player)
+  player.point_at(inside(down(1, 1)))
+  expect player.ring_at(ring) == "plain" and player.status() == clash
 }

@@ -8,6 +8,7 @@ import ./rules/stroke { Tool }
 import ./rules/tallies { Run, Tally }
 
 pub const refusal = "Your pencil mark forbids that diamond. Tap it with the pencil to rub it out."
+pub const clash = "Depths can't be measured while a pocket can't pair off. Hint will show it."
 pub const success = "Solved. Every triangle is paired, and every clue is met."
 
 pub fn advice(board: Board, tool: Tool) -> Str {

@@ -32,6 +32,7 @@ fn tag_shape(center: Point) -> List<Point> {
 }
 
 // The rim always has its depths. With `shows_all`, so does every corner that can be measured.
+// `measured` is none while the depths clash.
 pub fn paint_depths(brush: Brush, clues: Clues, measured: Map<Corner, Int>?, shows_all: Bool) {
   numbered = if shows_all { measured else clues.rim } else { clues.rim }
   for corner, value in numbered { paint_measured(brush, value, position(corner)) }

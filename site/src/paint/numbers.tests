@@ -1,5 +1,5 @@
 import test_tabs
-import ../player { Player }
+import ../player { Player, inside }
 import ../reader { ring_type, small_type, tag_type }
 import ../rules/depth
 import ../rules/logic
@@ -7,7 +7,8 @@ import ../rules/masks { Mask }
 import ../rules/pictures
 import ../rules/progress { Work }
 import ../rules/puzzle { Puzzle }
-import ../rules/samples { corner_at, dark, light }
+import ../rules/samples { corner_at, dark, down, light }
+import ../rules/tallies { Run }
 
 with test_tabs
 
@@ -67,8 +68,8 @@ test "a depth is drawn as it was measured, whatever its sign and length" {
   }
 }
 
-test "a hint about a run rings the depth at each of its ends" {
-  set_time_limit(120s)
+// Plays the first Sun as far as a hint about a run whose ends differ in depth, and shows that hint.
+fn at_a_hint_about_a_run() -> (Player, Run) {
   puzzle = Puzzle(:sun, 1)
   depths = depth.of_picture(puzzle.answer)
   var board = Mask.sun.blank_board()
@@ -79,13 +80,31 @@ test "a hint about a run rings the depth at each of its ends" {
       player = Player.resuming(:sun, Work { diamonds: board.diamonds(), marks: board.marks.keys() })
       player.look_closely()
       player.tab.click("Hint")
-      for end in [run.from, run.to] {
-        expect player.number_at(position(end), ring_type) == depths[end]
-      }
-
-      return
+      return (player, run)
     }
 
     step.apply(edit board)
   }
+}
+
+test "a hint about a run rings the depth at each of its ends" {
+  set_time_limit(120s)
+  depths = depth.of_picture(Puzzle(:sun, 1).answer)
+  (player, run) = at_a_hint_about_a_run()
+  for end in [run.from, run.to] {
+    expect player.number_at(position(end), ring_type) == depths[end]
+  }
+}
+
+test "a hint's rings go while a drag makes the depths clash, and its words stay" {
+  set_time_limit(120s)
+  (player, run) = at_a_hint_about_a_run()
+  rings = [run.from, run.to].map(end => position(end) + Point { x: 0.203 })
+  said = player.status()
+  player.tab.click("Pencil")
+  player.point_at(inside(down(4, 7)))
+  player.tab.pointer_down()
+  expect rings.all(ring => player.color_at(ring) == 0x6fe3ff)
+  player.point_at(inside(down(15, 7)))
+  expect rings.all(ring => player.color_at(ring) != 0x6fe3ff) and player.status() == said
 }

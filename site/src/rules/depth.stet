@@ -5,6 +5,7 @@ import ./board { Board, only_open_pairings_get_laid }
 import ./grid { Corner, Diamond, Shade, Triangle }
 
 part proofs/depth
+part proofs/routes
 
 pub const along_edge = 1
 
@@ -102,7 +103,22 @@ pub fn measure(board: Board, rim: Map<Corner, Int>) -> Map<Corner, Int>? {
   claim (result is none) == do_routes_clash(board, rim)
   claim if result is some(depths) { are_given_by_routes(depths, board, rim) }
 
-  survey(board, rim)
+  depths = survey(board, rim)
+  proof a_survey_tells_what_routes_give(depths, board, rim)
+  if have_a_misfit(depths, board) { none } else { depths }
+}
+
+// Whether some settled edge has depths at its ends that break the convention.
+fn have_a_misfit(depths: Map<Corner, Int>, board: Board) -> Bool {
+  claim result == any diamond: Diamond { is_misfit(depths, board, diamond) }
+
+  board.outline.any(triangle => Shade.all.any(shade => {
+    diamond = triangle.diamond(shade)
+    change = change_along(board, diamond) else return false
+    from = depths.get(diamond.seam().from) else return false
+    to = depths.get(diamond.seam().to) else return false
+    change != to - from
+  }))
 }
 
 // A walk of any length, which may go round in circles. Each step is along a pairing's seam, in

@@ -1,6 +1,9 @@
+import random
+import ./clues { Clues }
 import ./masks { Mask }
 import ./pictures
 import ./plane { position }
+import ./pockets
 import ./samples {
   board_of, completions, corner_at, cube, large_hexagon, light, nook, small_hexagon,
 }
@@ -51,4 +54,55 @@ test "on the screen, a step left, up-right or down-right along an edge goes 1 de
 test "no depths fit round a hole that has more triangles pointing one way" {
   rings = completions(board_of("AVAVA\nVA.AV\n VAV"), _ => true)
   expect rings.map(ring => are_consistent(of_picture(ring), ring)) == [false, false]
+}
+
+// The steps that a route may take, found from what's drawn and where, with the change of each.
+fn drawn_steps(board: Board) -> List<(Corner, Corner, Int)> {
+  var lines = (board.rim() + board.marks.keys()).map(it => (it.seam().from, it.seam().to, 1))
+  for diamond in board.diamonds() {
+    corners = diamond.corners()
+    for at, corner in corners { lines.push((corner, corners[(at + 1) % 4], 1)) }
+
+    lines.push((corners[0], corners[2], -2))
+  }
+
+  deeper_ways = [270.0, 30.0, 150.0].map(plane.heading)
+  lines.flat_map(((from, to, size)) => {
+    is_deeper = deeper_ways.any(way => way.distance_to(position(to) - position(from)) < 1e-9)
+    change = if is_deeper { size } else { -size }
+    [(from, to, change), (to, from, -change)]
+  })
+}
+
+// Takes every step until nothing is new, or until some corner is given a second depth.
+fn walk_everywhere(board: Board, take depths: Map<Corner, Int>) -> Map<Corner, Int>? {
+  steps = drawn_steps(board)
+  loop {
+    reached = depths.size
+    for (from, to, change) in steps {
+      wanted = (depths.get(from) else continue) + change
+      if depths.get_or_insert(to, wanted) != wanted { return none }
+    }
+
+    if depths.size == reached { return depths }
+  }
+}
+
+test "on careless boards, depths are as a plain walk finds them, and a clash has a pocket" {
+  set_time_limit(120s)
+  blank = Mask.all[each(0..Mask.all.size)].blank_board()
+  start = Clues(pictures.portrait(blank)).rim
+  var rng = random.new(1), kinds = Set<(Bool, Bool)>()
+  for _ in 0..20 {
+    var board = copy blank
+    for diamond in rng.sample(blank.open_diamonds(), blank.outline.size / 3) {
+      if rng.chance(0.7) { board.lay(diamond) } else { board.mark(diamond) }
+      measured = measure(board, start)
+      expect measured == walk_everywhere(board, start)
+      kinds.add((measured is none, pockets.find(board).is_empty()))
+    }
+  }
+
+  // Each is whether the depths clash, and whether the board is free of pockets.
+  expect kinds == Set.of([(false, true), (false, false), (true, false)])
 }
