@@ -57,6 +57,11 @@ fn make_puzzle() -> Puzzle {
   Puzzle { clues, answer }
 }
 
+// Which of its puzzles a mask is at, whether or not it's the one that's being played.
+pub fn number_of(any_mask: Mask) -> Int {
+  if any_mask == @mask { @number } else { @saved.value.work_on(any_mask).number }
+}
+
 pub fn choose(chosen: Mask) {
   @has_begun = true
   @saved.change(it => it.last_mask = chosen)

@@ -5,6 +5,7 @@ import ./game
 import ./paint/colors
 import ./rules/masks { Mask }
 import ./rules/pictures
+import ./rules/workshop
 
 // These are worked out when the page is built.
 const portraits = Mask.all.map(mask => pictures.portrait(mask.blank_board()).diamonds())
@@ -20,15 +21,18 @@ pub view Shelf() {
         aria-pressed={game.has_begun and mask == game.mask}
         on.click={game.choose(mask)}
       >
-        <Figure
-          class="portrait"
-          diamonds={portraits[Int(mask)]}
-          material={colors.material_of(mask)}
-        />
+        <Portrait mask={mask} number={game.number_of(mask)}/>
         <span>
           {mask.title} if is_won { <Icon name={icons.check}/> }
         </span>
       </button>
     }
   </nav>
+}
+
+// This is a view of its own so that it's worked out for each new puzzle, and not for each move.
+view Portrait(mask: Mask, number: Int) {
+  live diamonds = workshop.portrait_during(mask, number, portraits[Int(mask)])
+
+  <Figure class="portrait" diamonds={@diamonds} material={colors.material_of(mask)}/>
 }
