@@ -18,9 +18,6 @@ The spec is silent on these, so each is as it was built.
 - **Should a save hold its clues?** It holds the puzzle's number, so a change to the maker, or to
   Stet's random numbers, would change puzzles that are under way. The pins notice only if one of
   their 105 changes. Saving the clues and the answer would end that, with a new save format.
-- **May the shelf show an answer?** A mask's portrait is the answer to about one Pebble in 55,
-  starting with no. 7, and one Cat in 500. The Pebble also repeats its answers, of which there were
-  120 in 1,500 puzzles. The page could skip those numbers.
 - **How many is "a few depth numbers"?** In 1,500 puzzles of each, the Pebble had up to 2 and the
   Sun up to 16. A cap would change the puzzles that saved numbers stand for.
 - **Should more be kept?** A new puzzle replaces a solved one without asking, and there's no way
@@ -53,6 +50,9 @@ is shaded just like a hollow that's lit from above. Not everyone sees that unaid
 lamp is low the relief is also drawn to move as the hollow would. The padlock holds the solid rigid,
 and leaves the flip to your eyes.
 
+The shelf shows each mask by its portrait, or by another filling while the portrait is the answer to
+that mask's current puzzle.
+
 Tabs share their work. If you move in a tab that hasn't yet heard of another's work on that mask,
 the move is dropped, and the other's work is shown.
 
@@ -79,6 +79,8 @@ These hold for calls that return. That a call ends, and doesn't panic, is only t
   same other number.
 - **One answer.** Just one picture meets a puzzle's clues, for every mask and number. A board counts
   as solved exactly when it has that picture's diamonds.
+- **The shelf.** The picture that's chosen for a mask and number has a diamond that isn't in that
+  puzzle's answer. It's the usual portrait whenever that has one.
 - **Pockets.** Each one in a hint is a true dead end, in which triangles that point one way
   outnumber the neighbors that they can reach. None is missed, since all the bare triangles outside
   those pockets can be paired off at once. So if hints show no pocket, the board can be filled.
@@ -109,6 +111,7 @@ A hint panics if it has no move to offer on an unfinished board.
   during a clash is tried on examples.
 - A number gives the puzzle that it always has. Fifteen puzzles of each mask are pinned, and a game
   in the first version's save format is played to its end.
+- The shelf's pictures are whole fillings, and are chosen by each mask's current number.
 - A puzzle comes out of Wasm unchanged, and a save comes back from its JSON unchanged.
 - The page tells a save which work it last saw, and takes up a save that it missed. Work is kept
   where it outlasts a crash, though killing the browser has only been tried by hand.

@@ -1,3 +1,4 @@
+import json
 import test_tabs { BrowserTab, css }
 import ./player { Player }
 import ./rules/board { Board }
@@ -35,7 +36,7 @@ test "the shelf doesn't show the answer to Pebble no. 7, whichever mask is being
   expect usual == answer
   tab.click("New puzzle for this mask")
   other = on_shelf(tab, :pebble)
-  expect tab.is_visible("Pebble no. 7") and other.is_full() and other.shades != answer.shades
+  expect tab.is_visible("Pebble no. 7") and other.is_full() and other != answer
   tab.click("Cat")
   expect on_shelf(tab, :pebble) == other
   tab.reload()
@@ -43,4 +44,16 @@ test "the shelf doesn't show the answer to Pebble no. 7, whichever mask is being
   tab.click("Pebble")
   tab.click("New puzzle for this mask")
   expect tab.is_visible("Pebble no. 8") and on_shelf(tab, :pebble) == usual
+}
+
+test "the shelf follows another tab to a puzzle of the Cat's whose answer is its portrait" {
+  set_time_limit(120s)
+  player = Player()
+  answer = Puzzle(:cat, 305).answer
+  expect on_shelf(player.tab, :cat) == answer
+  var progress = player.saved()
+  progress.works[:cat] = Work { number: 305 }
+  player.tab.store(:unsent, "progress", json.encode(progress))
+  other = on_shelf(player.tab, :cat)
+  expect other.is_full() and other != answer
 }

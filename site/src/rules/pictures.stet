@@ -15,7 +15,8 @@ pub fn invent(blank: Board, edit rng: Rng) -> Board {
   pictures.max_by(cube_count) else panic("there's always a draft")
 }
 
-// A picture to show a mask by. A small mask has so few that this is some puzzles' answer too.
+// The usual picture to show a mask by. A small mask has so few that this is some puzzles' answer
+// too, so the shelf goes through `workshop.portrait_during`.
 pub fn portrait(blank: Board) -> Board {
   var rng = random.new(7)
   invent(blank, edit rng)

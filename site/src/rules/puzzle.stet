@@ -19,13 +19,14 @@ pub data Puzzle { clues: Clues, answer: Board }
 pub fn Puzzle.new(mask: Mask, number: Int) -> Puzzle {
   claim result.is_fair()
   claim identical(result.answer.outline, mask.blank_board().outline)
+  claim identical(result.answer, answer_to(mask, number))
 
   var rng = random.stream(number, Int(mask)), board = mask.blank_board()
   answer = pictures.invent(board, edit rng)
   var puzzle = Puzzle { clues: Clues(answer), answer }
   lines = shuffled_lines(board, edit rng)
   for line in lines[..mask.counts] {
-    invariant puzzle.is_drawn_on(board)
+    invariant puzzle.is_drawn_on(board) and identical(puzzle.answer, answer_to(mask, number))
 
     puzzle.show_count(line)
   }
@@ -33,7 +34,9 @@ pub fn Puzzle.new(mask: Mask, number: Int) -> Puzzle {
   var corners = board.corners().filter(corner => not puzzle.clues.rim.has(corner))
   rng.shuffle(edit corners)
   loop {
-    invariant puzzle.is_drawn_on(board) and puzzle.forces(board)
+    invariant puzzle.is_drawn_on(board)
+      and puzzle.forces(board)
+      and identical(puzzle.answer, answer_to(mask, number))
 
     if puzzle.clues.depths.size >= mask.depths {
       logic.advance(puzzle.clues, edit board, mask.foresight)
@@ -51,6 +54,12 @@ pub fn Puzzle.new(mask: Mask, number: Int) -> Puzzle {
 
     puzzle.show_best_depth(corners, board)
   }
+}
+
+// A puzzle's answer alone, without the work of choosing its clues.
+pub fn answer_to(mask: Mask, number: Int) -> Board {
+  var rng = random.stream(number, Int(mask))
+  pictures.invent(mask.blank_board(), edit rng)
 }
 
 // The answer meets the clues, and no other picture does.

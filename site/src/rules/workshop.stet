@@ -1,9 +1,13 @@
 // The page runs this module as Wasm, since making a large puzzle is slow in JavaScript.
+import random
 import ./board { Board }
 import ./clues { Clues }
 import ./grid { Diamond }
 import ./masks { Mask }
+import ./pictures
 import ./puzzle { Puzzle }
+
+const spare_seed = 8
 
 // A Board can't be passed out of Wasm, so the answer goes as its diamonds.
 export fn make(mask: Mask, number: Int) -> (Clues, List<Diamond>) {
@@ -14,10 +18,20 @@ export fn make(mask: Mask, number: Int) -> (Clues, List<Diamond>) {
 // The picture to show a mask by while that puzzle is its current one.
 export fn portrait_during(mask: Mask, number: Int, usual: List<Diamond>) -> List<Diamond> {
   // It's never the answer, and it's the usual one whenever that will do.
-  claim is_unlike(result, Puzzle(mask, number).answer)
-  claim if is_unlike(usual, Puzzle(mask, number).answer) { result == usual }
+  claim if Puzzle(mask, number) returns made { is_unlike(result, made.answer) }
+  claim if Puzzle(mask, number) returns made {
+    not is_unlike(usual, made.answer) or result == usual
+  }
 
-  usual
+  answer = puzzle.answer_to(mask, number)
+  var picture = usual, rng = random.new(spare_seed)
+  while picture.all(diamond => answer.has(diamond)) {
+    invariant if is_unlike(usual, answer) { picture == usual }
+
+    picture = pictures.invent(mask.blank_board(), edit rng).diamonds()
+  }
+
+  picture
 }
 
 spec fn is_unlike(picture: [Diamond], answer: Board) -> Bool {

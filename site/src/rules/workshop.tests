@@ -46,3 +46,13 @@ test "each mask's numbers give the puzzles that they always have" {
 
   expect fingerprint(mask) == pinned
 }
+
+test "a portrait that would be the answer gives way to another whole filling" {
+  mask = Mask.all[each(0..Mask.all.size)]
+  answer = puzzle.answer_to(mask, 1)
+  var board = mask.blank_board()
+  picture = portrait_during(mask, 1, answer.diamonds())
+  for diamond in picture { board.lay(diamond) }
+
+  expect board.is_full() and board.diamonds() == picture and board != answer
+}
