@@ -56,6 +56,23 @@ test "a new puzzle asks before it throws work away" {
   expect player.tab.is_visible("Pebble no. 2") and player.progress() == "0 of 25 diamonds"
 }
 
+test "Clear asks first, and declining keeps the board and what can be redone" {
+  player = Player()
+  player.tap([light(3, 4), dark(4, 0), middle(5, 5)])
+  player.tab.click("Undo")
+  player.tab.click("Clear")
+  expect player.progress() == "2 of 25 diamonds"
+  if each(true, false) { player.tab.click("Cancel") } else { player.tab.press("escape") }
+  expect player.progress() == "2 of 25 diamonds"
+  player.tab.click("Redo")
+  expect player.progress() == "3 of 25 diamonds"
+  player.tab.click("Clear")
+  player.tab.click("Clear the board")
+  expect player.progress() == "0 of 25 diamonds" and player.tab.is_disabled("Clear")
+  player.tab.click("Undo")
+  expect player.progress() == "3 of 25 diamonds"
+}
+
 test "two tabs share one board, and neither can undo the other's work" {
   (first, second) = (Player(), Player())
   first.tap([light(3, 4)])
