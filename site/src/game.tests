@@ -73,6 +73,23 @@ test "Clear asks first, and declining keeps the board and what can be redone" {
   expect player.progress() == "3 of 25 diamonds"
 }
 
+test "no one press of any button loses work, whether that's diamonds or only marks" {
+  set_time_limit(120s)
+  work = each(Work { diamonds: [light(3, 4)] }, Work { marks: [light(3, 4)] })
+  player = Player.resuming(:pebble, work)
+  buttons = [".masthead", ".segmented", ".tool-icons", ".buttons", ".shelf"].flat_map(group => {
+    count = player.tab.count(css("{group} > button"))
+    List.filled_by(count, at => css("{group} > button:nth-of-type({at + 1})"))
+  })
+
+  expect buttons.size == player.tab.count(css("button"))
+  for button in buttons {
+    if player.tab.is_enabled(button) { player.tab.click(button) }
+    player.tab.reload()
+    expect player.saved().work_on(:pebble) == work
+  }
+}
+
 test "two tabs share one board, and neither can undo the other's work" {
   (first, second) = (Player(), Player())
   first.tap([light(3, 4)])
