@@ -21,8 +21,7 @@ The spec is silent on these, so each is as it was built.
 - **How many is "a few depth numbers"?** In 1,500 puzzles of each, the Pebble had up to 2 and the
   Sun up to 16. A cap would change the puzzles that saved numbers stand for.
 - **Should more be kept?** A new puzzle replaces a solved one without asking, and there's no way
-  back to it. Clear doesn't ask either, and can't be undone after a reload or a change of mask. A
-  save that can't be read is set aside under "progress.unread", and the player isn't told.
+  back to it. A save that can't be read is set aside under "progress.unread", and the player isn't told.
 
 ## How to play
 
@@ -37,6 +36,8 @@ The spec is silent on these, so each is as it was built.
   small numbers on the rim.
 - **Hint** shows each pocket that can't pair off, and then a mistake or the next deduction, with its
   reason. The keys are listed on the page.
+- **Clear** always asks first, even on a solved board. It's one step, which can be undone until a
+  reload, a change of mask or a new puzzle.
 
 The page measures depths along *routes*. A route starts at the rim, and follows the outline (holes
 too), the edges and middles of laid diamonds, and edges that a pencil mark forbids a diamond to
@@ -115,6 +116,7 @@ A hint panics if it has no move to offer on an unfinished board.
 - A puzzle comes out of Wasm unchanged, and a save comes back from its JSON unchanged.
 - The page tells a save which work it last saw, and takes up a save that it missed. Work is kept
   where it outlasts a crash, though killing the browser has only been tried by hand.
+- No one press of a button loses work, and declining a question changes nothing.
 - The grid lies on the screen as the proof of the convention takes it to.
 - Which pairing a tap or a drag is meant for.
 - The relief's faces are true squares. The lamp relights them, and flips the relief when it's low.

@@ -28,6 +28,7 @@ test "a drag is one step to undo, and so is Clear" {
   player.tab.pointer_up()
   for (button, laid) in [("Undo", 0), ("Redo", 3), ("Clear", 0), ("Undo", 3)] {
     player.tab.click(button)
+    if button == "Clear" { player.tab.click("Clear the board") }
     expect player.progress() == "{laid} of 25 diamonds"
   }
 }

@@ -1,5 +1,6 @@
 // The status line and the buttons under the board.
 import icons { Icon }
+import widgets/dialog
 import ./game
 import ./words
 
@@ -15,6 +16,14 @@ fn status_text() -> Text {
   if game.is_solved { return words.success }
   if game.depths is none { return words.clash }
   words.advice(game.board, game.tool)
+}
+
+fn clear_board() {
+  detail =
+    "Undo can bring your diamonds and pencil marks back, until you reload or leave this puzzle."
+  if await dialog.confirm("Clear this mask?", detail: detail, accept: "Clear the board") {
+    game.clear()
+  }
 }
 
 pub view Controls() {
@@ -50,7 +59,7 @@ pub view Controls() {
           label="Clear"
           icon={icons.eraser}
           disabled={game.board.is_blank()}
-          on.click={game.clear()}
+          on.click={await clear_board()}
         />
         <IconButton
           label="Show every depth"

@@ -51,6 +51,7 @@ test "whatever the keys have to say is said while the pointer rests on a tag" {
     for key in keys.split(' ') { player.tab.press(key) }
     said.push(player.status())
     player.tab.click("Clear")
+    player.tab.click("Clear the board")
     player.tab.reload()
     wait(100ms)
   }

@@ -73,6 +73,31 @@ test "Clear asks first, and declining keeps the board and what can be redone" {
   expect player.progress() == "3 of 25 diamonds"
 }
 
+test "keys don't reach the board while a question is open" {
+  set_time_limit(120s)
+  player = Player()
+  for key in ["right", "1"] { player.tab.press(key) }
+  before = player.saved()
+  player.tab.click(each("Clear", "New puzzle for this mask"))
+  for key in ["ctrl+z", "ctrl+shift+z", "1", "3", "h", "h"] {
+    player.tab.press(key)
+    expect player.saved() == before
+  }
+
+  player.tab.click("Cancel")
+  player.tab.press("ctrl+z")
+  expect player.progress() == "0 of 25 diamonds"
+}
+
+test "the key for Undo works straight after Clear" {
+  player = Player()
+  player.tap([light(3, 4)])
+  player.tab.click("Clear")
+  player.tab.click("Clear the board")
+  player.tab.press("ctrl+z")
+  expect player.progress() == "1 of 25 diamonds"
+}
+
 test "no one press of any button loses work, whether that's diamonds or only marks" {
   set_time_limit(120s)
   work = each(Work { diamonds: [light(3, 4)] }, Work { marks: [light(3, 4)] })
@@ -118,7 +143,7 @@ test "whatever is done after a missed save, that save survives, and the page sho
   (buttons, outcome) = each(
     ("Undo", "Pebble no. 1 0 of 25 diamonds"),
     ("Redo", "Pebble no. 1 2 of 25 diamonds"),
-    ("Clear", "Pebble no. 1 0 of 25 diamonds"),
+    ("Clear,Clear the board", "Pebble no. 1 0 of 25 diamonds"),
     ("Hint,Do it", "Pebble no. 1 0 of 25 diamonds"),
     ("New puzzle for this mask,New puzzle", "Pebble no. 2 0 of 25 diamonds"),
     ("Cat,Pebble", "Pebble no. 1 1 of 25 diamonds"),
