@@ -1,6 +1,9 @@
 // What the page does with saved text that it can't read.
-import test_tabs { BrowserTab, wait }
+import json
+import test_tabs { open_tab, wait }
 import ./player { Player }
+import ./rules/masks { Mask }
+import ./rules/progress { Progress, Work }
 import ./rules/samples { light }
 
 with test_tabs
@@ -20,4 +23,52 @@ test "a save that can't be read is told of, and kept, until a reload finds a rea
   player.tab.reload()
   expect player.progress() == "1 of 25 diamonds" and not player.tab.is_visible(notice)
   expect player.tab.stored(:unsent, "progress.unread") == cut_short
+}
+
+type Save = missing | readable | unreadable
+
+fn text_of(save: Save, number: Int) -> Text? {
+  works = Map.of_pairs([(Mask.pebble, Work { number })])
+  match save {
+    :missing => none
+    :readable => json.encode(Progress { works, last_mask: :pebble })
+    :unreadable => cut_short
+  }
+}
+
+test "the page speaks up just when the newest save that there is can't be read" {
+  set_time_limit(120s)
+  (newer, earlier) = (Save.all[each(0..3)], Save.all[each(0..3)])
+  tab = open_tab("/")
+  tab.store(:local, "progress", text_of(earlier, 2), is_heard: false)
+  tab.store(:unsent, "progress", text_of(newer, 3), is_heard: false)
+  tab.reload()
+  newest = if newer == :missing { earlier } else { newer }
+  expect tab.is_visible(notice) == (newest == :unreadable)
+  tab.click("Pebble")
+  number = if newer == :readable { 3 } else if earlier == :readable { 2 } else { 1 }
+  expect tab.is_visible(notice) == (newest == :unreadable) and tab.is_visible("Pebble no. {number}")
+  tab.reload()
+  expect not tab.is_visible(notice) and tab.stored(:local, "progress") == text_of(earlier, 2)
+}
+
+test "any kind of damage is told of, until that's dismissed" {
+  tab = open_tab("/")
+  damaged = each("", "null", "[1]", `{"works":{"pebble":{"number":"one"}}}`)
+  tab.store(:unsent, "progress", damaged, is_heard: false)
+  tab.reload()
+  expect tab.is_visible(notice)
+  tab.click("Dismiss")
+  tab.click("Pebble")
+  wait(1s)
+  expect not tab.is_visible(notice) and tab.stored(:unsent, "progress.unread") == damaged
+}
+
+test "a save that goes bad under an open page loses nothing, so nothing is said" {
+  player = Player()
+  player.tap([light(3, 4)])
+  player.tab.store(:unsent, "progress", cut_short, is_heard: each(true, false))
+  player.tab.click("Cat")
+  expect player.saved().work_on(:pebble).diamonds == [light(3, 4)]
+  expect not player.tab.is_visible(notice)
 }
