@@ -21,7 +21,7 @@ The spec is silent on these, so each is as it was built.
 - **How many is "a few depth numbers"?** In 1,500 puzzles of each, the Pebble had up to 2 and the
   Sun up to 16. A cap would change the puzzles that saved numbers stand for.
 - **Should more be kept?** A new puzzle replaces a solved one without asking, and there's no way
-  back to it. A save that can't be read is set aside under "progress.unread", and the player isn't told.
+  back to it.
 
 ## How to play
 
@@ -56,6 +56,11 @@ that mask's current puzzle.
 
 Tabs share their work. If you move in a tab that hasn't yet heard of another's work on that mask,
 the move is dropped, and the other's work is shown.
+
+If the page opens on a save that it can't read, it says so, until that's dismissed or a reload finds
+a readable save. The next save sets the unread text aside under "progress.unread". An earlier
+version's save that can't be read counts only when there's no newer one. If it's the newer one that
+can't be read, a readable earlier one still opens, under the same notice.
 
 ## The rules that it keeps
 
@@ -116,6 +121,7 @@ A hint panics if it has no move to offer on an unfinished board.
 - A puzzle comes out of Wasm unchanged, and a save comes back from its JSON unchanged.
 - The page tells a save which work it last saw, and takes up a save that it missed. Work is kept
   where it outlasts a crash, though killing the browser has only been tried by hand.
+- The notice of an unread save, for each state of the newer and the earlier save.
 - No one press of a button loses work, and declining a question changes nothing.
 - The grid lies on the screen as the proof of the convention takes it to.
 - Which pairing a tap or a drag is meant for.
@@ -141,10 +147,10 @@ Before you change the puzzle maker, read the top of `site/src/rules/workshop.tes
 Work is saved in the storage area `:unsent`. The first versions used `:local`, which is read until
 there's a newer save, and never written. So those versions can't see later work.
 
-The page uses Stet's look, icons, dialog, tooltips, shortcuts and extra/undo. It leaves three parts
-that might have fitted:
+The page uses Stet's look, icons, dialog, toasts, tooltips, shortcuts and extra/undo. It leaves these
+where they might have fitted:
 
 - extra/zoomable takes drags and the arrow keys, which here lay diamonds and move the cursor.
 - Tabs always have one selected, but no mask is on a first visit. They also select on each arrow
   key, which would make a puzzle for every mask that's passed.
-- Toasts go away by themselves, and a hint's words have to stay as long as its drawing does.
+- A hint isn't a toast, since its words have to come and go with its drawing.

@@ -88,6 +88,9 @@ main {
 /* On a narrow screen the shelf goes above the board, and the rules go below it. */
 @media (max-width: 60rem) {
   .studio { grid-template: "masthead" "shelf" "main" "rules" / minmax(0, 1fr); height: auto }
+
+  /* At the bottom, a notice would cover the buttons under the board. */
+  .toasts { --toasts-inset: 0.25rem 1rem auto auto }
   main { height: clamp(26rem, 100svh - 8rem, 110vw + 13rem) }
 }
 

@@ -1,6 +1,7 @@
 import icons
 import site
 import widgets/dialog
+import widgets/toasts
 import widgets/tooltips
 import ./bench { Bench }
 import ./controls { Controls, IconButton }
@@ -13,10 +14,15 @@ import ./primer { Primer }
 import ./rules/masks { Mask }
 import ./rules/pictures
 import ./shelf { Shelf }
+import ./words
 
 const config = site.Config { base: "./", wasm: ["site/src/rules/workshop"] }
 
 const showpiece = pictures.portrait(Mask.sun.blank_board())
+
+task tell_of_an_unread_save {
+  if game.could_not_read_save { toasts.show(words.unread_save, kind: :warning, duration: 0s) }
+}
 
 view Page() {
   <div
@@ -44,6 +50,7 @@ view Page() {
     </main>
     <Primer material={colors.material_of(game.mask)}/>
     <dialog.ConfirmDialog/>
+    <toasts.ToastList/>
     <tooltips.Tooltips/>
   </div>
 }

@@ -1,6 +1,6 @@
 // What the page does with saved text that it can't read.
 import json
-import test_tabs { open_tab, wait }
+import test_tabs { css, open_tab, wait }
 import ./player { Player }
 import ./rules/masks { Mask }
 import ./rules/progress { Progress, Work }
@@ -48,6 +48,7 @@ test "the page speaks up just when the newest save that there is can't be read" 
   tab.click("Pebble")
   number = if newer == :readable { 3 } else if earlier == :readable { 2 } else { 1 }
   expect tab.is_visible(notice) == (newest == :unreadable) and tab.is_visible("Pebble no. {number}")
+  tab.click("Cat")
   tab.reload()
   expect not tab.is_visible(notice) and tab.stored(:local, "progress") == text_of(earlier, 2)
 }
@@ -71,4 +72,13 @@ test "a save that goes bad under an open page loses nothing, so nothing is said"
   player.tab.click("Cat")
   expect player.saved().work_on(:pebble).diamonds == [light(3, 4)]
   expect not player.tab.is_visible(notice)
+}
+
+test "on a phone, the notice covers neither the board nor its buttons" {
+  tab = open_tab("/")
+  tab.resize(360, 700)
+  tab.store(:unsent, "progress", cut_short, is_heard: false)
+  tab.reload()
+  wait(1s)
+  expect not tab.bounding_box(css(".toast")).overlaps(tab.bounding_box(css("main")))
 }
