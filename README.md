@@ -11,17 +11,15 @@ It's written in Stet, whose pages are experimental, and has been tried only in C
     stet prove
     stet release        # writes the site to site/dist
 
-## Questions for the owner
+## The owner's decisions
 
-The spec is silent on these, so each is as it was built.
-
-- **Should a save hold its clues?** It holds the puzzle's number, so a change to the maker, or to
-  Stet's random numbers, would change puzzles that are under way. The pins notice only if one of
-  their 105 changes. Saving the clues and the answer would end that, with a new save format.
-- **How many is "a few depth numbers"?** In 1,500 puzzles of each, the Pebble had up to 2 and the
-  Sun up to 16. A cap would change the puzzles that saved numbers stand for.
-- **Should more be kept?** A new puzzle replaces a solved one without asking, and there's no way
-  back to it.
+- **A save holds its puzzle's number,** and not its clues. So a mask and number stand for the same
+  puzzle for good, and no number is skipped. Neither the maker nor Stet's random numbers may change
+  that. The pins notice only if one of their 105 puzzles changes.
+- **There's no cap on depth clues.** In 1,500 puzzles of each, the Pebble had up to 2 and the Sun up
+  to 16.
+- **The Pebble may repeat an answer.** It had 120 different ones in 1,500 puzzles.
+- **Replacing a solved puzzle doesn't ask.**
 
 ## How to play
 
