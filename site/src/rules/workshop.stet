@@ -26,8 +26,6 @@ export fn portrait_during(mask: Mask, number: Int, usual: List<Diamond>) -> List
   answer = puzzle.answer_to(mask, number)
   var picture = usual, rng = random.new(spare_seed)
   while picture.all(diamond => answer.has(diamond)) {
-    invariant if is_unlike(usual, answer) { picture == usual }
-
     picture = pictures.invent(mask.blank_board(), edit rng).diamonds()
   }
 

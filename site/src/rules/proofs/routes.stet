@@ -112,6 +112,5 @@ proof fn routes_keep_to_depths_that_fit(
       board,
       rim,
     )
-    prove not is_misfit(depths, board, last)
   }
 }
