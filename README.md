@@ -145,8 +145,8 @@ Before you change the puzzle maker, read the top of `site/src/rules/workshop.tes
 Work is saved in the storage area `:unsent`. The first versions used `:local`, which is read until
 there's a newer save, and never written. So those versions can't see later work.
 
-The page uses Stet's look, icons, dialog, toasts, tooltips, shortcuts and extra/undo. It leaves these
-where they might have fitted:
+The page uses Stet's look, icons, dialog, toasts, tooltips, shortcuts and extra/undo. It leaves
+these where they might have fitted:
 
 - extra/zoomable takes drags and the arrow keys, which here lay diamonds and move the cursor.
 - Tabs always have one selected, but no mask is on a first visit. They also select on each arrow

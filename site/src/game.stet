@@ -20,8 +20,9 @@ live saved_before = storage.slot("progress", Progress {})
 live saved =
   storage.slot("progress", @saved_before.value, area: :unsent, on.outside_change: catch_up())
 
-// This is about the page's opening, so a later save doesn't change it.
-pub var could_not_read_save = @saved.is_unreadable or (@saved.found is none and @saved_before.is_unreadable)
+// This is how things stood when the page opened, so a later save doesn't change it.
+pub var could_not_read_save =
+  @saved.is_unreadable or (@saved.found is none and @saved_before.is_unreadable)
 
 pub var has_begun = @saved.value.last_mask is not none
 pub var mask = @saved.value.last_mask else Mask.pebble
