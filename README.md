@@ -1,8 +1,8 @@
 # The Hollow Block Mask
 
 A logic puzzle on a canvas. Fill a mask with diamonds, and the picture rises into a relief of cubes
-that you can rock, relight and watch turn inside out. There are seven masks, each of which makes as
-many puzzles as you like. Your work is kept in the browser.
+that you can rock, relight and watch turn inside out. There are seven masks, each with a book of
+puzzles in three grades. Your work is kept in the browser.
 
 It's written in Stet, whose pages are experimental, and has been tried only in Chromium.
 
@@ -13,13 +13,13 @@ It's written in Stet, whose pages are experimental, and has been tried only in C
 
 ## The owner's decisions
 
-- **A save holds its puzzle's number,** and not its clues. So a mask and number stand for the same
-  puzzle for good, and no number is skipped. Neither the maker nor Stet's random numbers may change
-  that. The pins notice only if one of their 105 puzzles changes.
+- **A save holds its puzzle's number,** and not its clues. So a mask, grade and number stand for the
+  same puzzle for good, and no number is skipped. Neither the makers nor Stet's random numbers may
+  change that. The pins notice only if one of their puzzles changes.
 - **There's no cap on depth clues.** In 1,500 puzzles of each, the Pebble had up to 2 and the Sun up
   to 16.
 - **The Pebble may repeat an answer.** It had 120 different ones in 1,500 puzzles.
-- **Replacing a solved puzzle doesn't ask.**
+- **Moving to another puzzle never asks,** since each one keeps its own work.
 
 ## How to play
 
@@ -35,7 +35,7 @@ It's written in Stet, whose pages are experimental, and has been tried only in C
 - **Hint** shows each pocket that can't pair off, and then a mistake or the next deduction, with its
   reason. The keys are listed on the page.
 - **Clear** always asks first, even on a solved board. It's one step, which can be undone until a
-  reload, a change of mask or a new puzzle.
+  reload or a change of puzzle.
 
 The page measures depths along *routes*. A route starts at the rim, and follows the outline (holes
 too), the edges and middles of laid diamonds, and edges that a pencil mark forbids a diamond to
@@ -49,16 +49,46 @@ is shaded just like a hollow that's lit from above. Not everyone sees that unaid
 lamp is low the relief is also drawn to move as the hollow would. The padlock holds the solid rigid,
 and leaves the flip to your eyes.
 
-The shelf shows each mask by its portrait, or by another filling while the portrait is the answer to
-that mask's current puzzle.
+On a phone that's held sideways, the board, the status line and the buttons are in view together.
 
-Tabs share their work. If you move in a tab that hasn't yet heard of another's work on that mask,
-the move is dropped, and the other's work is shown.
+## Grades, the book and links
+
+A puzzle is a mask, a grade and a number from 1 to 999999. Each grade invents its own pictures.
+Every puzzle has one answer, opens within two seconds, and can be finished by hints.
+
+- **Gentle** has tags and at least one ring. Each step follows from one triangle, tag or line of
+  depths, so Hint never has to try a diamond out.
+- **Classic** is the puzzles that there were before grades.
+- **Deep** has at least two tags and three rings. Take away any one ring, and a second picture meets
+  all the remaining clues.
+
+**Book** opens any puzzle of the current mask, by grade and number. It lists each one that has a
+diamond or a pencil mark, or was ever solved, Gentle first and Deep last, by number. An entry shows
+your own board and no more. Once solved, it keeps its check mark, even after Clear. **New puzzle**
+and **Another puzzle** open the next number in the grade that the book doesn't list, going from
+999999 round to 1.
+
+**The shelf** opens a mask at its latest puzzle, which is the last that was opened or played. It
+shows the mask by its portrait, or by another filling while the portrait is that puzzle's answer. A
+win in any grade earns its check mark.
+
+**Copy link** gives the page's address, ending like `?mask=skull&grade=deep&no=12`. That opens the
+puzzle with the opener's own work, even on a first visit. Once you move on, a reload doesn't go back
+to it. If a part is missing or wrong, the page opens as usual, and says so.
+
+## Saved work
+
+Opening, playing or clearing one puzzle never changes another's work, in any tab. No tab is moved
+off its puzzle by another. Tabs on the same puzzle share their work. If you move in one that hasn't
+yet heard of the other's work on it, the move is dropped, and the other's work is shown.
+
+Every save from before the book opens with all its work, which becomes that Classic puzzle's. Its
+check marks stay on the shelf, but the book credits a win only if the saved board is solved.
 
 If the page opens on a save that it can't read, it says so, until that's dismissed or a reload finds
 a readable save. The next save sets the unread text aside under "progress.unread". An earlier
 version's save that can't be read counts only when there's no newer one. If it's the newer one that
-can't be read, a readable earlier one still opens, under the same notice.
+can't be read, a readable earlier one still opens, and the notice says that it did.
 
 ## The rules that it keeps
 
