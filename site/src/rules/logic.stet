@@ -95,7 +95,24 @@ pub fn advance(clues: Clues, edit board: Board, foresight: Int) {
     if (old board).can_become(answer) and clues.allow(answer) { board.can_become(answer) }
   }
 
-  while next_step(clues, board, foresight) is some(step) { step.apply(edit board) }
+  while next_step(clues, board, foresight) is some(step) {
+    step.apply(edit board)
+    sweep(clues, edit board)
+  }
+}
+
+// Takes each plain step that one pass comes upon, which is quicker than searching afresh for each.
+// No plain step spoils another, so their order makes no difference to where they lead.
+fn sweep(clues: Clues, edit board: Board) {
+  claim identical(board.outline, old board.outline)
+  claim every answer: Board {
+    if (old board).can_become(answer) and clues.allow(answer) { board.can_become(answer) }
+  }
+
+  bare = board.outline.keys().filter(triangle => board.is_bare(triangle))
+  for tally in tallies.of_clues(clues, board) + bare.map(tallies.of_triangle) {
+    if step_from(tally, board) is some(step) { step.apply(edit board) }
+  }
 }
 
 pub fn step_from(tally: Tally, board: Board) -> Step? {

@@ -44,3 +44,22 @@ test "no step goes against a picture that meets the clues" (seed: u32) {
   expect board.diamonds().all(diamond => picture.has(diamond))
   expect not board.marks.any(mark => picture.has(mark))
 }
+
+test "sweeping leads where single steps do" (seed: u32) {
+  var rng = random.new(seed)
+  picture = hexagon_pictures[rng.below(hexagon_pictures.size)]
+  var clues = Clues(picture), swept = board_of(large_hexagon), stepped = board_of(large_hexagon)
+  for line in rng.sample(picture.outline.keys().flat_map(lines_through), rng.below(5)) {
+    clues.light_counts[line] = line.light_count(picture)
+  }
+
+  for corner in rng.sample(picture.corners(), rng.below(4)) {
+    clues.depths[corner] = depth.of_picture(picture)[corner]
+  }
+
+  foresight = rng.below(4)
+  advance(clues, edit swept, foresight)
+  while next_step(clues, stepped, foresight) is some(step) { step.apply(edit stepped) }
+
+  expect swept.shades == stepped.shades and swept.open_diamonds() == stepped.open_diamonds()
+}
