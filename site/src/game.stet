@@ -54,7 +54,7 @@ pub live is_lifted = @is_solved and not @is_laid_flat
 pub live won_masks = Mask.all.filter(mask => @saved.value.work_on(mask).is_won)
 
 fn make_puzzle() -> Puzzle {
-  (clues, diamonds) = workshop.make(@mask, @number)
+  (clues, diamonds) = workshop.make(@mask, @number, :classic)
   var answer = @mask.blank_board()
   for diamond in diamonds { answer.lay(diamond) }
 

@@ -3,8 +3,9 @@ import ./board { Board }
 import ./faces
 import ./sketch
 
-// `foresight` is how many rounds of moves a player may have to imagine to see a dead end.
-// A puzzle starts with `counts` and `depths` clues, and gets more only where it needs them.
+// `foresight` is how many rounds of moves a player may have to imagine to see a dead end in a
+// Classic puzzle. A puzzle starts with `counts` and `depths` clues, and gets more only where it
+// needs them.
 pub table Mask | title: Str | foresight: Int | counts: Int | depths: Int | face: Str {
   pebble       | "Pebble"   | 0              | 8           | 1           | faces.pebble
   cat          | "Cat"      | 0              | 6           | 3           | faces.cat

@@ -4,6 +4,7 @@ import random { Rng }
 import ./board { Board, only_open_pairings_get_laid }
 import ./clues { Clues, Line, lights_in, lines_through }
 import ./depth { includes, is_rim, is_survey }
+import ./grades { Grade }
 import ./grid { Corner, Diamond }
 import ./logic
 import ./masks { Mask }
@@ -15,18 +16,19 @@ part proofs/puzzle
 
 pub data Puzzle { clues: Clues, answer: Board }
 
-// The same mask and number always give the same puzzle.
-pub fn Puzzle.new(mask: Mask, number: Int) -> Puzzle {
+// The same mask, number and grade always give the same puzzle.
+pub fn Puzzle.new(mask: Mask, number: Int, grade: Grade = :classic) -> Puzzle {
   claim result.is_fair()
   claim identical(result.answer.outline, mask.blank_board().outline)
-  claim identical(result.answer, answer_to(mask, number))
+  claim identical(result.answer, answer_to(mask, number, grade))
 
-  var rng = random.stream(number, Int(mask)), board = mask.blank_board()
+  foresight = if grade == :gentle { 0 } else { mask.foresight }
+  var rng = grade.rng(mask, number), board = mask.blank_board()
   answer = pictures.invent(board, edit rng)
   var puzzle = Puzzle { clues: Clues(answer), answer }
   lines = shuffled_lines(board, edit rng)
   for line in lines[..mask.counts] {
-    invariant puzzle.is_drawn_on(board) and identical(puzzle.answer, answer_to(mask, number))
+    invariant puzzle.is_drawn_on(board) and identical(puzzle.answer, answer_to(mask, number, grade))
 
     puzzle.show_count(line)
   }
@@ -36,10 +38,10 @@ pub fn Puzzle.new(mask: Mask, number: Int) -> Puzzle {
   loop {
     invariant puzzle.is_drawn_on(board)
       and puzzle.forces(board)
-      and identical(puzzle.answer, answer_to(mask, number))
+      and identical(puzzle.answer, answer_to(mask, number, grade))
 
     if puzzle.clues.depths.size >= mask.depths {
-      logic.advance(puzzle.clues, edit board, mask.foresight)
+      logic.advance(puzzle.clues, edit board, foresight)
       if board.is_full() {
         puzzle.check_answer()
         proof a_forced_picture_is_the_only_answer(puzzle, board)
@@ -57,8 +59,8 @@ pub fn Puzzle.new(mask: Mask, number: Int) -> Puzzle {
 }
 
 // A puzzle's answer alone, without the work of choosing its clues.
-pub fn answer_to(mask: Mask, number: Int) -> Board {
-  var rng = random.stream(number, Int(mask))
+pub fn answer_to(mask: Mask, number: Int, grade: Grade = :classic) -> Board {
+  var rng = grade.rng(mask, number)
   pictures.invent(mask.blank_board(), edit rng)
 }
 

@@ -2,6 +2,7 @@
 import random
 import ./board { Board }
 import ./clues { Clues }
+import ./grades { Grade }
 import ./grid { Diamond }
 import ./masks { Mask }
 import ./pictures
@@ -10,8 +11,8 @@ import ./puzzle { Puzzle }
 const spare_seed = 8
 
 // A Board can't be passed out of Wasm, so the answer goes as its diamonds.
-export fn make(mask: Mask, number: Int) -> (Clues, List<Diamond>) {
-  made = Puzzle(mask, number)
+export fn make(mask: Mask, number: Int, grade: Grade) -> (Clues, List<Diamond>) {
+  made = Puzzle(mask, number, grade)
   (made.clues, made.answer.diamonds())
 }
 

@@ -7,8 +7,8 @@ import ./clues { Line }
 import ./grid { Corner }
 
 // The order of clues and diamonds is left out, since a player can't see it.
-fn described(mask: Mask, number: Int) -> Text {
-  (clues, answer) = make(mask, number)
+fn described(mask: Mask, number: Int, grade: Grade) -> Text {
+  (clues, answer) = make(mask, number, grade)
   facts = clues.rim.map((corner, depth) => "rim {place_of(corner)} {depth}")
     + clues.depths.map((corner, depth) => "depth {place_of(corner)} {depth}")
     + clues.light_counts.map((line, wanted) => "count {name_of(line)} {wanted}")
@@ -28,7 +28,7 @@ fn name_of(line: Line) -> Text {
 const pinned_numbers = [1, 2, 3, 4, 5, 6, 7, 8, 9, 10, 11, 12, 100, 1000, 5_000_000_000]
 
 fn fingerprint(mask: Mask) -> Text {
-  puzzles = pinned_numbers.map(number => described(mask, number))
+  puzzles = pinned_numbers.map(number => described(mask, number, :classic))
   codec.hex(sha256(puzzles.join("\n\n"))[..8])
 }
 

@@ -1,0 +1,48 @@
+import random
+import ../words
+import ./board { Board }
+import ./hints
+import ./puzzle { Puzzle }
+
+// Does as hints say until the puzzle is solved, and gives all that they said.
+fn said_while_solving(puzzle: Puzzle, take board: Board) -> List<Text> {
+  var said = List<Text>()
+  while not puzzle.clues.are_solved_by(board) {
+    hint = hints.for_board(puzzle, board).last() else panic("hints have run out")
+    said.push(words.about_hint(hint))
+    hint.apply(edit board)
+  }
+
+  said
+}
+
+fn tries_a_diamond_out(said: Str) -> Bool { said.starts_with("The diamond in blue would") }
+
+fn muddle(mask: Mask, seed: Int) -> Board {
+  var rng = random.new(seed), board = mask.blank_board()
+  for diamond in rng.sample(board.open_diamonds(), 25) {
+    if rng.chance(0.7) { board.lay(diamond) } else { board.mark(diamond) }
+  }
+
+  board
+}
+
+test "hints solve a Gentle puzzle without trying a diamond out, from a blank board or a muddle" {
+  set_time_limit(120s)
+  (mask, number) = (Mask.all[each(0..Mask.all.size)], each(1..=10))
+  puzzle = Puzzle(mask, number, :gentle)
+  expect puzzle.clues.light_counts.size >= 2 and puzzle.clues.depths.size >= 1
+  for start in [mask.blank_board(), muddle(mask, number)] {
+    expect not said_while_solving(puzzle, start).any(said => tries_a_diamond_out(said))
+  }
+}
+
+test "on Classic Skull no. 1, four hints still try a diamond out" {
+  said = said_while_solving(Puzzle(:skull, 1), Mask.skull.blank_board())
+  expect said.count(it => tries_a_diamond_out(it)) == 4
+}
+
+test "each grade has its own answer to Sun no. 1" {
+  answers = Grade.all.map(grade => Puzzle(:sun, 1, grade).answer)
+  for at, answer in answers { expect not answers[..at].has(answer) }
+}
