@@ -4,11 +4,8 @@ import ./figures { Figure }
 import ./game
 import ./paint/colors
 import ./rules/masks { Mask }
-import ./rules/pictures
+import ./rules/pictures { portraits }
 import ./rules/workshop
-
-// These are worked out when the page is built.
-const portraits = Mask.all.map(mask => pictures.portrait(mask.blank_board()).diamonds())
 
 pub view Shelf() {
   <nav class="shelf" aria-label="Masks">

@@ -6,6 +6,7 @@ import ./masks { Mask }
 pub table Grade | title: Str | first_stream: Int {
   gentle        | "Gentle"   | 100
   classic       | "Classic"  | 0
+  deep          | "Deep"     | 200
 }
 
 pub Grade is Json

@@ -109,8 +109,7 @@ fn sweep(clues: Clues, edit board: Board) {
     if (old board).can_become(answer) and clues.allow(answer) { board.can_become(answer) }
   }
 
-  bare = board.outline.keys().filter(triangle => board.is_bare(triangle))
-  for tally in tallies.of_clues(clues, board) + bare.map(tallies.of_triangle) {
+  for tally in tallies.of_board(clues, board) {
     if step_from(tally, board) is some(step) { step.apply(edit board) }
   }
 }

@@ -2,6 +2,7 @@
 import random { Rng }
 import ./board { Board }
 import ./grid { Corner, Diamond, Shade }
+import ./masks { Mask }
 import ./pairing
 
 const drafts = 4
@@ -22,6 +23,14 @@ pub fn portrait(blank: Board) -> Board {
   invent(blank, edit rng)
 }
 
+// These are worked out when the page is built. The Deep maker passes over them, so changing one
+// would change some Deep puzzles.
+pub const portraits = Mask.all.map(mask => portrait(mask.blank_board()).diamonds())
+
+pub spec fn is_unlike(picture: [Diamond], answer: Board) -> Bool {
+  any diamond in picture { not answer.has(diamond) }
+}
+
 fn filled(take board: Board, edit rng: Rng) -> Board {
   var order = board.outline.keys()
   rng.shuffle(edit order)
@@ -34,16 +43,25 @@ fn filled(take board: Board, edit rng: Rng) -> Board {
 fn stirred(take board: Board, edit rng: Rng) -> Board {
   corners = board.corners()
   for _ in 0..board.outline.size * stirs_per_triangle {
-    corner = corners[rng.below(corners.size)]
-    (cube, nook) = (cube_at(corner), nook_at(corner))
-    if shows(board, cube) {
-      exchange(edit board, cube, nook)
-    } else if shows(board, nook) {
-      exchange(edit board, nook, cube)
-    }
+    flip(edit board, corners[rng.below(corners.size)])
   }
 
   board
+}
+
+pub fn flipped(take board: Board, corner: Corner) -> Board {
+  flip(edit board, corner)
+  board
+}
+
+// Turns a cube at that corner into a nook, or a nook into a cube.
+fn flip(edit board: Board, corner: Corner) {
+  (cube, nook) = (cube_at(corner), nook_at(corner))
+  if shows(board, cube) {
+    exchange(edit board, cube, nook)
+  } else if shows(board, nook) {
+    exchange(edit board, nook, cube)
+  }
 }
 
 fn exchange(edit board: Board, lifted: [Diamond], laid: [Diamond]) {

@@ -12,6 +12,7 @@ import ./pictures
 import ./plane { position }
 import ./tallies { Tally }
 
+part deep
 part proofs/puzzle
 
 pub data Puzzle { clues: Clues, answer: Board }
@@ -21,7 +22,11 @@ pub fn Puzzle.new(mask: Mask, number: Int, grade: Grade = :classic) -> Puzzle {
   claim result.is_fair()
   claim identical(result.answer.outline, mask.blank_board().outline)
   claim identical(result.answer, answer_to(mask, number, grade))
+  claim if grade == :deep {
+    result.is_deep() and pictures.is_unlike(pictures.portraits[Int(mask)], result.answer)
+  }
 
+  if grade == :deep { return make_deep(mask, number) }
   foresight = if grade == :gentle { 0 } else { mask.foresight }
   var rng = grade.rng(mask, number), board = mask.blank_board()
   answer = pictures.invent(board, edit rng)
@@ -58,8 +63,10 @@ pub fn Puzzle.new(mask: Mask, number: Int, grade: Grade = :classic) -> Puzzle {
   }
 }
 
-// A puzzle's answer alone, without the work of choosing its clues.
+// A puzzle's answer alone. That saves the work of choosing its clues, except in a Deep puzzle,
+// where a picture may be given up for want of them.
 pub fn answer_to(mask: Mask, number: Int, grade: Grade = :classic) -> Board {
+  if grade == :deep { return make_deep(mask, number).answer }
   var rng = grade.rng(mask, number)
   pictures.invent(mask.blank_board(), edit rng)
 }

@@ -1,4 +1,4 @@
-import ./samples { completions }
+import ./samples { completions, could_meet }
 
 test "a plain search finds just one answer to a puzzle" {
   set_time_limit(120s)
@@ -6,15 +6,6 @@ test "a plain search finds just one answer to a puzzle" {
   puzzle = Puzzle(mask, each(1..=3))
   filled = completions(mask.blank_board(), board => could_meet(puzzle.clues, board))
   expect filled.filter(board => puzzle.clues.are_solved_by(board)) == [puzzle.answer]
-}
-
-fn could_meet(clues: Clues, board: Board) -> Bool {
-  if clues.light_counts.any((line, wanted) => line.standing(board, wanted) == :broken) {
-    return false
-  }
-
-  measured = depth.survey(board, clues.rim)
-  clues.depths.all((corner, wanted) => not measured.has(corner) or measured[corner] == wanted)
 }
 
 test "a puzzle can be worked from a blank board with no guessing" {

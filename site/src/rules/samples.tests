@@ -1,5 +1,7 @@
 // Small outlines and short names, for the other tests.
 import ./board { Board }
+import ./clues { Clues }
+import ./depth
 import ./grid { Corner, Diamond, Triangle }
 import ./sketch
 
@@ -56,4 +58,13 @@ pub fn completions(board: Board, is_hopeful: fn(Board) -> Bool) -> List<Board> {
   }
 
   found
+}
+
+pub fn could_meet(clues: Clues, board: Board) -> Bool {
+  if clues.light_counts.any((line, wanted) => line.standing(board, wanted) == :broken) {
+    return false
+  }
+
+  measured = depth.survey(board, clues.rim)
+  clues.depths.all((corner, wanted) => not measured.has(corner) or measured[corner] == wanted)
 }

@@ -92,6 +92,14 @@ pub fn of_clues(clues: Clues, board: Board) -> List<Tally> {
   tallies
 }
 
+// The clues' tallies, and those of the triangles that are still bare.
+pub fn of_board(clues: Clues, board: Board) -> List<Tally> {
+  claim every tally in result { tally.follows_from(clues, board) }
+
+  bare = board.outline.keys().filter(triangle => board.is_bare(triangle))
+  of_clues(clues, board) + bare.map(of_triangle)
+}
+
 // Every answer that the board could still become meets this tally.
 pub spec fn Tally.follows_from(self, clues: Clues, board: Board) -> Bool {
   every answer: Board {

@@ -1,11 +1,10 @@
 // The page runs this module as Wasm, since making a large puzzle is slow in JavaScript.
 import random
-import ./board { Board }
 import ./clues { Clues }
 import ./grades { Grade }
 import ./grid { Diamond }
 import ./masks { Mask }
-import ./pictures
+import ./pictures { is_unlike }
 import ./puzzle { Puzzle }
 
 const spare_seed = 8
@@ -31,8 +30,4 @@ export fn portrait_during(mask: Mask, number: Int, usual: List<Diamond>) -> List
   }
 
   picture
-}
-
-spec fn is_unlike(picture: [Diamond], answer: Board) -> Bool {
-  any diamond in picture { not answer.has(diamond) }
 }

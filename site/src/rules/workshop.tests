@@ -27,8 +27,11 @@ fn name_of(line: Line) -> Text {
 
 const pinned_numbers = [1, 2, 3, 4, 5, 6, 7, 8, 9, 10, 11, 12, 100, 1000, 5_000_000_000]
 
-fn fingerprint(mask: Mask) -> Text {
-  puzzles = pinned_numbers.map(number => described(mask, number, :classic))
+const pinned_in_new_grades = [1, 2, 3, 4, 5, 6, 7, 8, 9, 10, 11, 12, 100, 1000, 999_999]
+
+fn fingerprint(mask: Mask, grade: Grade = :classic) -> Text {
+  numbers = if grade == :classic { pinned_numbers } else { pinned_in_new_grades }
+  puzzles = numbers.map(number => described(mask, number, grade))
   codec.hex(sha256(puzzles.join("\n\n"))[..8])
 }
 
@@ -45,6 +48,21 @@ test "each mask's numbers give the puzzles that they always have" {
   )
 
   expect fingerprint(mask) == pinned
+}
+
+test "so do its Gentle and Deep numbers" {
+  set_time_limit(120s)
+  (mask, gentle, deep) = each(
+    (Mask.pebble, "ca2649a7d77a4457", "4aa4d9d3fdfcffac"),
+    (Mask.cat, "f2f4b41e55dca9bb", "52c61cd146ec6004"),
+    (Mask.owl, "38a2045ee34fe1d8", "03bb46682badeec1"),
+    (Mask.elder, "793091d390ae4a13", "1761b0e708b3875a"),
+    (Mask.demon, "f9b9b2b4ebd21f11", "4660cc79a79d1eb6"),
+    (Mask.skull, "89d2fc91553088e3", "d8488715c3b458b8"),
+    (Mask.sun, "5b79ce88c0a2fda7", "30d4e49793c5ef2d"),
+  )
+
+  expect fingerprint(mask, :gentle) == gentle and fingerprint(mask, :deep) == deep
 }
 
 test "a portrait that would be the answer gives way to another whole filling" {
