@@ -1,0 +1,127 @@
+// The player's work on every puzzle.
+import json { Json }
+import ./board { Board }
+import ./grid { Diamond }
+import ./ids { PuzzleId, last_number }
+import ./masks { Mask }
+import ./progress { Work }
+
+const laid = 'o'
+const marked = 'x'
+const unused = '.'
+
+// `pairings` has a letter for each of a mask's, so that thousands of entries fit in storage.
+// `is_solved` is about the board as it stands, and `was_solved` stays true.
+pub data Entry { pairings: Text, is_solved: Bool = false, was_solved: Bool = false }
+pub Entry is Json { is_saved = true }
+
+// `inherited` is the work in a save from before the book. It stands in for a missing entry.
+pub data Book { entries: Map<PuzzleId, Entry> = Map(), inherited: Map<PuzzleId, Entry> = Map() }
+
+// Saves rely on this order.
+fn pairings_of(board: Board) -> List<Diamond> {
+  claim every diamond: Diamond { result.has(diamond) == board.fits(diamond) }
+
+  upward = board.outline.keys().filter(triangle => triangle.pointing == :up)
+  upward.flat_map(triangle => triangle.diamonds()).filter(diamond => board.fits(diamond))
+}
+
+pub fn Entry.new(board: Board, is_solved: Bool, was_solved: Bool) -> Entry {
+  var pairings = ""
+  for diamond in pairings_of(board) { pairings.push(letter_for(diamond, board)) }
+
+  Entry { pairings, is_solved, was_solved }
+}
+
+fn letter_for(diamond: Diamond, board: Board) -> u8 {
+  if board.has(diamond) { laid } else if board.marks.has(diamond) { marked } else { unused }
+}
+
+pub fn Entry.board(self, mask: Mask) -> Board {
+  claim identical(result.outline, mask.blank_board().outline)
+
+  pairings = pairings_of(mask.blank_board())
+  Work { diamonds: @those(pairings, laid), marks: @those(pairings, marked) }.board(mask)
+}
+
+fn Entry.those(self, pairings: [Diamond], letter: u8) -> List<Diamond> {
+  var found = List<Diamond>()
+  for at, diamond in pairings {
+    if @pairings.bytes.get(at) == letter { found.push(diamond) }
+  }
+
+  found
+}
+
+pub fn Book.entry(self, id: PuzzleId) -> Entry {
+  @entries.get(id) else @inherited.get(id) else Entry { pairings: "" }
+}
+
+pub fn Book.board(self, id: PuzzleId) -> Board { @entry(id).board(id.mask) }
+
+pub fn Book.lists(self, id: PuzzleId) -> Bool {
+  entry = @entry(id)
+  entry.was_solved or entry.pairings.has(laid) or entry.pairings.has(marked)
+}
+
+// The puzzles that a mask's book lists.
+pub fn Book.contents(self, mask: Mask) -> List<PuzzleId> {
+  claim every id: PuzzleId { result.has(id) == (id.mask == mask and @lists(id)) }
+  claim every at in 1..result.size { place_of(result[at - 1]) <= place_of(result[at]) }
+
+  ids = @entries.keys() + @inherited.keys().filter(id => not @entries.has(id))
+  ids.filter(id => id.mask == mask and @lists(id)).sorted_by(place_of)
+}
+
+fn place_of(id: PuzzleId) -> (Int, Int) { (Int(id.grade), id.number) }
+
+pub fn Book.has_a_win(self, mask: Mask) -> Bool {
+  claim result == any id: PuzzleId { id.mask == mask and @entry(id).was_solved }
+
+  (@entries.keys() + @inherited.keys()).any(id => id.mask == mask and @entry(id).was_solved)
+}
+
+// The next puzzle in that grade that isn't listed, going round from the last number to 1.
+pub fn Book.next_after(self, id: PuzzleId) -> PuzzleId {
+  claim result.mask == id.mask and result.grade == id.grade and 1 <= result.number <= 999_999
+  claim not @lists(result)
+  claim every number in 1..=999_999 {
+    if lies_between(id.number, number, result.number) { @lists(PuzzleId { ..id, number }) }
+  }
+
+  passed = id.number.clamp(0, last_number)
+  for number in passed + 1..=last_number {
+    if not @lists(PuzzleId { ..id, number }) { return PuzzleId { ..id, number } }
+  }
+
+  for number in 1..=passed {
+    if not @lists(PuzzleId { ..id, number }) { return PuzzleId { ..id, number } }
+  }
+
+  panic("storage has no room for an entry for every number")
+}
+
+spec fn lies_between(from: Int, number: Int, to: Int) -> Bool {
+  if from < to { from < number < to } else { from < number or number < to }
+}
+
+// `seen` is the board that the move was made on. Another tab may have replaced that since.
+pub fn Book.keep(
+  edit self,
+  id: PuzzleId,
+  seen: Board,
+  board: Board,
+  is_solved: Bool,
+) -> ignorable Bool {
+  // Work that the player hasn't seen is never written over, and nothing else is refused.
+  claim result == ((old self).board(id) == seen)
+  claim result or identical(self, old self)
+  claim if result { @entry(id).is_solved == is_solved }
+
+  claim @entry(id).was_solved == ((result and is_solved) or (old self).entry(id).was_solved)
+  claim every other: PuzzleId { other == id or @entry(other) == (old self).entry(other) }
+
+  if @board(id) != seen { return false }
+  @entries[id] = Entry(board, is_solved, is_solved or @entry(id).was_solved)
+  true
+}
