@@ -13,6 +13,7 @@ import ./paint/colors
 import ./primer { Primer }
 import ./rules/masks { Mask }
 import ./rules/pictures
+import ./saves
 import ./shelf { Shelf }
 import ./words
 
@@ -21,7 +22,15 @@ const config = site.Config { base: "./", wasm: ["site/src/rules/workshop"] }
 const showpiece = pictures.portrait(Mask.sun.blank_board())
 
 task tell_of_an_unread_save {
-  if game.could_not_read_save { toasts.show(words.unread_save, kind: :warning, duration: 0s) }
+  if saves.notice_of_damage is some(notice) { toasts.show(notice, kind: :warning, duration: 0s) }
+}
+
+task tell_of_a_failed_save {
+  run while saves.has_failed
+
+  while await toasts.show_with_button(words.failed_save, "Try again", kind: :error, duration: 0s) {
+    game.open(game.id)
+  }
 }
 
 view Page() {
@@ -42,7 +51,7 @@ view Page() {
       if not game.has_begun {
         <Welcome/>
       } else if game.is_lifted {
-        <Finished key={game.mask}/>
+        <Finished key={game.id}/>
       } else {
         <div class="stage"><Bench/></div>
         <Controls/>
@@ -90,7 +99,7 @@ view Finished() {
 
 view PuzzleBar() {
   <p class="puzzle-name">
-    <strong>"{game.mask.title} no. {game.number}"</strong>
+    <strong>{game.id.title()}</strong>
     <span class="progress" aria-live="polite">
       if game.is_solved {
         "Solved"
@@ -102,17 +111,6 @@ view PuzzleBar() {
   <IconButton
     label="New puzzle for this mask"
     icon={icons.dices}
-    on.click={await replace_puzzle()}
+    on.click={game.start_next_puzzle()}
   />
-}
-
-fn replace_puzzle() {
-  if not game.board.is_blank() and not game.is_solved {
-    detail = "Your diamonds and pencil marks on this mask will be lost."
-    if not await dialog.confirm("Start a new puzzle?", detail: detail, accept: "New puzzle") {
-      return
-    }
-  }
-
-  game.start_next_puzzle()
 }

@@ -6,28 +6,19 @@ import ./rules/clues { Line }
 import ./rules/depth
 import ./rules/grid { Diamond }
 import ./rules/hints { Hint }
+import ./rules/ids { PuzzleId }
 import ./rules/masks { Mask }
 import ./rules/plane { Point }
-import ./rules/progress { Progress }
 import ./rules/puzzle { Puzzle }
 import ./rules/workshop
 import ./rules/stroke { Stroke, Tool, toggle }
+import ./saves
 
-// Earlier versions saved here. This is only read, and stands in until the first save below.
-live saved_before = storage.slot("progress", Progress {})
+live other_tabs = storage.watch("", on.outside_change: catch_up())
 
-// The area `:unsent` outlasts a crash, in which `:local` loses its last minute.
-live saved =
-  storage.slot("progress", @saved_before.value, area: :unsent, on.outside_change: catch_up())
-
-// This is how things stood when the page opened, so a later save doesn't change it.
-pub var could_not_read_save =
-  @saved.is_unreadable or (@saved.found is none and @saved_before.is_unreadable)
-
-pub var has_begun = @saved.value.last_mask is not none
-pub var mask = @saved.value.last_mask else Mask.pebble
-pub var number = @saved.value.work_on(@mask).number
-pub var board = @saved.value.work_on(@mask).board(@mask)
+pub var has_begun = saves.last_mask is not none
+pub var id = saves.latest_of(saves.last_mask else Mask.pebble)
+pub var board = saves.book.board(@id)
 pub var history = History<Board>.new()
 pub var tool = Tool.diamond
 pub var shows_all_depths = false
@@ -45,48 +36,57 @@ pub var studied: Line? = none
 // The first of these is on show, and the rest are waiting their turn.
 var offered: List<Hint> = []
 
+pub live mask = @id.mask
 pub live hint = @offered.first()
 pub live puzzle = make_puzzle()
 pub live shown_board = @stroke?.draft else @board
 pub live depths = depth.measure(@shown_board, @puzzle.clues.rim)
 pub live is_solved = @puzzle.clues.are_solved_by(@board)
 pub live is_lifted = @is_solved and not @is_laid_flat
-pub live won_masks = Mask.all.filter(mask => @saved.value.work_on(mask).is_won)
 
 fn make_puzzle() -> Puzzle {
-  (clues, diamonds) = workshop.make(@mask, @number, :classic)
+  (clues, diamonds) = workshop.make(@mask, @id.number, @id.grade)
   var answer = @mask.blank_board()
   for diamond in diamonds { answer.lay(diamond) }
 
   Puzzle { clues, answer }
 }
 
-// Which of its puzzles a mask is at, whether or not it's the one that's being played.
-pub fn number_of(any_mask: Mask) -> Int {
-  if any_mask == @mask { @number } else { @saved.value.work_on(any_mask).number }
+// A mask's latest puzzle, and this tab's own if another tab has since turned to a different one.
+pub fn under_way(any_mask: Mask) -> List<PuzzleId> {
+  latest = saves.latest_of(any_mask)
+  if any_mask == @mask and latest != @id { [latest, @id] } else { [latest] }
 }
 
 pub fn choose(chosen: Mask) {
-  @has_begun = true
-  @saved.change(it => it.last_mask = chosen)
-  if chosen == @mask { return }
-  @mask = chosen
   catch_up()
-}
-
-// Takes up the saved work on this mask, if that isn't what's on the board already.
-fn catch_up() {
-  work = @saved.value.work_on(@mask)
-  if work.number != @number or work.board(@mask) != @board { begin(work.number, work.board(@mask)) }
+  open(if @has_begun and chosen == @mask { @id } else { saves.latest_of(chosen) })
 }
 
 pub fn start_next_puzzle() {
-  (next, blank) = (@number +% 1, @mask.blank_board())
-  if save(next, blank, false) { begin(next, blank) }
+  catch_up()
+  open(saves.book.next_after(@id))
 }
 
-fn begin(puzzle_number: Int, start: Board) {
-  @number = puzzle_number
+pub fn open(opened: PuzzleId) {
+  @has_begun = true
+  saves.turn_to(opened)
+  if opened != @id {
+    @id = opened
+    begin(saves.book.board(opened))
+  }
+
+  catch_up()
+}
+
+// Takes up the saved work on this puzzle, if that isn't what's on the board already.
+pub fn catch_up() {
+  saves.read_again()
+  kept = saves.book.board(@id)
+  if kept != @board { begin(kept) }
+}
+
+fn begin(start: Board) {
   @board = start
   @history.clear()
   settle()
@@ -156,8 +156,13 @@ fn play(changed: Board) {
   move_to(changed)
 }
 
+// A change is saved before it's shown, since saving may bring news from another tab. If that tab
+// has worked on this puzzle, the change is refused, and that tab's work is taken up instead.
 fn move_to(changed: Board) {
-  if not save(@number, changed, @puzzle.clues.are_solved_by(changed)) { return }
+  if not saves.keep(@id, @board, changed, @puzzle.clues.are_solved_by(changed)) {
+    return catch_up()
+  }
+
   @board = changed
   settle()
 }
@@ -169,14 +174,4 @@ fn settle() {
   @studied = none
   @offered = []
   @is_laid_flat = false
-}
-
-// A change is saved before it's shown, since saving may bring news from another tab. If that tab
-// has worked on this mask, the change is refused, and that tab's work is taken up instead.
-fn save(puzzle_number: Int, changed: Board, is_won: Bool) -> Bool {
-  (kept_mask, seen) = (@mask, @saved.value.work_on(@mask))
-  if @saved.change(it => it.keep(kept_mask, seen, puzzle_number, changed, is_won)) { return true }
-  work = @saved.value.work_on(@mask)
-  begin(work.number, work.board(@mask))
-  false
 }

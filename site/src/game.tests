@@ -1,10 +1,13 @@
 import test_tabs { css, open_blank_tab, wait }
 import ./player { Player }
+import ./rules/ids { PuzzleId }
 import ./rules/masks { Mask }
 import ./rules/progress { Work }
 import ./rules/samples { dark, light, middle }
 
 with test_tabs
+
+const pebble_1 = PuzzleId { mask: :pebble }
 
 test "each mask keeps its own work, across a reload" {
   player = Player()
@@ -37,23 +40,39 @@ test "moves that storage has no room for stay in play, and are saved once it has
   expect player.progress() == "3 of 25 diamonds"
 }
 
+test "a move that couldn't be saved is told of until it is, even from another puzzle" {
+  notice = "Your changes couldn't be saved on this device."
+  player = Player()
+  player.tab.set_storage_full(true)
+  player.tap([light(3, 4)])
+  expect player.tab.is_visible(notice)
+  player.tab.click("New puzzle for this mask")
+  player.tab.click("Try again")
+  expect player.tab.is_visible(notice)
+  player.tab.set_storage_full(false)
+  wait(1s)
+  player.tab.click("Try again")
+  wait(1s)
+  expect not player.tab.is_visible(notice)
+  expect player.saved_board(pebble_1).diamonds() == [light(3, 4)]
+}
+
 // A test can't kill its browser, so this asks where the move went.
 test "a move is kept in the area of storage that outlasts a crash" {
   player = Player()
   player.tap([light(3, 4)])
-  expect player.tab.stored_keys(:unsent) == ["progress"]
+  expect player.tab.stored_keys(:unsent) == ["progress", "puzzle/pebble/classic/1"]
 }
 
-test "a new puzzle asks before it throws work away" {
+test "a new puzzle doesn't ask, and the last one keeps its work, out of Undo's reach" {
   player = Player()
   player.tap([light(3, 4)])
   player.tab.click("New puzzle for this mask")
-  player.tab.click("Cancel")
-  expect player.tab.is_visible("Pebble no. 1") and player.progress() == "1 of 25 diamonds"
-  player.tab.click("New puzzle for this mask")
-  player.tab.click("New puzzle")
+  expect player.tab.count(css("dialog")) == 0 and player.tab.is_disabled("Undo")
+  player.tab.press("ctrl+z")
   player.tab.reload()
-  expect player.tab.is_visible("Pebble no. 2") and player.progress() == "0 of 25 diamonds"
+  expect player.title() == "Pebble no. 2" and player.progress() == "0 of 25 diamonds"
+  expect player.saved_board(pebble_1).diamonds() == [light(3, 4)]
 }
 
 test "Clear asks first, and declining keeps the board and what can be redone" {
@@ -77,11 +96,11 @@ test "keys don't reach the board while a question is open" {
   set_time_limit(120s)
   player = Player()
   for key in ["right", "1"] { player.tab.press(key) }
-  before = player.saved()
-  player.tab.click(each("Clear", "New puzzle for this mask"))
+  before = player.saved_board(pebble_1)
+  player.tab.click("Clear")
   for key in ["ctrl+z", "ctrl+shift+z", "1", "3", "h", "h"] {
     player.tab.press(key)
-    expect player.saved() == before
+    expect player.saved_board(pebble_1) == before
   }
 
   player.tab.click("Cancel")
@@ -101,8 +120,10 @@ test "the key for Undo works straight after Clear" {
 test "no one press of any button loses work, whether that's diamonds or only marks" {
   set_time_limit(120s)
   work = each(Work { diamonds: [light(3, 4)] }, Work { marks: [light(3, 4)] })
-  player = Player.resuming(:pebble, work)
-  buttons = [".masthead", ".segmented", ".tool-icons", ".buttons", ".shelf"].flat_map(group => {
+  player = Player()
+  player.miss_a_save(pebble_1, work)
+  player.tab.reload()
+  buttons = [".segmented", ".tool-icons", ".buttons", ".masthead", ".shelf"].flat_map(group => {
     count = player.tab.count(css("{group} > button"))
     List.filled_by(count, at => css("{group} > button:nth-of-type({at + 1})"))
   })
@@ -111,7 +132,7 @@ test "no one press of any button loses work, whether that's diamonds or only mar
   for button in buttons {
     if player.tab.is_enabled(button) { player.tab.click(button) }
     player.tab.reload()
-    expect player.saved().work_on(:pebble) == work
+    expect player.saved_board(pebble_1) == work.board(:pebble)
   }
 }
 
@@ -125,15 +146,16 @@ test "two tabs share one board, and neither can undo the other's work" {
 
 test "a tab that missed another's save doesn't write over it" {
   player = Player()
-  player.miss_a_save(:pebble, Work { number: 2, diamonds: [dark(4, 0), middle(5, 5)] })
+  player.miss_a_save(pebble_1, Work { diamonds: [dark(4, 0), middle(5, 5)] })
   player.tap([light(3, 4)])
   player.tab.reload()
-  expect player.tab.is_visible("Pebble no. 2") and player.progress() == "2 of 25 diamonds"
+  expect player.title() == "Pebble no. 1" and player.progress() == "2 of 25 diamonds"
+  expect not player.saved_board(pebble_1).has(light(3, 4))
 }
 
-test "a missed save of another mask doesn't cost a move on this one" {
+test "a missed save of another puzzle doesn't cost a move on this one" {
   player = Player()
-  player.miss_a_save(:owl, Work { number: 2 })
+  player.miss_a_save(PuzzleId { mask: each(Mask.owl, Mask.pebble), number: 2 }, Work {})
   player.tap([light(3, 4), dark(4, 0)])
   expect player.progress() == "2 of 25 diamonds"
 }
@@ -145,22 +167,52 @@ test "whatever is done after a missed save, that save survives, and the page sho
     ("Redo", "Pebble no. 1 2 of 25 diamonds"),
     ("Clear,Clear the board", "Pebble no. 1 0 of 25 diamonds"),
     ("Hint,Do it", "Pebble no. 1 0 of 25 diamonds"),
-    ("New puzzle for this mask,New puzzle", "Pebble no. 2 0 of 25 diamonds"),
+    ("New puzzle for this mask", "Pebble no. 2 0 of 25 diamonds"),
     ("Cat,Pebble", "Pebble no. 1 1 of 25 diamonds"),
   )
 
-  missed = each(Mask.pebble, Mask.owl)
+  missed = PuzzleId { mask: each(Mask.pebble, Mask.owl) }
   player = Player()
   player.tap([light(3, 4), dark(4, 0)])
   player.tab.click("Undo")
-  theirs = Work { number: 5, diamonds: [light(2, 1)] }
+  theirs = Work { diamonds: [light(2, 1), light(3, 1), light(4, 1)] }
   player.miss_a_save(missed, theirs)
   for button in buttons.split(',') { player.tab.click(button) }
-  expect player.saved().work_on(missed) == theirs
-  wanted = if missed == :pebble { "Pebble no. 5 1 of 25 diamonds" } else { outcome }
+  expect player.saved_board(missed) == theirs.board(missed.mask)
+  is_on_theirs = missed == pebble_1 and not buttons.starts_with("New puzzle")
+  wanted = if is_on_theirs { "Pebble no. 1 3 of 25 diamonds" } else { outcome }
   expect player.tab.texts(css(".puzzle-name")) == [wanted]
   player.tab.reload()
   expect player.tab.texts(css(".puzzle-name")) == [wanted]
+}
+
+test "New puzzle and the shelf go by a save that the tab missed" {
+  (buttons, wanted) = each(("New puzzle for this mask", 3), ("Cat,Pebble", 2), ("Pebble", 1))
+  player = Player()
+  player.miss_a_save(PuzzleId { ..pebble_1, number: 2 }, Work { marks: [light(3, 4)] })
+  for button in buttons.split(',') { player.tab.click(button) }
+  expect player.title() == "Pebble no. {wanted}"
+}
+
+test "a tab that's still running the last version loses none of the book" {
+  player = Player()
+  player.tap([light(3, 4)])
+  player.tab.store(:unsent, "progress", `{"works":[["cat",{"number":2}]],"last_mask":"cat"}`)
+  expect player.title() == "Pebble no. 1" and player.progress() == "1 of 25 diamonds"
+  player.tab.reload()
+  expect player.title() == "Cat no. 2"
+  player.tab.click("Pebble")
+  expect player.progress() == "1 of 25 diamonds"
+}
+
+test "an old save opens with its work even if its number is out of range" {
+  number = each(0, -3, 5_000_000_000)
+  player = Player.resuming(:pebble, Work { number, diamonds: [light(3, 4)] })
+  player.tap([dark(4, 0)])
+  player.tab.reload()
+  expect player.title() == "Pebble no. {number}" and player.progress() == "2 of 25 diamonds"
+  player.tab.click("New puzzle for this mask")
+  expect player.title() == "Pebble no. 1"
 }
 
 // This is Pebble no. 2 as the first version saved it. Its last diamond is penciled out by mistake.

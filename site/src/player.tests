@@ -2,6 +2,9 @@
 import json
 import test_tabs { BrowserTab, css, open_blank_tab, open_tab, wait }
 import ./reader
+import ./rules/board { Board }
+import ./rules/book { Entry }
+import ./rules/ids { PuzzleId }
 import ./rules/progress { Progress, Work }
 import ./rules/puzzle { Puzzle }
 import ./paint/layout { Layout }
@@ -75,16 +78,24 @@ pub fn Player.look_closely(self) {
 }
 
 pub fn Player.status(self) -> Text { @tab.texts(css(".controls [role=status]")).join("") }
+pub fn Player.title(self) -> Text { @tab.texts(css(".puzzle-name strong")).join("") }
 pub fn Player.progress(self) -> Text { @tab.texts(css(".progress")).join("") }
 
 pub fn Player.saved(self) -> Progress {
   json.decode<Progress>(@tab.stored(:unsent, "progress") else panic("nothing has been saved"))
 }
 
+pub fn Player.saved_board(self, id: PuzzleId) -> Board {
+  text = @tab.stored(:unsent, id.key()) else panic("that puzzle has no entry")
+  json.decode<Entry>(text).board(id.mask)
+}
+
 // Saves work as another tab would, at a moment when this one doesn't hear of it.
-pub fn Player.miss_a_save(self, mask: Mask, work: Work) {
+pub fn Player.miss_a_save(self, id: PuzzleId, work: Work) {
   var progress = @saved()
-  progress.works[mask] = work
+  progress.turn_to(id)
+  entry = Entry(work.board(id.mask), false, false)
+  @tab.store(:unsent, id.key(), json.encode(entry), is_heard: false)
   @tab.store(:unsent, "progress", json.encode(progress), is_heard: false)
 }
 

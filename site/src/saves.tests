@@ -2,6 +2,7 @@
 import json
 import test_tabs { css, open_tab, wait }
 import ./player { Player }
+import ./rules/ids { PuzzleId }
 import ./rules/masks { Mask }
 import ./rules/progress { Progress, Work }
 import ./rules/samples { light }
@@ -9,6 +10,7 @@ import ./rules/samples { light }
 with test_tabs
 
 const notice = "Your saved work couldn't be read, so the page has started afresh."
+const pebble_1 = PuzzleId { mask: :pebble }
 const cut_short = `{"works":`
 
 test "a save that can't be read is told of, and kept, until a reload finds a readable one" {
@@ -68,10 +70,26 @@ test "any kind of damage is told of, until that's dismissed" {
 test "a save that goes bad under an open page loses nothing, so nothing is said" {
   player = Player()
   player.tap([light(3, 4)])
-  player.tab.store(:unsent, "progress", cut_short, is_heard: each(true, false))
+  key = each("progress", "puzzle/pebble/classic/1")
+  player.tab.store(:unsent, key, cut_short, is_heard: each(true, false))
   player.tab.click("Cat")
-  expect player.saved().work_on(:pebble).diamonds == [light(3, 4)]
-  expect not player.tab.is_visible(notice)
+  expect player.saved_board(pebble_1).diamonds() == [light(3, 4)]
+  expect player.saved().latest_of(:pebble) == pebble_1 and player.tab.count(css(".toast")) == 0
+  expect player.tab.stored(:unsent, "{key}.unread") == cut_short
+}
+
+test "a puzzle whose entry can't be read is told of and set aside, and the others are unharmed" {
+  told = "Your work on a puzzle couldn't be read, so that one has started afresh."
+  player = Player()
+  player.tap([light(3, 4)])
+  damaged = each(cut_short, "", "\{}")
+  player.tab.store(:unsent, "puzzle/cat/deep/3", damaged, is_heard: false)
+  player.tab.reload()
+  expect player.tab.is_visible(told) and player.progress() == "1 of 25 diamonds"
+  player.tab.click("Owl")
+  player.tab.reload()
+  expect not player.tab.is_visible(told)
+  expect player.tab.stored(:unsent, "puzzle/cat/deep/3.unread") == damaged
 }
 
 test "on a phone, the notice covers neither the board nor its buttons" {

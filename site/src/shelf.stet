@@ -6,11 +6,12 @@ import ./paint/colors
 import ./rules/masks { Mask }
 import ./rules/pictures { portraits }
 import ./rules/workshop
+import ./saves
 
 pub view Shelf() {
   <nav class="shelf" aria-label="Masks">
     for mask in Mask.all {
-      is_won = game.won_masks.has(mask)
+      is_won = saves.won_masks.has(mask)
       <button
         class="plain"
         class.won={is_won}
@@ -18,7 +19,7 @@ pub view Shelf() {
         aria-pressed={game.has_begun and mask == game.mask}
         on.click={game.choose(mask)}
       >
-        <Portrait mask={mask} number={game.number_of(mask)}/>
+        <Portrait mask={mask}/>
         <span>
           {mask.title} if is_won { <Icon name={icons.check}/> }
         </span>
@@ -28,8 +29,9 @@ pub view Shelf() {
 }
 
 // This is a view of its own so that it's worked out for each new puzzle, and not for each move.
-view Portrait(mask: Mask, number: Int) {
-  live diamonds = workshop.portrait_during(mask, number, portraits[Int(mask)])
+view Portrait(mask: Mask) {
+  live under_way = game.under_way(mask)
+  live diamonds = workshop.portrait_during(mask, @under_way, portraits[Int(mask)])
 
   <Figure class="portrait" diamonds={@diamonds} material={colors.material_of(mask)}/>
 }

@@ -2,6 +2,7 @@ import json
 import test_tabs { BrowserTab, css }
 import ./player { Player }
 import ./rules/board { Board }
+import ./rules/ids { PuzzleId }
 import ./rules/plane { Point }
 import ./rules/progress { Work }
 import ./rules/puzzle { Puzzle }
@@ -52,8 +53,19 @@ test "the shelf follows another tab to a puzzle of the Cat's whose answer is its
   answer = Puzzle(:cat, 305).answer
   expect on_shelf(player.tab, :cat) == answer
   var progress = player.saved()
-  progress.works[:cat] = Work { number: 305 }
+  progress.turn_to(PuzzleId { mask: :cat, number: 305 })
   player.tab.store(:unsent, "progress", json.encode(progress))
   other = on_shelf(player.tab, :cat)
   expect other.is_full() and other != answer
+}
+
+test "with two tabs on one mask, the shelf shows the answer to neither's puzzle" {
+  set_time_limit(120s)
+  (here, there) = each((7, 1), (1, 7))
+  player = Player.resuming(:pebble, Work { number: here })
+  var progress = player.saved()
+  progress.turn_to(PuzzleId { mask: :pebble, number: there })
+  player.tab.store(:unsent, "progress", json.encode(progress))
+  expect player.title() == "Pebble no. {here}"
+  expect on_shelf(player.tab, :pebble) != Puzzle(:pebble, 7).answer
 }

@@ -1,4 +1,4 @@
-// The sentences under the board, and the page's one notice.
+// The sentences under the board, and the page's notices.
 import ./rules/board { Board }
 import ./rules/clues { Line }
 import ./rules/grid { Triangle }
@@ -10,6 +10,8 @@ import ./rules/tallies { Run, Tally }
 pub const refusal = "Your pencil mark forbids that diamond. Tap it with the pencil to rub it out."
 pub const clash = "Depths can't be measured while a pocket can't pair off. Hint will show it."
 pub const unread_save = "Your saved work couldn't be read, so the page has started afresh."
+pub const unread_puzzle = "Your work on a puzzle couldn't be read, so that one has started afresh."
+pub const failed_save = "Your changes couldn't be saved on this device."
 pub const success = "Solved. Every triangle is paired, and every clue is met."
 
 pub fn advice(board: Board, tool: Tool) -> Str {

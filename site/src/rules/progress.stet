@@ -1,10 +1,12 @@
-// What's kept between visits.
+// Which puzzle each mask is at, and the work that was saved before there was a book.
 import json { Json }
 import ./board { Board, only_open_pairings_get_laid }
+import ./grades { Grade }
 import ./grid { Diamond }
+import ./ids { PuzzleId }
 import ./masks { Mask }
 
-// `number` says which of a mask's puzzles is under way. `is_won` stays true once any is solved.
+// `number` says which Classic puzzle this is. `is_won` says that any of the mask's was solved.
 pub data Work {
   number: Int = 1,
   diamonds: List<Diamond> = [],
@@ -14,37 +16,37 @@ pub data Work {
 
 pub Work is Json
 
-pub data Progress { works: Map<Mask, Work> = Map(), last_mask: Mask? = none }
+pub data Bookmark { grade: Grade, number: Int }
+pub Bookmark is Json
+
+// Only earlier versions write `works`.
+pub data Progress {
+  works: Map<Mask, Work> = Map(),
+  last_mask: Mask? = none,
+  bookmarks: Map<Mask, Bookmark> = Map(),
+}
+
 pub Progress is Json
 
 pub fn Progress.work_on(self, mask: Mask) -> Work { @works.get(mask) else Work {} }
 
-// `seen` is the saved work that the move was made on. Another tab may have replaced that since.
-pub fn Progress.keep(
-  edit self,
-  mask: Mask,
-  seen: Work,
-  number: Int,
-  board: Board,
-  is_solved: Bool,
-) -> ignorable Bool {
-  // Work that the player hasn't seen is never written over, and nothing else is refused.
-  claim result == ((old self).work_on(mask) == seen)
-  claim result or identical(self, old self)
-  claim if result {
-    @work_on(mask).number == number and @work_on(mask).records(board)
-  }
+pub fn Progress.latest_of(self, mask: Mask) -> PuzzleId {
+  claim result.mask == mask
 
-  claim @work_on(mask).is_won == ((result and is_solved) or (old self).work_on(mask).is_won)
+  bookmark = @bookmarks.get(mask) else return PuzzleId { mask, number: @work_on(mask).number }
+  PuzzleId { mask, grade: bookmark.grade, number: bookmark.number }
+}
+
+pub fn Progress.turn_to(edit self, id: PuzzleId) {
+  claim @last_mask == id.mask and @latest_of(id.mask) == id
   claim every other: Mask {
-    other == mask or @works.get(other) == (old @works).get(other)
+    other == id.mask or @latest_of(other) == (old self).latest_of(other)
   }
 
-  if @work_on(mask) != seen { return false }
-  is_won = is_solved or seen.is_won
-  @works[mask] = Work { number, diamonds: board.diamonds(), marks: board.marks.keys(), is_won }
-  @last_mask = mask
-  true
+  claim identical(@works, old @works)
+
+  @bookmarks[id.mask] = Bookmark { grade: id.grade, number: id.number }
+  @last_mask = id.mask
 }
 
 // The moves are made again, so even a save that was edited by hand can't break the board's rules.
@@ -91,7 +93,7 @@ pub fn Work.board(self, mask: Mask) -> Board {
   board
 }
 
-spec fn Work.records(self, board: Board) -> Bool {
+pub spec fn Work.records(self, board: Board) -> Bool {
   every diamond: Diamond {
     @diamonds.has(diamond) == board.has(diamond) and @marks.has(diamond) == board.marks.has(diamond)
   }

@@ -1,37 +1,19 @@
 import json
-import random
-import ./grid { Shade }
-import ./samples { dark, light, middle }
-import ./stroke { Tool, toggle }
-
-test "a mark that a diamond has covered is still kept" {
-  var board = Mask.pebble.blank_board(), progress = Progress {}
-  board.mark(light(3, 4))
-  board.lay(middle(3, 4))
-  progress.keep(:pebble, Work {}, 1, board, false)
-  expect progress.work_on(:pebble).board(:pebble) == board
-}
+import ./samples { dark, light }
 
 test "a save with overlapping or stray diamonds loses just those" {
   work = Work { diamonds: [light(3, 4), dark(3, 4), dark(0, Int.max_value())] }
   expect work.board(:pebble).diamonds() == [light(3, 4)]
 }
 
-test "any taps on any masks come back from the saved text" (seed: u32) {
-  var rng = random.new(seed), progress = Progress {}, boards = Map<Mask, Board>()
-  for mask in rng.sample(Mask.all, 3) {
-    var board = mask.blank_board()
-    for _ in 0..rng.below(80) {
-      diamond = board.outline.key_at(rng.below(board.outline.size)).diamond(Shade.all[rng.below(3)])
-      toggle(edit board, Tool.all[rng.below(2)], diamond)
-    }
-
-    progress.keep(mask, Work {}, seed, board, false)
-    boards[mask] = board
-  }
+test "each mask's latest puzzle comes back from the saved text" (ids: List<PuzzleId>) {
+  var progress = Progress {}
+  for id in ids { progress.turn_to(id) }
 
   restored = json.decode<Progress>(json.encode(progress))
-  for mask, board in boards {
-    expect restored.work_on(mask).board(mask) == board and restored.work_on(mask).number == seed
+  expect restored.last_mask == ids.last()?.mask
+  for mask in Mask.all {
+    expect restored.latest_of(mask)
+      == (ids.last_where(id => id.mask == mask) else PuzzleId { mask })
   }
 }

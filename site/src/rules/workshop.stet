@@ -1,10 +1,13 @@
 // The page runs this module as Wasm, since making a large puzzle is slow in JavaScript.
 import random
+import ./book { Entry }
 import ./clues { Clues }
 import ./grades { Grade }
 import ./grid { Diamond }
+import ./ids { PuzzleId }
 import ./masks { Mask }
 import ./pictures { is_unlike }
+import ./progress { Work }
 import ./puzzle { Puzzle }
 
 const spare_seed = 8
@@ -15,19 +18,39 @@ export fn make(mask: Mask, number: Int, grade: Grade) -> (Clues, List<Diamond>) 
   (made.clues, made.answer.diamonds())
 }
 
-// The picture to show a mask by while that puzzle is its current one.
-export fn portrait_during(mask: Mask, number: Int, usual: List<Diamond>) -> List<Diamond> {
-  // It's never the answer, and it's the usual one whenever that will do.
-  claim if Puzzle(mask, number) returns made { is_unlike(result, made.answer) }
-  claim if Puzzle(mask, number) returns made {
-    not is_unlike(usual, made.answer) or result == usual
+// The entries that stand for a save from before the book. Its win may have been on another number,
+// so only a solved board gets the credit.
+export fn inherit(works: Map<Mask, Work>) -> Map<PuzzleId, Entry> {
+  var entries = Map<PuzzleId, Entry>()
+  for mask, work in works {
+    board = work.board(mask)
+    is_solved = board.is_full() and board.shades == puzzle.answer_to(mask, work.number).shades
+    entries[PuzzleId { mask, number: work.number }] = Entry(board, is_solved, is_solved)
   }
 
-  answer = puzzle.answer_to(mask, number)
+  entries
+}
+
+// The picture to show a mask by while these puzzles are under way.
+export fn portrait_during(mask: Mask, ids: List<PuzzleId>, usual: List<Diamond>) -> List<Diamond> {
+  // It's never an answer of theirs, and it's the usual one whenever that will do.
+  claim every id in ids { keeps_the_secret(result, id) }
+  claim (any id in ids { not keeps_the_secret(usual, id) }) or result == usual
+
   var picture = usual, rng = random.new(spare_seed)
-  while picture.all(diamond => answer.has(diamond)) {
+  while ids.any(id => gives_away(picture, id)) {
     picture = pictures.invent(mask.blank_board(), edit rng).diamonds()
   }
 
   picture
+}
+
+spec fn keeps_the_secret(picture: [Diamond], id: PuzzleId) -> Bool {
+  is_unlike(picture, Puzzle(id.mask, id.number, id.grade).answer)
+}
+
+fn gives_away(picture: List<Diamond>, id: PuzzleId) -> Bool {
+  if id.grade == :deep and picture == pictures.portraits[Int(id.mask)] { return false }
+  answer = puzzle.answer_to(id.mask, id.number, id.grade)
+  picture.all(diamond => answer.has(diamond))
 }

@@ -67,10 +67,23 @@ test "so do its Gentle and Deep numbers" {
 
 test "a portrait that would be the answer gives way to another whole filling" {
   mask = Mask.all[each(0..Mask.all.size)]
-  answer = puzzle.answer_to(mask, 1)
+  id = PuzzleId { mask, grade: Grade.all[each(0..Grade.all.size)] }
+  answer = Puzzle(mask, 1, id.grade).answer
   var board = mask.blank_board()
-  picture = portrait_during(mask, 1, answer.diamonds())
+  picture = portrait_during(mask, [id], answer.diamonds())
   for diamond in picture { board.lay(diamond) }
 
   expect board.is_full() and board.diamonds() == picture and board != answer
+}
+
+test "an old save's work is that Classic puzzle's, which is solved only if its board is" {
+  answer = Puzzle(:cat, 4).answer.diamonds()
+  (diamonds, is_solved) =
+    each((answer, true), (answer[..3].list(), false), (Puzzle(:cat, 3).answer.diamonds(), false))
+
+  work = Work { number: 4, diamonds, is_won: true }
+  [(id, entry)] = inherit(Map.of_pairs([(Mask.cat, work)])).into_list() else panic("it has one")
+  expect id == PuzzleId { mask: :cat, grade: :classic, number: 4 }
+  expect entry.board(:cat).diamonds() == diamonds
+  expect (entry.is_solved, entry.was_solved) == (is_solved, is_solved)
 }

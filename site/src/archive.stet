@@ -1,0 +1,80 @@
+// Keeps the book in the browser. Each puzzle has a key of its own, since a browser has no lock, and
+// two tabs that saved one text at the same moment would lose a move.
+import json
+import ./rules/board { Board }
+import ./rules/book { Book, Entry }
+import ./rules/ids { PuzzleId }
+
+pub type Archive {
+  pub readonly book: Book = Book {},
+  // This is what was under each key when it was last read or written.
+  texts: Map<PuzzleId, Text> = Map(),
+  // For these, storage doesn't have what the book does. It was full, or its text can't be read.
+  pub readonly unsaved: Set<PuzzleId> = Set(),
+}
+
+pub fn Archive.new(take inherited: Map<PuzzleId, Entry>) -> Archive {
+  var archive = Archive {}
+  archive.inherit(inherited)
+  archive.read_all()
+  archive
+}
+
+pub fn Archive.inherit(edit self, take inherited: Map<PuzzleId, Entry>) {
+  @book.inherited = inherited
+}
+
+pub fn Archive.read_all(edit self) {
+  stored = Storage.keys(:unsent).filter_map(key => PuzzleId.from_key(key))
+  for id in Set.of(stored + @texts.keys()) { @read(id) }
+}
+
+// Takes up what another tab has saved. If that can't be read, the entry stays as it is.
+fn Archive.read(edit self, id: PuzzleId) {
+  text = Storage.get(:unsent, id.key())
+  if text == @texts.get(id) { return }
+  @note_stored(id, text)
+  if text is some(json_text) {
+    @book.entries[id] = json.try_decode<Entry>(json_text) else {
+      @unsaved.add(id)
+      return
+    }
+  } else {
+    @book.entries.swap_remove(id)
+  }
+
+  @unsaved.swap_remove(id)
+}
+
+// Returns false if the puzzle's saved board is no longer `seen`.
+pub fn Archive.keep(edit self, id: PuzzleId, seen: Board, board: Board, is_solved: Bool) -> Bool {
+  @read(id)
+  if not @book.keep(id, seen, board, is_solved) { return false }
+  @unsaved.add(id)
+  true
+}
+
+// Returns false if there was no room for some of them.
+pub fn Archive.write_unsaved(edit self) -> Bool {
+  for id in @unsaved.keys() {
+    @read(id)
+    if @unsaved.has(id) and @write(id) { @unsaved.swap_remove(id) }
+  }
+
+  @unsaved.is_empty()
+}
+
+fn Archive.write(edit self, id: PuzzleId) -> Bool {
+  if @texts.get(id) is some(before) and json.try_decode<Entry>(before) is none {
+    if not Storage.set(:unsent, "{id.key()}.unread", before) { return false }
+  }
+
+  text = @book.entries.get(id).map(entry => json.encode(entry))
+  if not Storage.set(:unsent, id.key(), text) { return false }
+  @note_stored(id, text)
+  true
+}
+
+fn Archive.note_stored(edit self, id: PuzzleId, text: Text?) {
+  if text is some(stored) { @texts[id] = stored } else { @texts.swap_remove(id) }
+}

@@ -1,0 +1,68 @@
+// What's kept between visits, and shared between tabs.
+import storage
+import ./archive { Archive }
+import ./rules/board { Board }
+import ./rules/book { Book }
+import ./rules/ids { PuzzleId }
+import ./rules/masks { Mask }
+import ./rules/progress { Progress }
+import ./rules/workshop
+import ./words
+
+// Earlier versions saved here. This is only read, and stands in until the first save below.
+live saved_before = storage.slot("progress", Progress {})
+
+// The area `:unsent` outlasts a crash, in which `:local` loses its last minute.
+live saved = storage.slot("progress", @saved_before.value, area: :unsent, shows_notice: false)
+
+live old_works = @saved.value.works
+live inherited = workshop.inherit(@old_works)
+
+var archive = Archive(@inherited)
+var has_unsaved_work = false
+
+pub live book: Book = @archive.book
+pub live last_mask = @saved.value.last_mask
+pub live has_failed = @has_unsaved_work or @saved.has_failed
+
+pub live won_masks =
+  Mask.all.filter(mask => @saved.value.work_on(mask).is_won or @book.has_a_win(mask))
+
+// This is how things stood when the page opened, so a later save doesn't change it.
+pub var notice_of_damage = tell_of_damage()
+
+fn tell_of_damage() -> Text? {
+  if @saved.is_unreadable or (@saved.found is none and @saved_before.is_unreadable) {
+    return words.unread_save
+  }
+
+  if @archive.unsaved.is_empty() { none } else { words.unread_puzzle }
+}
+
+pub fn latest_of(mask: Mask) -> PuzzleId { @saved.value.latest_of(mask) }
+
+// A tab that has been frozen hasn't heard of what was saved meanwhile.
+pub fn read_again() {
+  read_progress()
+  @archive.read_all()
+}
+
+// A tab that's still running the version before the book saves its work here.
+fn read_progress() {
+  @saved.read_again()
+  @archive.inherit(@inherited)
+}
+
+// Makes this the latest puzzle, and saves whatever is waiting to be.
+pub fn turn_to(id: PuzzleId) {
+  @has_unsaved_work = not @archive.write_unsaved()
+  @saved.change(it => it.turn_to(id))
+}
+
+// Returns false if another tab has moved on this puzzle since its board was `seen`.
+pub fn keep(id: PuzzleId, seen: Board, board: Board, is_solved: Bool) -> Bool {
+  read_progress()
+  if not @archive.keep(id, seen, board, is_solved) { return false }
+  turn_to(id)
+  true
+}
