@@ -56,7 +56,7 @@ main {
 
 .aiming { cursor: pointer }
 
-.masthead p { margin: 0 0 0 auto }
+.masthead > p { margin: 0 0 0 auto }
 .puzzle-name { display: flex; gap: 0 0.9rem; white-space: nowrap }
 .progress { color: var(--faded); font-variant-numeric: tabular-nums }
 
@@ -89,15 +89,19 @@ main {
 @media (max-width: 60rem) {
   .studio { grid-template: "masthead" "shelf" "main" "rules" / minmax(0, 1fr); height: auto }
 
+  .masthead { gap: 0.4rem }
+  .puzzle-name { flex-direction: column; font-size: 0.8rem; line-height: 1.25 }
+
   /* At the bottom, a notice would cover the buttons under the board. */
   .toasts { --toasts-inset: 0.25rem 1rem auto auto }
   main { height: clamp(26rem, 100svh - 8rem, 110vw + 13rem) }
 }
 
 @media (max-width: 36rem) {
-  h1 { font-size: 1.15rem }
-  .masthead { gap: 0.4rem; padding: 0.4rem 0.4rem 0.4rem 0.8rem }
-  .puzzle-name { flex-direction: column; font-size: 0.72rem; line-height: 1.25; text-align: right }
+  .masthead { flex-wrap: wrap; gap: 0; padding: 0.4rem 0.4rem 0.2rem 0.8rem }
+  h1 { width: 100%; font-size: 1.15rem }
+  .puzzle-name { flex: 1 }
+  main { height: clamp(26rem, 100svh - 9.25rem, 110vw + 13rem) }
   .controls { padding-inline: 0.6rem }
   .controls > p { height: 4.5rem; font-size: 0.875rem }
   .buttons { gap: 0.5rem }

@@ -4,6 +4,7 @@ import widgets/dialog
 import widgets/toasts
 import widgets/tooltips
 import ./bench { Bench }
+import ./contents { BookButton }
 import ./controls { Controls, IconButton }
 import ./gallery { Gallery }
 import ./gallery_controls { GalleryControls }
@@ -101,13 +102,10 @@ view PuzzleBar() {
   <p class="puzzle-name">
     <strong>{game.id.title()}</strong>
     <span class="progress" aria-live="polite">
-      if game.is_solved {
-        "Solved"
-      } else {
-        "{game.shown_board.diamonds().size} of {game.board.outline.size / 2} diamonds"
-      }
+      {words.progress(game.shown_board, game.is_solved)}
     </span>
   </p>
+  <BookButton/>
   <IconButton
     label="New puzzle for this mask"
     icon={icons.dices}

@@ -81,6 +81,17 @@ pub fn Player.status(self) -> Text { @tab.texts(css(".controls [role=status]")).
 pub fn Player.title(self) -> Text { @tab.texts(css(".puzzle-name strong")).join("") }
 pub fn Player.progress(self) -> Text { @tab.texts(css(".progress")).join("") }
 
+pub fn Player.look_up(self, grade: Str, number: Str) {
+  @tab.click("Book")
+  @tab.click(grade)
+  @tab.type("Number", number)
+  @tab.click("Open")
+  wait(200ms)
+}
+
+// The words of each entry in the book, which has to be open.
+pub fn Player.entries(self) -> List<Text> { @tab.texts(css(".entry")) }
+
 pub fn Player.saved(self) -> Progress {
   json.decode<Progress>(@tab.stored(:unsent, "progress") else panic("nothing has been saved"))
 }

@@ -1,5 +1,7 @@
-// Reads numbers back from the canvas, for the page tests.
+// Reads numbers back from the canvas, and pictures from the small drawings, for the page tests.
 import test_tabs { BrowserTab, css }
+import ./rules/board { Board }
+import ./rules/masks { Mask }
 import ./rules/plane { Point }
 
 // These are the sizes of type on a tag, in a ring and on the rim, in the grid's units.
@@ -77,4 +79,31 @@ fn fits(digit: Int, is_inked: [List<Bool>]) -> Bool {
   }
 
   true
+}
+
+// Rebuilds a board from the shapes in a drawing. There's a path for each shade, and may be one for
+// the pencil marks.
+pub fn picture_in(tab: BrowserTab, svg: Str, mask: Mask) -> Board {
+  var board = mask.blank_board()
+  for path in 1..=tab.count(css("{svg} path")) {
+    target = css("{svg} path:nth-child({path})")
+    kind = tab.attribute(target, "class")
+    if kind == "bare" { continue }
+    for shape in (tab.attribute(target, "d") else panic("a path has shapes")).split('M') {
+      if shape.is_empty() { continue }
+      center = center_of(shape)
+      found = board.open_diamonds().first_where(it => plane.middle(it).distance_to(center) < 0.01)
+      diamond = found else panic("a shape has no room on the mask")
+      if kind == "marks" { board.mark(diamond) } else { board.lay(diamond) }
+    }
+  }
+
+  board
+}
+
+// Half way round a shape is the far corner of a diamond, or the far end of a mark.
+fn center_of(shape: Str) -> Point {
+  numbers = shape.replace("L", " ").replace("Z", "").words().list().filter_map(it => it.to_float())
+  far = numbers.size / 2
+  Point { x: (numbers[0] + numbers[far]) / 2.0, y: (numbers[1] + numbers[far + 1]) / 2.0 }
 }

@@ -1,33 +1,16 @@
 import json
 import test_tabs { BrowserTab, css }
 import ./player { Player }
+import ./reader
 import ./rules/board { Board }
 import ./rules/ids { PuzzleId }
-import ./rules/plane { Point }
 import ./rules/progress { Work }
 import ./rules/puzzle { Puzzle }
 
 with test_tabs
 
-// Rebuilds a mask's picture from the shapes on the shelf. There's a path for each shade.
 fn on_shelf(tab: BrowserTab, mask: Mask) -> Board {
-  var board = mask.blank_board()
-  for path in 1..=3 {
-    target = css(".shelf button:nth-child({Int(mask) + 1}) .portrait path:nth-child({path})")
-    for shape in (tab.attribute(target, "d") else panic("a path has shapes")).split('M') {
-      if shape.is_empty() { continue }
-      center = center_of(shape)
-      diamond = board.open_diamonds().first_where(it => plane.middle(it).distance_to(center) < 0.01)
-      board.lay(diamond else panic("a shape has no room on the mask"))
-    }
-  }
-
-  board
-}
-
-fn center_of(shape: Str) -> Point {
-  numbers = shape.replace("L", " ").replace("Z", "").words().list().filter_map(it => it.to_float())
-  Point { x: (numbers[0] + numbers[4]) / 2.0, y: (numbers[1] + numbers[5]) / 2.0 }
+  reader.picture_in(tab, ".shelf button:nth-child({Int(mask) + 1}) .portrait", mask)
 }
 
 test "the shelf doesn't show the answer to Pebble no. 7, whichever mask is being played" {

@@ -1,6 +1,7 @@
-// The sentences under the board, and the page's notices.
+// The sentences under the board and in the book, and the page's notices.
 import ./rules/board { Board }
 import ./rules/clues { Line }
+import ./rules/grades { Grade }
 import ./rules/grid { Triangle }
 import ./rules/hints { Hint }
 import ./rules/pockets { Pocket }
@@ -12,7 +13,19 @@ pub const clash = "Depths can't be measured while a pocket can't pair off. Hint 
 pub const unread_save = "Your saved work couldn't be read, so the page has started afresh."
 pub const unread_puzzle = "Your work on a puzzle couldn't be read, so that one has started afresh."
 pub const failed_save = "Your changes couldn't be saved on this device."
+pub const bad_number = "Enter a number from 1 to 999999."
 pub const success = "Solved. Every triangle is paired, and every clue is met."
+
+pub table about_grade(grade: Grade) -> Str {
+  :gentle  => "Each step follows from one triangle, tag or line of depths."
+  :classic => "On the later masks, you may have to look ahead."
+  :deep    => "There are few tags, and every ring is needed."
+}
+
+pub fn progress(board: Board, is_solved: Bool) -> Text {
+  if is_solved { return "Solved" }
+  "{board.diamonds().size} of {board.outline.size / 2} diamonds"
+}
 
 pub fn advice(board: Board, tool: Tool) -> Str {
   if board.is_full() {

@@ -1,0 +1,225 @@
+import json
+import test_tabs { css, open_blank_tab, open_tab, wait }
+import ./player { Player }
+import ./reader
+import ./rules/board { Board }
+import ./rules/plane
+import ./rules/progress { Work }
+import ./rules/puzzle { Puzzle }
+import ./rules/samples { dark, light, middle }
+
+with test_tabs
+
+const new_puzzle = "New puzzle for this mask"
+
+fn thumbnail(player: Player, entry: Str) -> Board {
+  reader.picture_in(player.tab, "#entry-{entry} svg.thumbnail", player.mask)
+}
+
+fn choose(player: Player, entry: Str) {
+  player.tab.click(css("#entry-{entry}"))
+  wait(200ms)
+}
+
+test "the book lists a puzzle that was left, and opens it with nothing to undo" {
+  player = Player()
+  player.tap([dark(1, 0)])
+  player.tab.click(new_puzzle)
+  expect player.title() == "Pebble no. 2" and player.progress() == "0 of 25 diamonds"
+  player.tab.reload()
+  player.tab.click("Book")
+  expect player.entries() == ["Classic no. 1 1 of 25 diamonds"]
+  expect thumbnail(player, "classic-1") == Work { diamonds: [dark(1, 0)] }.board(:pebble)
+  choose(player, "classic-1")
+  expect player.title() == "Pebble no. 1" and player.progress() == "1 of 25 diamonds"
+  expect player.color_at(plane.middle(dark(1, 0))) == 0x8a4430 and player.tab.is_disabled("Undo")
+}
+
+test "marks and wins are listed and skipped, and a win outlasts Clear" {
+  set_time_limit(120s)
+  (marked, answer) = (Work { marks: [light(3, 4)] }.board(:pebble), Puzzle(:pebble, 3).answer)
+  player = Player()
+  player.tab.set_frame_rate(10)
+  player.tab.click(new_puzzle)
+  player.tab.click("Pencil")
+  player.tap([light(3, 4)])
+  player.tab.click("Diamond")
+  player.tab.click(new_puzzle)
+  player.tap(answer.diamonds())
+  player.look_up("Classic", "1")
+  player.tab.click(new_puzzle)
+  expect player.title() == "Pebble no. 4"
+  player.tab.click("Book")
+  expect player.entries() == ["Classic no. 2 0 of 25 diamonds", "Classic no. 3 Solved"]
+  expect thumbnail(player, "classic-3") == answer
+  choose(player, "classic-3")
+  expect player.tab.count(css("#gallery")) == 1
+  for button in ["Lay flat", "Clear", "Clear the board", "Book"] { player.tab.click(button) }
+  expect player.entries() == ["Classic no. 2 0 of 25 diamonds", "Classic no. 3 0 of 25 diamonds"]
+  expect thumbnail(player, "classic-3").is_blank() and thumbnail(player, "classic-2") == marked
+  expect player.tab.count(css(".check")) == 1
+    and player.tab.is_visible(css("#entry-classic-3 .check"))
+}
+
+test "choosing a solved puzzle that's lying flat lifts it again" {
+  player = Player.near_end(:pebble, 0)
+  for button in ["Lay flat", "Book"] { player.tab.click(button) }
+  choose(player, "classic-1")
+  expect player.tab.count(css("#gallery")) == 1
+}
+
+test "only a whole number from 1 to 999999 opens a puzzle, and the numbers go round" {
+  set_time_limit(120s)
+  refusal = "Enter a number from 1 to 999999."
+  player = Player()
+  player.tab.click("Book")
+  player.tab.click("Gentle")
+  expect player.entries().is_empty() and not player.tab.is_visible(refusal)
+  for typed in ["0", "1000000", "2.5", "abc", ""] {
+    player.tab.type("Number", typed)
+    player.tab.click("Open")
+    expect player.tab.is_visible(refusal) and player.title() == "Pebble no. 1"
+  }
+
+  player.tab.type("Number", "999999")
+  player.tab.press("enter")
+  expect player.title() == "Gentle Pebble no. 999999" and player.tab.count(css("dialog")) == 0
+  player.tab.click(new_puzzle)
+  expect player.title() == "Gentle Pebble no. 1"
+}
+
+test "a save from before the book keeps its check mark on the shelf, but not in the book" {
+  diamonds = json.encode(Puzzle(:cat, 4).answer.diamonds()[..3].list())
+  work = "\{\"number\":4,\"diamonds\":{diamonds},\"marks\":[],\"is_won\":true}"
+  player = Player { tab: open_blank_tab(), mask: :cat }
+  player.tab.visit("/")
+  save = "\{\"works\":[[\"cat\",{work}]],\"last_mask\":\"cat\"}"
+  player.tab.store(each(:unsent, :local), "progress", save, is_heard: false)
+  player.tab.reload()
+  expect player.title() == "Cat no. 4" and player.progress() == "3 of 49 diamonds"
+  for _ in 0..2 {
+    expect player.tab.is_visible("Cat, solved")
+    player.tab.click("Book")
+    expect player.entries() == ["Classic no. 4 3 of 49 diamonds"]
+    expect player.tab.count(css(".check")) == 0
+    player.tab.click("Close")
+    player.tab.click(new_puzzle)
+    player.tab.reload()
+  }
+}
+
+test "a win in any grade earns the shelf's check mark, and the shelf returns to that puzzle" {
+  set_time_limit(120s)
+  grade = each(Grade.gentle, Grade.deep)
+  player = Player()
+  player.tab.set_frame_rate(10)
+  player.look_up(grade.title, "5")
+  player.tap(Puzzle(:pebble, 5, grade).answer.diamonds())
+  player.tab.click("Next mask")
+  player.tab.reload()
+  player.tab.click("Pebble, solved")
+  expect player.title() == "{grade.title} Pebble no. 5" and player.progress() == "Solved"
+}
+
+test "Another puzzle stays in its grade, and skips what's listed" {
+  set_time_limit(120s)
+  player = Player.near_end(:sun, 0)
+  player.miss_a_save(PuzzleId { mask: :sun, number: 2 }, Work { marks: [dark(4, 6)] })
+  player.tab.click("Another puzzle")
+  expect player.title() == "Sun no. 3"
+}
+
+fn owl_player(browser: Str) -> Player {
+  tab = open_tab("/", browser: browser)
+  tab.click("Owl")
+  wait(100ms)
+  Player { tab, mask: :owl }
+}
+
+// Hands one browser's storage to another, whose page isn't told.
+fn pass_unheard(from: Player, to: Player) {
+  for key in from.tab.stored_keys(:unsent) {
+    to.tab.store(:unsent, key, from.tab.stored(:unsent, key), is_heard: false)
+  }
+}
+
+test "two tabs play two puzzles of one mask by turns, whether or not they hear of each other" {
+  set_time_limit(120s)
+  are_heard = each(true, false)
+  (first, second) = (owl_player("tab"), owl_player(if are_heard { "tab" } else { "deaf" }))
+  second.look_up("Deep", "1")
+  for diamond in [light(5, 7), middle(8, 7)] {
+    for (mover, other) in [(first, second), (second, first)] {
+      mover.tap([diamond])
+      if not are_heard { pass_unheard(mover, other) }
+    }
+  }
+
+  expect first.title() == "Owl no. 1" and second.title() == "Deep Owl no. 1"
+  for player in [first, second] {
+    expect player.progress() == "2 of 59 diamonds"
+    player.tab.reload()
+    player.tab.click("Book")
+    expect player.entries() == ["Classic no. 1 2 of 59 diamonds", "Deep no. 1 2 of 59 diamonds"]
+  }
+}
+
+// Each moves before the other's write has reached it, and then either one's writes land last.
+test "two tabs that move at the same moment on two puzzles both keep their moves" {
+  set_time_limit(120s)
+  (first, second) = (owl_player("tab"), owl_player("other"))
+  second.look_up("Deep", "1")
+  for player in [first, second] { player.tap([light(5, 7)]) }
+  (earlier, later) = each((first, second), (second, first))
+  pass_unheard(later, earlier)
+  earlier.tab.reload()
+  earlier.tab.click("Book")
+  expect earlier.entries() == ["Classic no. 1 1 of 59 diamonds", "Deep no. 1 1 of 59 diamonds"]
+}
+
+test "keys in the book don't reach the board, and Escape goes back to the button" {
+  player = Player()
+  player.tab.press("right")
+  player.tab.press_in("Book", "enter")
+  for key in ["1", "3", "h", "h"] { player.tab.press(key) }
+  player.tab.type("Number", "123")
+  player.tab.press("escape")
+  expect player.tab.is_focused("Book") and player.tab.is_disabled("Clear")
+}
+
+fn with_500_suns() -> Player {
+  player = Player.resuming(:sun, Work {})
+  text = json.encode(Entry(Puzzle(:sun, 1).answer, false, true))
+  for at in 0..500 {
+    id = PuzzleId { mask: :sun, grade: Grade.all[at % 3], number: at + 1 }
+    player.tab.store(:unsent, id.key(), text, is_heard: false)
+  }
+
+  player
+}
+
+test "on a phone, the keys reach both ends of a book of 500 entries" {
+  set_time_limit(120s)
+  player = with_500_suns()
+  (width, height) = each((360, 700), (800, 390))
+  player.tab.resize(width, height)
+  player.tab.press_in("Book", "enter")
+  wait(1s)
+  expect not player.tab.overflows_horizontally(css("html, dialog, #entries"))
+  player.tab.press_in("Open", "tab")
+  for (key, entry) in [
+    ("home", "gentle-1"),
+    ("down", "gentle-4"),
+    ("end", "deep-498"),
+    ("shift+tab", "deep-495"),
+  ] {
+    player.tab.press(key)
+    wait(500ms)
+    expect player.tab.is_focused(css("#entry-{entry}"))
+    box = player.tab.bounding_box(css("#entry-{entry}"))
+    expect box.y >= 0.0 and box.y + box.height <= F64(height)
+  }
+
+  player.tab.press("enter")
+  expect player.title() == "Deep Sun no. 495"
+}
