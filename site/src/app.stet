@@ -10,6 +10,7 @@ import ./gallery { Gallery }
 import ./gallery_controls { GalleryControls }
 import ./game
 import ./keys
+import ./links
 import ./paint/colors
 import ./primer { Primer }
 import ./rules/masks { Mask }
@@ -24,6 +25,15 @@ const showpiece = pictures.portrait(Mask.sun.blank_board())
 
 task tell_of_an_unread_save {
   if saves.notice_of_damage is some(notice) { toasts.show(notice, kind: :warning, duration: 0s) }
+}
+
+task follow_a_link {
+  if links.followed() is some(id) {
+    game.open(id)
+  } else if links.is_in_address() {
+    toasts.show(words.bad_link, kind: :warning, duration: 0s)
+    links.forget()
+  }
 }
 
 task tell_of_a_failed_save {
@@ -106,6 +116,7 @@ view PuzzleBar() {
     </span>
   </p>
   <BookButton/>
+  <IconButton label="Copy link" icon={icons.link} on.click={await links.copy_to_clipboard(game.id)}/>
   <IconButton
     label="New puzzle for this mask"
     icon={icons.dices}

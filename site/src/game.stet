@@ -1,6 +1,7 @@
 // The puzzle that's being worked on.
 import storage
 import extra/undo { History }
+import ./links
 import ./rules/board { Board }
 import ./rules/clues { Line }
 import ./rules/depth
@@ -16,8 +17,8 @@ import ./saves
 
 live other_tabs = storage.watch("", on.outside_change: catch_up())
 
-pub var has_begun = saves.last_mask is not none
-pub var id = saves.latest_of(saves.last_mask else Mask.pebble)
+pub var has_begun = links.followed() is not none or saves.last_mask is not none
+pub var id = links.followed() else saves.latest_of(saves.last_mask else Mask.pebble)
 pub var board = saves.book.board(@id)
 pub var history = History<Board>.new()
 pub var tool = Tool.diamond
@@ -72,6 +73,7 @@ pub fn open(opened: PuzzleId) {
   @has_begun = true
   saves.turn_to(opened)
   if opened != @id {
+    links.forget()
     @id = opened
     begin(saves.book.board(opened))
   }

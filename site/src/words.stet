@@ -14,6 +14,9 @@ pub const unread_save = "Your saved work couldn't be read, so the page has start
 pub const unread_puzzle = "Your work on a puzzle couldn't be read, so that one has started afresh."
 pub const failed_save = "Your changes couldn't be saved on this device."
 pub const bad_number = "Enter a number from 1 to 999999."
+pub const bad_link = "That link doesn't name a puzzle."
+pub const link_copied = "The link is copied."
+pub const link_not_copied = "This browser wouldn't copy the link, which is"
 pub const success = "Solved. Every triangle is paired, and every clue is met."
 
 pub table about_grade(grade: Grade) -> Str {
