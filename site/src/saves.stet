@@ -32,11 +32,14 @@ pub live won_masks =
 pub var notice_of_damage = tell_of_damage()
 
 fn tell_of_damage() -> Text? {
-  if @saved.is_unreadable or (@saved.found is none and @saved_before.is_unreadable) {
-    return words.unread_save
+  if @saved.is_unreadable {
+    return if @saved_before.found is none { words.unread_save } else { words.older_save }
   }
 
-  if @archive.unsaved.is_empty() { none } else { words.unread_puzzle }
+  if @saved.found is none and @saved_before.is_unreadable { return words.unread_save }
+  damaged = @archive.unsaved
+  if damaged.is_empty() { return none }
+  if damaged.all(id => @inherited.has(id)) { words.older_save } else { words.unread_puzzle }
 }
 
 pub fn latest_of(mask: Mask) -> PuzzleId { @saved.value.latest_of(mask) }

@@ -10,6 +10,7 @@ import ./rules/samples { light }
 with test_tabs
 
 const notice = "Your saved work couldn't be read, so the page has started afresh."
+const older = "Your latest work couldn't be read, so an older save was opened."
 const pebble_1 = PuzzleId { mask: :pebble }
 const cut_short = `{"works":`
 
@@ -46,13 +47,15 @@ test "the page speaks up just when the newest save that there is can't be read" 
   tab.store(:unsent, "progress", text_of(newer, 3), is_heard: false)
   tab.reload()
   newest = if newer == :missing { earlier } else { newer }
-  expect tab.is_visible(notice) == (newest == :unreadable)
+  said = if earlier == :readable { older } else { notice }
+  expect tab.is_visible(said) == (newest == :unreadable)
+  expect tab.count(css(".toast")) == (if newest == :unreadable { 1 } else { 0 })
   tab.click("Pebble")
   number = if newer == :readable { 3 } else if earlier == :readable { 2 } else { 1 }
-  expect tab.is_visible(notice) == (newest == :unreadable) and tab.is_visible("Pebble no. {number}")
+  expect tab.is_visible(said) == (newest == :unreadable) and tab.is_visible("Pebble no. {number}")
   tab.click("Cat")
   tab.reload()
-  expect not tab.is_visible(notice) and tab.stored(:local, "progress") == text_of(earlier, 2)
+  expect tab.count(css(".toast")) == 0 and tab.stored(:local, "progress") == text_of(earlier, 2)
 }
 
 test "any kind of damage is told of, until that's dismissed" {
@@ -90,6 +93,13 @@ test "a puzzle whose entry can't be read is told of and set aside, and the other
   player.tab.reload()
   expect not player.tab.is_visible(told)
   expect player.tab.stored(:unsent, "puzzle/cat/deep/3.unread") == damaged
+}
+
+test "work from before the book opens in place of an entry that can't be read" {
+  player = Player.resuming(:pebble, Work { diamonds: [light(3, 4)] })
+  player.tab.store(:unsent, pebble_1.key(), cut_short, is_heard: false)
+  player.tab.reload()
+  expect player.tab.is_visible(older) and player.progress() == "1 of 25 diamonds"
 }
 
 test "on a phone, the notice covers neither the board nor its buttons" {

@@ -11,6 +11,7 @@ import ./rules/tallies { Run, Tally }
 pub const refusal = "Your pencil mark forbids that diamond. Tap it with the pencil to rub it out."
 pub const clash = "Depths can't be measured while a pocket can't pair off. Hint will show it."
 pub const unread_save = "Your saved work couldn't be read, so the page has started afresh."
+pub const older_save = "Your latest work couldn't be read, so an older save was opened."
 pub const unread_puzzle = "Your work on a puzzle couldn't be read, so that one has started afresh."
 pub const failed_save = "Your changes couldn't be saved on this device."
 pub const bad_number = "Enter a number from 1 to 999999."
