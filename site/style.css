@@ -107,3 +107,22 @@ main {
   .buttons { gap: 0.5rem }
   .tool-icons { order: 1; width: 100%; text-align: center }
 }
+
+/* On a phone that's held sideways, the status line and the buttons go beside the board. */
+@media (max-height: 34rem) and (orientation: landscape) {
+  .studio {
+    grid-template: "masthead masthead" 2.9rem "shelf main" calc(100svh - 2.9rem) "rules rules" auto / auto minmax(0, 1fr);
+    height: auto;
+    min-height: 0;
+  }
+
+  .masthead { flex-wrap: nowrap; min-height: 0; padding: 0 0.4rem 0 0.8rem }
+  h1 { width: auto; font-size: 1.15rem }
+  .puzzle-name { flex: none }
+  main { grid-template: minmax(0, 1fr) / minmax(0, 1fr) 15.5rem; height: auto }
+  .controls { align-content: center; padding: 0 0.6rem 0 0 }
+  .controls > p { height: 7rem; font-size: 0.875rem }
+  .buttons { gap: 0.4rem }
+  .tool-icons { order: 0; width: 100%; text-align: center }
+  .toasts { --toasts-inset: 0.25rem auto auto 0.25rem }
+}

@@ -116,7 +116,11 @@ view PuzzleBar() {
     </span>
   </p>
   <BookButton/>
-  <IconButton label="Copy link" icon={icons.link} on.click={await links.copy_to_clipboard(game.id)}/>
+  <IconButton
+    label="Copy link"
+    icon={icons.link}
+    on.click={await links.copy_to_clipboard(game.id)}
+  />
   <IconButton
     label="New puzzle for this mask"
     icon={icons.dices}

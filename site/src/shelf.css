@@ -38,3 +38,9 @@ span { display: flex; align-items: center; gap: 0.2rem }
   button { width: auto; min-width: 3.2rem; height: 3.75rem; padding: 0.35rem 0 0.15rem; font-size: 0.68rem }
   .portrait { width: 2.4rem }
 }
+
+@media (max-height: 34rem) and (orientation: landscape) {
+  .shelf { flex-direction: column; gap: 0; padding: 0.2rem; border-right: var(--hairline); border-bottom: 0 }
+  button { gap: 0; width: 3.9rem; min-height: 2.75rem; height: auto; padding: 0.2rem 0 0; font-size: 0.68rem }
+  .portrait { width: 2.4rem }
+}
