@@ -23,15 +23,31 @@ fn pairings_of(board: Board) -> List<Diamond> {
   claim every diamond: Diamond { result.has(diamond) == board.fits(diamond) }
 
   upward = board.outline.keys().filter(triangle => triangle.pointing == :up)
+  prove every diamond: Diamond { diamond.upward().diamonds().has(diamond) }
+  prove every diamond: Diamond { not board.fits(diamond) or upward.has(diamond.upward()) }
   upward.flat_map(triangle => triangle.diamonds()).filter(diamond => board.fits(diamond))
 }
 
 pub fn Entry.new(board: Board, is_solved: Bool, was_solved: Bool) -> Entry {
+  claim result.spells(board) and result.is_solved == is_solved and result.was_solved == was_solved
+  claim result.has_work() == is_begun(board)
+
   var pairings = ""
   for diamond in pairings_of(board) { pairings.push(letter_for(diamond, board)) }
 
+  prove every diamond in pairings_of(board) { pairings.has(letter_for(diamond, board)) }
   Entry { pairings, is_solved, was_solved }
 }
+
+pub spec fn Entry.spells(self, board: Board) -> Bool {
+  @pairings.bytes == pairings_of(board).map(diamond => letter_for(diamond, board))
+}
+
+spec fn is_begun(board: Board) -> Bool {
+  any diamond: Diamond { board.has(diamond) or board.marks.has(diamond) }
+}
+
+fn Entry.has_work(self) -> Bool { @pairings.has(laid) or @pairings.has(marked) }
 
 fn letter_for(diamond: Diamond, board: Board) -> u8 {
   if board.has(diamond) { laid } else if board.marks.has(diamond) { marked } else { unused }
@@ -40,11 +56,29 @@ fn letter_for(diamond: Diamond, board: Board) -> u8 {
 pub fn Entry.board(self, mask: Mask) -> Board {
   claim identical(result.outline, mask.blank_board().outline)
 
+  // What was kept comes back, with every diamond and every pencil mark.
+  claim every kept: Board {
+    if identical(kept.outline, result.outline) and @spells(kept) { are_alike(result, kept) }
+  }
+
   pairings = pairings_of(mask.blank_board())
   Work { diamonds: @those(pairings, laid), marks: @those(pairings, marked) }.board(mask)
 }
 
+pub spec fn are_alike(first: Board, second: Board) -> Bool {
+  every diamond: Diamond {
+    first.has(diamond) == second.has(diamond)
+      and first.marks.has(diamond) == second.marks.has(diamond)
+  }
+}
+
 fn Entry.those(self, pairings: [Diamond], letter: u8) -> List<Diamond> {
+  claim every diamond: Diamond {
+    result.has(diamond) == any at in 0..pairings.size {
+      pairings[at] == diamond and @pairings.bytes.get(at) == letter
+    }
+  }
+
   var found = List<Diamond>()
   for at, diamond in pairings {
     if @pairings.bytes.get(at) == letter { found.push(diamond) }
@@ -61,7 +95,7 @@ pub fn Book.board(self, id: PuzzleId) -> Board { @entry(id).board(id.mask) }
 
 pub fn Book.lists(self, id: PuzzleId) -> Bool {
   entry = @entry(id)
-  entry.was_solved or entry.pairings.has(laid) or entry.pairings.has(marked)
+  entry.was_solved or entry.has_work()
 }
 
 // The puzzles that a mask's book lists.
@@ -116,8 +150,12 @@ pub fn Book.keep(
   // Work that the player hasn't seen is never written over, and nothing else is refused.
   claim result == ((old self).board(id) == seen)
   claim result or identical(self, old self)
-  claim if result { @entry(id).is_solved == is_solved }
+  claim if result {
+    @entry(id).spells(board) and @entry(id).is_solved == is_solved
+  }
 
+  // A puzzle is listed while it has a diamond or a pencil mark, and for good once it's solved.
+  claim if result { @lists(id) == (@entry(id).was_solved or is_begun(board)) }
   claim @entry(id).was_solved == ((result and is_solved) or (old self).entry(id).was_solved)
   claim every other: PuzzleId { other == id or @entry(other) == (old self).entry(other) }
 

@@ -22,6 +22,7 @@ pub fn Puzzle.new(mask: Mask, number: Int, grade: Grade = :classic) -> Puzzle {
   claim result.is_fair()
   claim identical(result.answer.outline, mask.blank_board().outline)
   claim identical(result.answer, answer_to(mask, number, grade))
+  claim result.clues.light_counts.size >= 1 and result.clues.depths.size >= 1
   claim if grade == :deep {
     result.is_deep() and pictures.is_unlike(pictures.portraits[Int(mask)], result.answer)
   }
@@ -32,7 +33,8 @@ pub fn Puzzle.new(mask: Mask, number: Int, grade: Grade = :classic) -> Puzzle {
   answer = pictures.invent(board, edit rng)
   var puzzle = Puzzle { clues: Clues(answer), answer }
   lines = shuffled_lines(board, edit rng)
-  for line in lines[..mask.counts] {
+  for at, line in lines[..mask.counts] {
+    invariant at == 0 or puzzle.clues.light_counts.size >= 1
     invariant puzzle.is_drawn_on(board) and identical(puzzle.answer, answer_to(mask, number, grade))
 
     puzzle.show_count(line)
@@ -41,6 +43,7 @@ pub fn Puzzle.new(mask: Mask, number: Int, grade: Grade = :classic) -> Puzzle {
   var corners = board.corners().filter(corner => not puzzle.clues.rim.has(corner))
   rng.shuffle(edit corners)
   loop {
+    invariant puzzle.clues.light_counts.size >= 1
     invariant puzzle.is_drawn_on(board)
       and puzzle.forces(board)
       and identical(puzzle.answer, answer_to(mask, number, grade))

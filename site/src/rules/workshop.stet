@@ -21,6 +21,11 @@ export fn make(mask: Mask, number: Int, grade: Grade) -> (Clues, List<Diamond>) 
 // The entries that stand for a save from before the book. Its win may have been on another number,
 // so only a solved board gets the credit.
 export fn inherit(works: Map<Mask, Work>) -> Map<PuzzleId, Entry> {
+  claim every mask, work in works {
+    result.get(PuzzleId { mask, grade: :classic, number: work.number }) is some(entry)
+      and entry.spells(work.board(mask))
+  }
+
   var entries = Map<PuzzleId, Entry>()
   for mask, work in works {
     board = work.board(mask)
@@ -34,8 +39,13 @@ export fn inherit(works: Map<Mask, Work>) -> Map<PuzzleId, Entry> {
 // The picture to show a mask by while these puzzles are under way.
 export fn portrait_during(mask: Mask, ids: List<PuzzleId>, usual: List<Diamond>) -> List<Diamond> {
   // It's never an answer of theirs, and it's the usual one whenever that will do.
-  claim every id in ids { keeps_the_secret(result, id) }
-  claim (any id in ids { not keeps_the_secret(usual, id) }) or result == usual
+  claim every id in ids {
+    if Puzzle(id.mask, id.number, id.grade) returns made { is_unlike(result, made.answer) }
+  }
+
+  claim result == usual or any id in ids {
+    if Puzzle(id.mask, id.number, id.grade) returns made { not is_unlike(usual, made.answer) }
+  }
 
   var picture = usual, rng = random.new(spare_seed)
   while ids.any(id => gives_away(picture, id)) {
@@ -45,11 +55,11 @@ export fn portrait_during(mask: Mask, ids: List<PuzzleId>, usual: List<Diamond>)
   picture
 }
 
-spec fn keeps_the_secret(picture: [Diamond], id: PuzzleId) -> Bool {
-  is_unlike(picture, Puzzle(id.mask, id.number, id.grade).answer)
-}
-
 fn gives_away(picture: List<Diamond>, id: PuzzleId) -> Bool {
+  claim if Puzzle(id.mask, id.number, id.grade) returns made {
+    result == not is_unlike(picture, made.answer)
+  }
+
   if id.grade == :deep and picture == pictures.portraits[Int(id.mask)] { return false }
   answer = puzzle.answer_to(id.mask, id.number, id.grade)
   picture.all(diamond => answer.has(diamond))
