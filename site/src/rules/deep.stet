@@ -31,11 +31,7 @@ fn make_deep(mask: Mask, number: Int) -> Puzzle {
   loop {
     answer = pictures.invent(blank, edit rng)
     var puzzle = Puzzle { clues: Clues(answer), answer }
-    for line in shuffled_lines(blank, edit rng)[..tag_count] {
-      invariant puzzle.is_drawn_on(blank)
-
-      puzzle.show_count(line)
-    }
+    for line in shuffled_lines(blank, edit rng)[..tag_count] { puzzle.show_count(line) }
 
     if pictures.portraits[Int(mask)].all(diamond => puzzle.answer.has(diamond)) { continue }
     rings = puzzle.propose_rings(blank, edit rng)

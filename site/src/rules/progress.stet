@@ -93,7 +93,7 @@ pub fn Work.board(self, mask: Mask) -> Board {
   board
 }
 
-pub spec fn Work.records(self, board: Board) -> Bool {
+spec fn Work.records(self, board: Board) -> Bool {
   every diamond: Diamond {
     @diamonds.has(diamond) == board.has(diamond) and @marks.has(diamond) == board.marks.has(diamond)
   }

@@ -43,7 +43,6 @@ pub fn Puzzle.new(mask: Mask, number: Int, grade: Grade = :classic) -> Puzzle {
   var corners = board.corners().filter(corner => not puzzle.clues.rim.has(corner))
   rng.shuffle(edit corners)
   loop {
-    invariant puzzle.clues.light_counts.size >= 1
     invariant puzzle.is_drawn_on(board)
       and puzzle.forces(board)
       and identical(puzzle.answer, answer_to(mask, number, grade))
