@@ -121,7 +121,7 @@ test "a win in any grade earns the shelf's check mark, and the shelf returns to 
   expect player.title() == "{grade.title} Pebble no. 5" and player.progress() == "Solved"
 }
 
-test "Another puzzle stays in its grade, and skips what's listed" {
+test "Another puzzle skips what's listed" {
   set_time_limit(120s)
   player = Player.near_end(:sun, 0)
   player.miss_a_save(PuzzleId { mask: :sun, number: 2 }, Work { marks: [dark(4, 6)] })

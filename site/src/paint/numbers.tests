@@ -2,6 +2,7 @@ import test_tabs
 import ../player { Player, inside }
 import ../reader { ring_type, small_type, tag_type }
 import ../rules/depth
+import ../rules/grades { Grade }
 import ../rules/logic
 import ../rules/masks { Mask }
 import ../rules/pictures
@@ -29,6 +30,22 @@ test "every count, ringed depth and rim depth of each mask is drawn as its own n
 
   for corner, wanted in clues.rim {
     expect player.number_at(position(corner), small_type) == wanted
+  }
+}
+
+test "the largest mask's Gentle and Deep clues reach the canvas unchanged" {
+  set_time_limit(5m)
+  grade = each(Grade.gentle, Grade.deep)
+  clues = Puzzle(:sun, 999_999, grade).clues
+  player = Player.resuming(:sun, Work {})
+  player.look_up(grade.title, "999999")
+  player.look_closely()
+  for tag in tags.hang(clues, Mask.sun.blank_board()) {
+    expect player.number_at(tag.center, tag_type) == tag.wanted
+  }
+
+  for corner, wanted in clues.depths {
+    expect player.number_at(position(corner), ring_type) == wanted
   }
 }
 
