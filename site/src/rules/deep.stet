@@ -8,9 +8,9 @@ const fewest_rings = 3
 // A player may have to imagine this many rounds of moves, whatever the mask.
 const deep_foresight = 3
 
-// The search for a rival gives up after this many guesses. It's a count and not a time, so that
-// every device makes the same puzzle.
-const most_guesses = 40
+// A try has this many guesses for all its rivals, which bounds its time. It's a count and not a
+// clock, so that every device makes the same puzzle.
+const most_guesses = 200
 
 table starting_tags(mask: Mask) -> Int {
   :pebble                    => 3
@@ -102,12 +102,12 @@ data Rings { depths: Map<Corner, Int>, rivals: Map<Corner, Board> }
 // Adds rings until plain steps solve the puzzle, and then takes away those that have no rival. That
 // never spoils another ring's rival, so one pass is enough.
 fn Puzzle.propose_rings(self, blank: Board, edit rng: Rng) -> Rings {
-  var draft = copy self, rivals = Map<Corner, Board>()
+  var draft = copy self, rivals = Map<Corner, Board>(), guesses_left = most_guesses
   stages = draft.add_rings(blank, edit rng)
 
   // Going backward, the board as it stood before each ring still follows from the rings that stay.
   for at, ring in reverse draft.clues.depths.keys() {
-    if draft.find_rival(ring, stages[at]) is some(rival) {
+    if draft.find_rival(ring, stages[at], edit guesses_left) is some(rival) {
       rivals[ring] = rival
     } else {
       draft.clues.depths.swap_remove(ring)
@@ -131,14 +131,15 @@ fn Puzzle.add_rings(edit self, take board: Board, edit rng: Rng) -> List<Board> 
 
 // Most rings sit on a cube that could be a nook, or the other way round, so that's tried first.
 // Then it guesses diamonds, keeping to the answer where it can.
-fn Puzzle.find_rival(self, ring: Corner, start: Board) -> Board? {
+fn Puzzle.find_rival(self, ring: Corner, start: Board, edit guesses_left: Int) -> Board? {
   flipped = pictures.flipped(@answer, ring)
   if @is_rival(flipped, ring) { return flipped }
 
   var others = copy @clues, waiting: List<Board> = [start]
   others.depths.swap_remove(ring)
-  for _ in 0..most_guesses {
+  while guesses_left > 0 {
     var board = try waiting.pop()
+    guesses_left -= 1
     logic.advance(others, edit board, 0)
     if @is_rival(board, ring) { return board }
     if board.is_full() or is_dead_end(others, board) { continue }

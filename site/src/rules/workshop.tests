@@ -56,7 +56,7 @@ test "so do its Gentle and Deep numbers" {
     (Mask.pebble, "ca2649a7d77a4457", "4aa4d9d3fdfcffac"),
     (Mask.cat, "f2f4b41e55dca9bb", "52c61cd146ec6004"),
     (Mask.owl, "38a2045ee34fe1d8", "03bb46682badeec1"),
-    (Mask.elder, "793091d390ae4a13", "1761b0e708b3875a"),
+    (Mask.elder, "793091d390ae4a13", "62f5a6360db6c73e"),
     (Mask.demon, "f9b9b2b4ebd21f11", "4660cc79a79d1eb6"),
     (Mask.skull, "89d2fc91553088e3", "d8488715c3b458b8"),
     (Mask.sun, "5b79ce88c0a2fda7", "30d4e49793c5ef2d"),
