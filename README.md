@@ -11,13 +11,21 @@ It's written in Stet, whose pages are experimental, and has been tried only in C
     stet prove
     stet release        # writes the site to site/dist
 
+## Open questions
+
+- **Should a Deep puzzle always need looking ahead?** The ticket doesn't ask for that, so about a
+  third of Deep Suns need none, where nine Classic Suns in ten do. Changing it after a release would
+  change the puzzles.
+- **Should a reload keep a tab on its own puzzle?** As before, it opens the last one that any tab
+  opened or played, unless a link is still in the address.
+
 ## The owner's decisions
 
 - **A save holds its puzzle's number,** and not its clues. So a mask, grade and number stand for the
   same puzzle for good, and no number is skipped. Neither the makers nor Stet's random numbers may
   change that. The pins notice only if one of their puzzles changes.
-- **There's no cap on depth clues.** In 1,500 puzzles of each, the Pebble had up to 2 and the Sun up
-  to 16.
+- **There's no cap on depth clues.** In 1,500 Classic puzzles of each, the Pebble had up to 2 and
+  the Sun up to 16. A Deep Sun has about 16, and has had up to 29.
 - **The Pebble may repeat an answer.** It had 120 different ones in 1,500 puzzles.
 - **Moving to another puzzle never asks,** since each one keeps its own work.
 
@@ -70,11 +78,13 @@ and **Another puzzle** open the next number in the grade that the book doesn't l
 
 **The shelf** opens a mask at its latest puzzle, which is the last that was opened or played. It
 shows the mask by its portrait, or by another filling while the portrait is that puzzle's answer. A
-win in any grade earns its check mark.
+win in any grade earns its check mark. Choosing the mask that a tab is already on leaves it on its
+own puzzle, whose answer isn't shown either.
 
 **Copy link** gives the page's address, ending like `?mask=skull&grade=deep&no=12`. That opens the
 puzzle with the opener's own work, even on a first visit. Once you move on, a reload doesn't go back
-to it. If a part is missing or wrong, the page opens as usual, and says so.
+to it. If a part is missing or wrong, the page opens as usual, and says so. An address with none of
+the three parts isn't taken for a link.
 
 ## Saved work
 
@@ -83,12 +93,18 @@ off its puzzle by another. Tabs on the same puzzle share their work. If you move
 yet heard of the other's work on it, the move is dropped, and the other's work is shown.
 
 Every save from before the book opens with all its work, which becomes that Classic puzzle's. Its
-check marks stay on the shelf, but the book credits a win only if the saved board is solved.
+check marks stay on the shelf, but the book credits a win only if the saved board is solved. If it
+was edited by hand to a number outside the range, that puzzle opens too, but no link can name it.
+
+If storage is full, moves stay in play, and the page says so until they've been saved. There's room
+for over 10,000 entries.
 
 If the page opens on a save that it can't read, it says so, until that's dismissed or a reload finds
 a readable save. The next save sets the unread text aside under "progress.unread". An earlier
 version's save that can't be read counts only when there's no newer one. If it's the newer one that
-can't be read, a readable earlier one still opens, and the notice says that it did.
+can't be read, a readable earlier one still opens, and the notice says that it did. A
+puzzle's entry that can't be read is told of and set aside in the same way, and costs only that
+puzzle's work.
 
 ## The rules that it keeps
 
@@ -111,18 +127,25 @@ These hold for calls that return. That a call ends, and doesn't panic, is only t
   just the corners that a route comes to are measured, each at the depth that every route gives it.
   A ring is judged met only if every route gives its number, and broken only if they all give the
   same other number.
-- **One answer.** Just one picture meets a puzzle's clues, for every mask and number. A board counts
-  as solved exactly when it has that picture's diamonds.
-- **The shelf.** The picture that's chosen for a mask and number has a diamond that isn't in that
-  puzzle's answer. It's the usual portrait whenever that has one.
+- **One answer.** Just one picture meets a puzzle's clues, for every mask, grade and number. A board
+  counts as solved exactly when it has that picture's diamonds. Every puzzle has a tag and a ring.
+- **Deep.** It has at least two tags and three rings. For each ring, another filling of the mask
+  meets the rim's depths, every tag and every other ring.
+- **The shelf.** The picture that's chosen for some puzzles has, for each, a diamond that isn't in
+  its answer. It's the usual portrait whenever that will do.
 - **Pockets.** Each one in a hint is a true dead end, in which triangles that point one way
   outnumber the neighbors that they can reach. None is missed, since all the bare triangles outside
   those pockets can be paired off at once. So if hints show no pocket, the board can be filled.
 - **Hints.** A diamond or a mark is called a mistake only if it goes against the answer. A step is
   offered only when there's no mistake. It's about open pairings, and the clues force it.
 - **Saving.** Keeping a board and rebuilding it gives the same diamonds and marks. Keeping one
-  mask's work changes no other's, and never takes away a win. It's refused, and changes nothing,
-  exactly when that mask's saved work isn't what the move is said to have been made on.
+  puzzle's work changes no other's entry, and never takes away a win. It's refused, and changes
+  nothing, exactly when that puzzle's board in the book isn't what the move is said to have been
+  made on. No two puzzles share a key in storage. Each board in an old save becomes the entry for
+  that Classic puzzle. Moving entries to and from storage is only tested.
+- **The book.** A puzzle whose work is kept is listed exactly when it has a diamond or a pencil mark,
+  or was ever solved. A mask's contents are just its listed puzzles. The next puzzle is the first in
+  the grade that isn't listed, going round from 999999 to 1. A number that's accepted is in range.
 
 ### Checked on every call
 
@@ -130,25 +153,38 @@ The maker panics unless its picture fills the mask, has depths that fit every ed
 depth clues. The proofs about depths and the one answer start from that picture. A new mask whose
 hole has more triangles pointing one way would fail here.
 
+The Deep maker checks each try for its tags and rings, for a second picture for every ring, and that
+deduction solves it from a blank board. It throws away a try that fails. That's why the claims about
+Deep hold. That some try succeeds is only tested.
+
 A hint panics if it has no move to offer on an unfinished board.
 
 ### Only tested
 
 - Hints never run out before the mask is solved. The deductions are tried on the first twelve
-  puzzles of each mask and 150 of the Owl's, and hints from a muddle on the first four of each.
-- A hint's reason is true, and enough for its step, all through three puzzles of each mask. Its
-  words and its drawing are tried on examples. Doing as hints say leads to the answer.
+  Classic puzzles of each mask and 150 of the Owl's, and hints from a muddle on the first four of
+  each. Hints solve the first ten Gentle and Deep puzzles of each mask, from a blank board and from
+  a muddle, and in the Gentle ones never try a diamond out.
+- The two seconds have been measured only by hand, on a desktop machine. At least 5,000 puzzles of
+  each mask and grade were timed as native code. The slowest, Deep Sun no. 776322, then took 0.6 s
+  to open in Chromium, page load included.
+- A hint's reason is true, and enough for its step, all through three Classic puzzles of each mask.
+  Its words and its drawing are tried on examples. Doing as hints say leads to the answer.
 - A pocket takes in no triangle that isn't to blame, and is shown in one piece. That's compared with
   a plain search of every group of triangles, on muddled patches of every mask.
 - Routes follow just the lines that are named above, and a clash always has a pocket for Hint to
   show. That's compared with a plain walk, on careless boards of every mask. What the page shows
   during a clash is tried on examples.
-- A number gives the puzzle that it always has. Fifteen puzzles of each mask are pinned, and a game
-  in the first version's save format is played to its end.
-- The shelf's pictures are whole fillings, and are chosen by each mask's current number.
+- A number gives the puzzle that it always has. Fifteen of each mask and grade are pinned, and a
+  game in the first version's save format is played to its end.
+- The shelf's pictures are whole fillings, and are chosen by each mask's latest puzzle.
 - A puzzle comes out of Wasm unchanged, and a save comes back from its JSON unchanged.
 - The page tells a save which work it last saw, and takes up a save that it missed. Work is kept
   where it outlasts a crash, though killing the browser has only been tried by hand.
+- Two tabs on two puzzles keep their moves, by turns or at once, heard or unheard. An old win is
+  credited only to a solved board.
+- The book's order, words, pictures and check marks, and its keys on a phone with 500 entries. Which
+  typed numbers and links are refused. The layout on a sideways phone.
 - The notice of an unread save, for each state of the newer and the earlier save.
 - No one press of a button loses work, and declining a question changes nothing.
 - The grid lies on the screen as the proof of the convention takes it to.
@@ -164,21 +200,28 @@ A hint panics if it has no move to offer on an unfinished board.
 ## The code
 
 - `site/src/rules/` has no vars or views. Start with `grid` and `board`. `logic` deduces moves, and
-  `puzzle` uses it to choose the clues. The main claims are in `pockets`, `depth`, `puzzle` and
-  `hints`, and their lemmas are in `site/src/rules/proofs/`.
+  `puzzle` and its part `deep` use it to choose the clues. The main claims are in `pockets`,
+  `depth`, `puzzle`, `hints` and `book`, and their lemmas are in `site/src/rules/proofs/`.
 - `site/src/paint/` draws on the canvas.
-- `site/src/` has the state, in `game`, and the views. `bench` is the flat board, and `gallery` is
-  the relief.
+- `site/src/` has the state, in `game` and `saves`, and the views. `bench` is the flat board,
+  `gallery` is the relief, and `contents` is the book.
 
-Before you change the puzzle maker, read the top of `site/src/rules/workshop.tests`.
+Before you change a puzzle maker, `logic` or the portraits, read the top of
+`site/src/rules/workshop.tests`.
 
-Work is saved in the storage area `:unsent`. The first versions used `:local`, which is read until
-there's a newer save, and never written. So those versions can't see later work.
+Work is saved in the storage area `:unsent`, with a key for each puzzle. "progress" there says which
+puzzle each mask is at. It also holds the work from before the book, which stands in until that
+puzzle is played again. The first versions used `:local`, which is read until there's a newer save,
+and never written. So earlier versions can't see later work, and can't harm it.
 
-The page uses Stet's look, icons, dialog, toasts, tooltips, shortcuts and extra/undo. It leaves
-these where they might have fitted:
+The page uses Stet's look, icons, dialog, toasts, tooltips, shortcuts, list_keys and extra/undo. It
+leaves these where they might have fitted:
 
 - extra/zoomable takes drags and the arrow keys, which here lay diamonds and move the cursor.
 - Tabs always have one selected, but no mask is on a first visit. They also select on each arrow
   key, which would make a puzzle for every mask that's passed.
+- The book's list isn't an extra/data_table, since it has one fixed order and no columns. Each entry
+  is a single button. The grades aren't tabs, since picking one changes no panel.
+- `storage.records` lets the later of two saves win, so a tab that had missed a move would write
+  over it.
 - A hint isn't a toast, since its words have to come and go with its drawing.
