@@ -14,8 +14,8 @@ It's written in Stet, whose pages are experimental, and has been tried only in C
 ## Open questions
 
 - **Should a Deep puzzle always need looking ahead?** The ticket doesn't ask for that, so about a
-  third of Deep Suns need none, where nine Classic Suns in ten do. Changing it after a release would
-  change the puzzles.
+  third of Deep Suns need none. For Classic Suns it's under one in ten. Changing it after a release
+  would change the puzzles.
 - **Should a reload keep a tab on its own puzzle?** As before, it opens the last one that any tab
   opened or played, unless a link is still in the address.
 
@@ -143,9 +143,10 @@ These hold for calls that return. That a call ends, and doesn't panic, is only t
   nothing, exactly when that puzzle's board in the book isn't what the move is said to have been
   made on. No two puzzles share a key in storage. Each board in an old save becomes the entry for
   that Classic puzzle. Moving entries to and from storage is only tested.
-- **The book.** A puzzle whose work is kept is listed exactly when it has a diamond or a pencil mark,
-  or was ever solved. A mask's contents are just its listed puzzles. The next puzzle is the first in
-  the grade that isn't listed, going round from 999999 to 1. A number that's accepted is in range.
+- **The book.** A puzzle whose work is kept is listed exactly when it has a diamond or a pencil
+  mark, or was ever solved. A mask's contents are just its listed puzzles. The next puzzle is the
+  first in the grade that isn't listed, going round from 999999 to 1. A number that's accepted is in
+  range.
 
 ### Checked on every call
 
