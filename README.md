@@ -13,11 +13,9 @@ It's written in Stet, whose pages are experimental, and has been tried only in C
 
 ## Open questions
 
-- **Should a Deep puzzle always need looking ahead?** The ticket doesn't ask for that, so about a
-  third of Deep Suns need none. For Classic Suns it's under one in ten. Changing it after a release
-  would change the puzzles.
-- **Should a reload keep a tab on its own puzzle?** As before, it opens the last one that any tab
-  opened or played, unless a link is still in the address.
+- **Should a turned board keep its depth numbers?** It does, as a page of paper would, so the
+  convention's directions turn with it, and the rules on the page say so. The other way is to keep
+  "left, up-right or down-right" on the screen, and flip the sign of every depth.
 
 ## The owner's decisions
 
@@ -28,6 +26,8 @@ It's written in Stet, whose pages are experimental, and has been tried only in C
   the Sun up to 16. A Deep Sun has about 16, and has had up to 29.
 - **The Pebble may repeat an answer.** It had 120 different ones in 1,500 puzzles.
 - **Moving to another puzzle never asks,** since each one keeps its own work.
+- **A Deep puzzle needn't call for looking ahead.** About a third of Deep Suns need none.
+- **A reload opens the last puzzle that any tab used,** unless a link is still in the address.
 
 ## How to play
 
@@ -57,7 +57,28 @@ is shaded just like a hollow that's lit from above. Not everyone sees that unaid
 lamp is low the relief is also drawn to move as the hollow would. The padlock holds the solid rigid,
 and leaves the flip to your eyes.
 
-On a phone that's held sideways, the board, the status line and the buttons are in view together.
+On a phone that's held either way, the board, the status line and the buttons are in view together.
+
+## Turning the board
+
+**Turn**, or U, gives the flat board half a turn, and another turns it back. The outline, diamonds,
+pencil marks, tags and rings turn together, and digits stay the right way up.
+
+- Turning never changes the player's work, in any tab, and turning twice shows just what was there
+  before. The same diamonds solve a puzzle either way up, and a tap lays the diamond that's drawn
+  under the pointer.
+- It isn't a move, so Undo and Redo pass over it, and it doesn't put a puzzle in the book. A hint
+  stays through a turn, and so does a tag's line. A drag that's under way is dropped.
+- The cursor stays on its triangle. The keys go by the screen. The cursor starts at the top left,
+  where its row and triangle are counted from, and T goes down the rows and then across the columns.
+- Words go by the screen too. A hint or the cursor calls a triangle upward if it's drawn so.
+- Every corner keeps its depth, so the convention turns with the board. While a turned board is on
+  show, the rules on the page say that a step **right, down-left or up-left** goes 1 deeper, and
+  their cube is turned too.
+- It belongs to one tab, and isn't saved or put in a link. A reload or a change of puzzle sets the
+  board upright. Clear, another tab's move and choosing the same puzzle again don't.
+- The relief, the shelf and the book are always upright. **Lay flat** goes back to the board as the
+  player had it.
 
 ## Grades, the book and links
 
