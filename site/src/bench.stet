@@ -26,7 +26,7 @@ var hovered_pixel: Point? = none
 // Only the pointer that began a stroke can go on with it.
 var pointer_id = 0
 
-live layout = Layout(game.puzzle.answer, @size)
+live layout = Layout(game.puzzle.answer, @size, game.facing)
 live hung = tags.hang(game.puzzle.clues, game.puzzle.answer)
 live aimed = aimed_at(@hovered_pixel)
 

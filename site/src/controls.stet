@@ -67,6 +67,12 @@ pub view Controls() {
           aria-pressed={game.shows_all_depths}
           on.click={game.toggle_depths()}
         />
+        <IconButton
+          label="Turn"
+          icon={icons.rotate_cw_square}
+          aria-pressed={game.facing == :turned}
+          on.click={game.turn_board()}
+        />
       </div>
       if game.is_solved {
         <button class="primary hint" on.click={game.lay_flat(false)}>

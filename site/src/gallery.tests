@@ -1,8 +1,9 @@
 import test_tabs { css, wait }
 import ./player { Player }
-import ./reader { number_at, ring_type }
+import ./reader { number_at, picture_in, ring_type }
 import ./rules/grid { Shade }
 import ./rules/masks { Mask }
+import ./rules/progress { Work }
 import ./rules/puzzle { Puzzle }
 
 with test_tabs
@@ -128,4 +129,22 @@ test "each depth clue reads the same whether the relief bulges or is hollow" {
     beside = face_on(plane.position(corner) + Point { x: ring_type }, size, picture: puzzle.answer)
     expect number_at(player.tab, center, center.distance_to(beside)) == wanted
   }
+}
+
+test "a board that's solved while turned rises upright, and lies flat turned again" {
+  set_time_limit(120s)
+  upright = brightness(lifted(), :light)
+  player = Player.resuming(:pebble, Work {})
+  player.tab.set_reduced_motion(true)
+  turned = player.turn()
+  turned.tap(pebble.answer.diamonds())
+  wait(200ms)
+  expect player.progress() == "Solved" and brightness(player, :light) == upright
+  player.tab.press("u")
+  player.tab.click("Book")
+  expect picture_in(player.tab, "#entry-classic-1 svg.thumbnail", :pebble) == pebble.answer
+  for button in ["Close", "Lay flat"] { player.tab.click(button) }
+  lights = pebble.answer.diamonds().filter(diamond => diamond.shade == :light)
+  expect lights.all(diamond => turned.color_at(plane.middle(diamond)) == 0xfbe6c4)
+  expect player.is_turn_pressed()
 }

@@ -5,6 +5,7 @@ import ./links
 import ./rules/board { Board }
 import ./rules/clues { Line }
 import ./rules/depth
+import ./rules/facing { Facing }
 import ./rules/grid { Diamond }
 import ./rules/hints { Hint }
 import ./rules/ids { PuzzleId }
@@ -23,6 +24,7 @@ pub var board = saves.book.board(@id)
 pub var history = History<Board>.new()
 pub var tool = Tool.diamond
 pub var shows_all_depths = false
+pub var facing = Facing.upright
 pub var stroke: Stroke? = none
 
 // A solved picture rises by itself, but the player may lay it flat again.
@@ -75,6 +77,7 @@ pub fn open(opened: PuzzleId) {
   if opened != @id {
     links.forget()
     @id = opened
+    @facing = :upright
     begin(saves.book.board(opened))
   }
 
@@ -97,6 +100,19 @@ fn begin(start: Board) {
 pub fn lay_flat(is_flat: Bool) { @is_laid_flat = is_flat }
 
 pub fn toggle_depths() { @shows_all_depths = not @shows_all_depths }
+
+// A drag is dropped, since the pointer is now over another part of the board.
+pub fn turn_board() {
+  claim @facing != old @facing and @stroke is none
+  claim @id == old @id and identical(@board, old @board)
+  claim identical(@history, old @history) and identical(@offered, old @offered)
+
+  // Other tabs hear of this one only through storage.
+  claim never uses Storage
+
+  @facing = @facing.after_a_turn()
+  drop_stroke()
+}
 
 pub fn pick_tool(picked: Tool) { @tool = picked }
 

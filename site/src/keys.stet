@@ -11,6 +11,7 @@ type Action =
   | tag(is_backward: Bool)
   | hint
   | depths
+  | turn
   | undo
   | redo
 
@@ -27,6 +28,7 @@ const commands: List<Command<Action>> = [
   Command { id: :tag(true), label: "Previous tag", keys: "shift+t" },
   Command { id: :hint, label: "Hint", keys: "h" },
   Command { id: :depths, label: "Show every depth", keys: "d" },
+  Command { id: :turn, label: "Turn", keys: "u" },
   Command { id: :undo, label: "Undo", keys: "mod+z" },
   Command { id: :redo, label: "Redo", keys: "mod+shift+z" },
 ]
@@ -52,6 +54,7 @@ pub fn press(event: KeyEvent) {
     :tag(is_backward) => game.study(next_line(game.puzzle.clues, game.studied, is_backward))
     :hint => game.advance_hint()
     :depths => game.toggle_depths()
+    :turn => game.turn_board()
     :undo => game.go_back()
     :redo => game.go_forward()
   }

@@ -12,7 +12,7 @@ import ./rules/grid { Corner, Diamond, Triangle }
 import ./rules/masks { Mask }
 import ./rules/plane { Point }
 
-pub data Player { tab: BrowserTab, mask: Mask = :pebble }
+pub data Player { tab: BrowserTab, mask: Mask = :pebble, is_upside_down: Bool = false }
 
 pub fn Player.new() -> Player {
   tab = open_tab("/")
@@ -23,8 +23,19 @@ pub fn Player.new() -> Player {
 
 pub fn Player.pixel(self, point: Point) -> Point {
   box = @tab.bounding_box(css("canvas"))
-  Layout(@mask.blank_board(), Point { x: box.width, y: box.height }).pixel(point)
+  size = Point { x: box.width, y: box.height }
+  upright = Layout(@mask.blank_board(), size).pixel(point)
+  if @is_upside_down { size - upright } else { upright }
 }
+
+// Presses Turn, and gives a player who follows the board round. This one still looks for each thing
+// where it was on the screen.
+pub fn Player.turn(self) -> Player {
+  @tab.click("Turn")
+  Player { ..self, is_upside_down: not @is_upside_down }
+}
+
+pub fn Player.is_turn_pressed(self) -> Bool { @tab.attribute("Turn", "aria-pressed") == "true" }
 
 pub fn Player.point_at(self, point: Point) {
   pixel = @pixel(point)

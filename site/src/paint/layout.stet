@@ -1,6 +1,7 @@
 // Fits a mask to a canvas.
 import ./shapes
 import ../rules/board { Board }
+import ../rules/facing { Facing }
 import ../rules/plane { Point }
 
 // This much is kept clear on every side, for the counts.
@@ -9,21 +10,32 @@ const margin = 0.95
 // A small mask would look clumsy if it filled a large screen.
 const largest_scale = 104.0
 
-pub data Layout { canvas_size: Point, mask_center: Point, mask_size: Point, scale: F64 }
+pub data Layout {
+  canvas_size: Point,
+  mask_center: Point,
+  mask_size: Point,
+  scale: F64,
+  facing: Facing,
+}
 
-pub fn Layout.new(board: Board, canvas_size: Point) -> Layout {
+pub fn Layout.new(board: Board, canvas_size: Point, facing: Facing = :upright) -> Layout {
   (low, high) = shapes.bounds(board.corners().map(plane.position))
   mask_size = high - low
   across = canvas_size.x / (mask_size.x + 2.0 * margin)
   down = canvas_size.y / (mask_size.y + 2.0 * margin)
   scale = min(across, down).clamp(1.0, largest_scale)
-  Layout { canvas_size, mask_center: low.toward(high, 0.5), mask_size, scale }
+  Layout { canvas_size, mask_center: low.toward(high, 0.5), mask_size, scale, facing }
 }
 
 pub fn Layout.pixel(self, point: Point) -> Point {
-  (point - @mask_center) * @scale + @canvas_size / 2.0
+  (point - @mask_center) * @signed_scale() + @canvas_size / 2.0
 }
 
 pub fn Layout.point(self, pixel: Point) -> Point {
-  (pixel - @canvas_size / 2.0) / @scale + @mask_center
+  (pixel - @canvas_size / 2.0) / @signed_scale() + @mask_center
+}
+
+// Half a turn about the center sends each point the opposite way from it.
+fn Layout.signed_scale(self) -> F64 {
+  if @facing == :turned { -@scale } else { @scale }
 }

@@ -1,0 +1,179 @@
+// The Pebble's outer rim is the same either way up. So a player who doesn't follow a turn names
+// each place on the screen as it's named on the upright board.
+import test_tabs { css, wait }
+import ./paint/tags
+import ./player { Player, inside }
+import ./reader { ring_type, small_type, tag_type }
+import ./rules/depth
+import ./rules/ids { PuzzleId }
+import ./rules/masks { Mask }
+import ./rules/plane { Point, position }
+import ./rules/progress { Work }
+import ./rules/puzzle { Puzzle }
+import ./rules/samples { dark, down, light, middle, up }
+
+with test_tabs
+
+const pebble_1 = PuzzleId { mask: :pebble }
+
+// These stand on the first triangle of row 1, and on the last of row 6.
+const top_left = dark(1, 0)
+const bottom_right = dark(6, 4)
+
+const light_face = 0xfbe6c4
+const dark_face = 0x8a4430
+
+// The rows of the screen, from 1, in which the Pebble has holes.
+fn rows_with_eyes(player: Player) -> List<Int> {
+  pupils = [(3, up(2, 2)), (4, down(2, 3))]
+  pupils.filter(((_, pupil)) => player.color_at(inside(pupil)) == 0).map(((row, _)) => row)
+}
+
+// The words, and a color from each triangle and from each pairing.
+fn looks(player: Player) -> (Text, Text, List<Int>) {
+  blank = player.mask.blank_board()
+  points = blank.outline.map(inside) + blank.open_diamonds().map(plane.middle)
+  (player.progress(), player.status(), points.map(point => player.color_at(point)))
+}
+
+test "Turn takes the outline and a diamond round, and a second turn brings them back" {
+  set_time_limit(120s)
+  player = Player()
+  player.tap([top_left])
+  before = looks(player)
+  expect rows_with_eyes(player) == [3] and not player.is_turn_pressed()
+  player.tab.click("Turn")
+  expect rows_with_eyes(player) == [4] and player.is_turn_pressed()
+  expect [up(6, 4), down(6, 5)].all(half => player.color_at(inside(half)) == dark_face)
+  expect player.color_at(plane.middle(top_left)) != dark_face
+  expect player.progress() == "1 of 25 diamonds"
+  player.tab.click("Turn")
+  expect looks(player) == before and not player.is_turn_pressed()
+}
+
+test "a tap on a turned board lays what's under it, and Undo and Redo pass over the turns" {
+  player = Player()
+  player.tab.click("Turn")
+  expect player.tab.is_disabled("Undo")
+  player.tap([light(1, 0)])
+  expect player.color_at(plane.middle(light(1, 0))) == light_face
+  player.point_at(plane.middle(light(4, 0)) + Point { x: 0.58 })
+  expect player.status() == "This row needs 2 light diamonds, and has 1."
+  player.tab.click("Turn")
+  expect [up(6, 5), down(6, 5)].all(half => player.color_at(inside(half)) == light_face)
+  player.tab.click("Undo")
+  expect player.progress() == "0 of 25 diamonds" and rows_with_eyes(player) == [3]
+  expect player.tab.is_disabled("Undo")
+  for button in ["Turn", "Redo"] { player.tab.click(button) }
+  expect player.color_at(plane.middle(light(1, 0))) == light_face and rows_with_eyes(player) == [4]
+}
+
+test "a drag and the pencil work on a turned board, and a mark turns back with it" {
+  player = Player()
+  player.tab.click("Turn")
+  player.point_at(inside(up(1, 0)))
+  player.tab.pointer_down()
+  player.point_at(inside(down(2, 0)))
+  player.tab.pointer_up()
+  player.tab.click("Pencil")
+  player.tap([bottom_right])
+  expect player.color_at(plane.middle(light(2, 0))) == light_face
+  expect player.color_at(plane.middle(bottom_right)) == 0xf4ecdd
+  expect player.saved_board(pebble_1)
+    == Work { diamonds: [light(5, 5), light(6, 5)], marks: [top_left] }.board(:pebble)
+  player.tab.click("Turn")
+  expect player.color_at(plane.middle(top_left)) == 0xf4ecdd
+}
+
+test "a turn drops a drag or a press that's under way" {
+  player = Player()
+  player.point_at(inside(up(1, 0)))
+  player.tab.pointer_down()
+  if each(true, false) { player.point_at(inside(down(1, 0))) }
+  player.tab.press("u")
+  player.point_at(inside(down(3, 0)))
+  player.tab.pointer_up()
+  expect player.progress() == "0 of 25 diamonds" and player.tab.is_disabled("Undo")
+  expect rows_with_eyes(player) == [4]
+}
+
+test "a pointer that stays still through a turn aims at what's now under it" {
+  player = Player()
+  player.point_at(plane.middle(light(1, 0)))
+  (aimed, plain) = (player.color_at(inside(down(1, 0))), player.color_at(inside(down(3, 0))))
+  player.tab.press("u")
+  expect player.color_at(inside(up(1, 0))) == aimed and aimed != plain
+  expect player.color_at(inside(up(6, 5))) == plain
+}
+
+test "a hint stays through a turn, and goes round with its diamond" {
+  player = Player()
+  player.tap([top_left])
+  player.tab.click("Hint")
+  (first_side, last_side) = (plane.middle(middle(1, 0)), plane.middle(middle(7, 5)))
+  said = "The outlined diamond isn't part of the answer. Lift it."
+  expect player.status() == said and player.color_at(first_side) == 0xff6b6b
+  player.tab.click("Turn")
+  expect player.status() == said and player.color_at(last_side) == 0xff6b6b
+  expect player.color_at(first_side) != 0xff6b6b
+  player.tab.click("Do it")
+  expect player.progress() == "0 of 25 diamonds" and rows_with_eyes(player) == [4]
+}
+
+test "each tag and depth goes round with its line or corner, and can be read there" {
+  set_time_limit(5m)
+  mask = each(Mask.cat, Mask.sun)
+  puzzle = Puzzle(mask, 1)
+  player = Player.near_end(mask, 1).turn()
+  player.look_closely()
+  player.tab.click("Show every depth")
+  for tag in tags.hang(puzzle.clues, puzzle.answer) {
+    expect player.number_at(tag.center, tag_type) == tag.wanted
+  }
+
+  for corner, wanted in depth.of_picture(puzzle.answer) {
+    size = if puzzle.clues.depths.has(corner) { ring_type } else { small_type }
+    expect player.number_at(position(corner), size) == wanted
+  }
+}
+
+test "a turn isn't saved, linked to or listed, and a new puzzle or a reload is upright" {
+  player = Player()
+  saved = player.saved()
+  for button in ["Turn", "Copy link", "Book"] { player.tab.click(button) }
+  expect player.entries().is_empty()
+  expect player.tab.stored_keys(:unsent) == ["progress"] and player.saved() == saved
+  expect player.tab.copied()?.ends_with("/?mask=pebble&grade=classic&no=1") == true
+  player.tab.click("Close")
+  expect rows_with_eyes(player) == [4]
+  player.tab.click("New puzzle for this mask")
+  expect player.title() == "Pebble no. 2" and rows_with_eyes(player) == [3]
+  player.tab.click("Turn")
+  expect rows_with_eyes(player) == [4]
+  player.tab.reload()
+  wait(200ms)
+  expect rows_with_eyes(player) == [3] and not player.is_turn_pressed()
+}
+
+test "leaving a puzzle sets it upright, but clearing it or choosing it again doesn't" {
+  set_time_limit(120s)
+  player = Player()
+  player.tap([top_left])
+  for button in ["Turn", "Clear", "Clear the board", "Pebble"] { player.tab.click(button) }
+  player.look_up("Classic", "1")
+  expect rows_with_eyes(player) == [4]
+  for button in ["Cat", "Pebble"] { player.tab.click(button) }
+  expect rows_with_eyes(player) == [3]
+}
+
+test "a turn belongs to one tab, which stays turned when it takes up another's move" {
+  (first, second) = (Player(), Player())
+  first.tab.click("Turn")
+  second.tap([top_left])
+  wait(100ms)
+  expect rows_with_eyes(second) == [3] and second.color_at(plane.middle(top_left)) == dark_face
+  expect rows_with_eyes(first) == [4] and first.color_at(plane.middle(bottom_right)) == dark_face
+  first.tab.click("Turn")
+  wait(100ms)
+  expect second.tab.is_enabled("Undo") and second.progress() == "1 of 25 diamonds"
+}
