@@ -126,6 +126,6 @@ pub view Bench() {
     on.contextmenu={event.prevent_default()}
   ></canvas>
   <p class="sr-only cursor" aria-live="polite">
-    if keys.chosen is some(triangle) { {words.about_triangle(triangle, game.board)} }
+    if keys.chosen is some(triangle) { {words.about_triangle(triangle, game.board, game.facing)} }
   </p>
 }

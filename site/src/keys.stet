@@ -1,7 +1,7 @@
 // Playing by keyboard.
 import widgets/shortcuts { Command }
 import ./game
-import ./rules/cursor { Direction, moved, next_line }
+import ./rules/cursor { Direction, moved, next_line, reading_order }
 import ./rules/grid { Shade, Triangle }
 
 type Action =
@@ -51,7 +51,9 @@ pub fn press(event: KeyEvent) {
     :move(direction) => move(direction)
     :pair(shade) => if @chosen is some(triangle) { game.tap(game.tool, triangle.diamond(shade)) }
     :switch_tool => game.pick_tool(if game.tool == :pencil { :diamond } else { :pencil })
-    :tag(is_backward) => game.study(next_line(game.puzzle.clues, game.studied, is_backward))
+    :tag(is_backward) => {
+      game.study(next_line(game.puzzle.clues, game.facing, game.studied, is_backward))
+    }
     :hint => game.advance_hint()
     :depths => game.toggle_depths()
     :turn => game.turn_board()
@@ -62,8 +64,8 @@ pub fn press(event: KeyEvent) {
 
 fn move(direction: Direction) {
   @last_chosen = match @chosen {
-    some(triangle) => moved(game.board, triangle, direction)
-    none => game.board.outline.key_at(0)
+    some(triangle) => moved(game.board, game.facing, triangle, direction)
+    none => reading_order(game.board, game.facing)[0]
   }
 }
 

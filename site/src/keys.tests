@@ -83,3 +83,30 @@ test "keys neither rub out nor blame a pencil mark that a diamond hides" {
   for key in ["3", "1"] { player.tab.press(key) }
   expect player.progress() == "1 of 25 diamonds" and player.status().starts_with("Tap between")
 }
+
+test "the cursor stays on its triangle through a turn, and then goes by the screen" {
+  player = Player()
+  for key in ["right", "u"] { player.tab.press(key) }
+  expect player.tab.texts(css(".cursor")) == ["Row 6, triangle 7, pointing down, bare."]
+  expect player.color_at(inside(down(6, 5)) - Point { y: 0.179 }) == 0xf4ecdd
+  player.tab.press("left")
+  expect player.tab.texts(css(".cursor")) == ["Row 6, triangle 6, pointing up, bare."]
+  player.tab.press("1")
+  expect [up(6, 5), down(6, 5)].all(half => player.color_at(inside(half)) == 0xfbe6c4)
+  player.tab.press("up")
+  expect player.tab.texts(css(".cursor")) == ["Row 5, triangle 7, pointing down, bare."]
+}
+
+test "on a turned board, the cursor and the tags start at the top of the screen" {
+  player = Player()
+  for key in ["u", "down", "t"] { player.tab.press(key) }
+  expect player.tab.texts(css(".cursor")) == ["Row 1, triangle 1, pointing up, bare."]
+  expect player.status() == "This row needs 2 light diamonds, and has 0."
+  expect player.color_at(inside(down(2, 0))) != player.color_at(inside(down(4, 5)))
+}
+
+test "U is listed with the other keys" {
+  tab = Player().tab
+  tab.click("Keyboard")
+  expect tab.texts(css("details"))[0].contains("Show every depth D Turn U")
+}

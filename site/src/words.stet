@@ -1,6 +1,8 @@
 // The sentences under the board and in the book, and the page's notices.
 import ./rules/board { Board }
 import ./rules/clues { Line }
+import ./rules/cursor { reading_order }
+import ./rules/facing { Facing }
 import ./rules/grades { Grade }
 import ./rules/grid { Triangle }
 import ./rules/hints { Hint }
@@ -43,11 +45,14 @@ pub fn advice(board: Board, tool: Tool) -> Str {
   }
 }
 
-pub fn about_triangle(triangle: Triangle, board: Board) -> Text {
-  row = board.outline.keys().filter(other => other.row == triangle.row)
+pub fn about_triangle(triangle: Triangle, board: Board, facing: Facing) -> Text {
+  triangles = reading_order(board, facing)
+  rows_down = (triangle.row - triangles[0].row).abs()
+  row = triangles.filter(other => other.row == triangle.row)
   place = row.find(triangle) else panic("the cursor stays inside the mask")
   state = board.shades.get(triangle)?.name else "bare"
-  "Row {triangle.row + 1}, triangle {place + 1}, pointing {triangle.pointing.name}, {state}."
+  pointing = facing.on_screen(triangle.pointing)
+  "Row {rows_down + 1}, triangle {place + 1}, pointing {pointing.name}, {state}."
 }
 
 pub fn about_count(line: Line, wanted: Int, board: Board) -> Text {

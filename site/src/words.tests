@@ -1,3 +1,5 @@
+import ./rules/masks { Mask }
+import ./rules/plane
 import ./rules/samples { corner_at, dark, down, light, up }
 
 test "a pocket is told by how many triangles point each way" {
@@ -17,4 +19,20 @@ test "a dead end is told by what it forces and what it spoils" {
   tally = Tally { source: :line(:column(1)), diamonds: [light(1, 1)], wanted: 1 }
   expect about_hint(:step(:rule_out(light(0, 0), [dark(1, 0)], tally)))
     == "The diamond in blue would force 1 more, and spoil the count of the red slanting column. Pencil it out."
+}
+
+test "the cursor's row, place and pointing are those of the screen" {
+  (facing, sign) = each((Facing.upright, 1.0), (Facing.turned, -1.0))
+  board = Mask.all[each(0..Mask.all.size)].blank_board()
+  for triangle in board.outline {
+    center = plane.center(triangle.corners())
+    offsets = board.outline.map(other => (plane.center(other.corners()) - center) * sign)
+    rows_above = board.outline.keys().filter(other => F64(other.row - triangle.row) * sign < 0.0)
+    row = 1 + Set.of(rows_above.map(other => other.row)).size
+    place = 1 + offsets.count(offset => offset.y.abs() < 0.4 and offset.x < 0.0)
+    corners_above = triangle.corners().count(it => (plane.position(it).y - center.y) * sign < 0.0)
+    pointing = if corners_above == 1 { "up" } else { "down" }
+    expect about_triangle(triangle, board, facing)
+      == "Row {row}, triangle {place}, pointing {pointing}, bare."
+  }
 }

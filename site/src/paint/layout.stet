@@ -35,7 +35,4 @@ pub fn Layout.point(self, pixel: Point) -> Point {
   (pixel - @canvas_size / 2.0) / @signed_scale() + @mask_center
 }
 
-// Half a turn about the center sends each point the opposite way from it.
-fn Layout.signed_scale(self) -> F64 {
-  if @facing == :turned { -@scale } else { @scale }
-}
+fn Layout.signed_scale(self) -> F64 { @scale * F64(@facing.sign) }
