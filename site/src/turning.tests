@@ -120,6 +120,32 @@ test "a hint stays through a turn, and goes round with its diamond" {
   expect player.progress() == "0 of 25 diamonds" and rows_with_eyes(player) == [4]
 }
 
+test "a pocket's triangles are called upward or downward as they're drawn" {
+  player = Player()
+  player.tap([middle(2, 0), light(1, 1)])
+  player.tab.click("Hint")
+  said = "This upward triangle has no downward one left to pair with."
+  expect player.status() == said and player.color_at(inside(up(1, 0))) == 0xff6b6b
+  player.tab.click("Turn")
+  expect player.status() == "This downward triangle has no upward one left to pair with."
+  expect player.color_at(inside(down(6, 5))) == 0xff6b6b
+  player.tab.click("Turn")
+  expect player.status() == said
+  for button in ["Turn", "Next hint"] { player.tab.click(button) }
+  expect player.status().contains("upward triangles can reach only")
+}
+
+test "two turns bring back whatever was on show" {
+  set_time_limit(5m)
+  keys = each("right 2 d h h", "right p 1 p 1 t t", "right p 1 p 1")
+  player = Player()
+  for key in keys.split(' ') { player.tab.press(key) }
+  player.point_at(inside(up(3, 4)))
+  before = looks(player)
+  for key in ["u", "u"] { player.tab.press(key) }
+  expect looks(player) == before
+}
+
 test "each tag and depth goes round with its line or corner, and can be read there" {
   set_time_limit(5m)
   mask = each(Mask.cat, Mask.sun)

@@ -67,9 +67,9 @@ fn name_of(line: Line) -> Str {
   if line is :row(_) { "row" } else { "slanting column" }
 }
 
-pub fn about_hint(hint: Hint) -> Text {
+pub fn about_hint(hint: Hint, facing: Facing) -> Text {
   match hint {
-    :pocket(pocket) => about_pocket(pocket)
+    :pocket(pocket) => about_pocket(pocket, facing)
     :wrong_diamond(_) => "The outlined diamond isn't part of the answer. Lift it."
     :wrong_mark(_) => "The outlined pencil mark forbids a diamond that you'll need. Rub it out."
     :step(:lay(tally, _)) => why_lay(tally)
@@ -78,8 +78,8 @@ pub fn about_hint(hint: Hint) -> Text {
   }
 }
 
-fn about_pocket(pocket: Pocket) -> Text {
-  points_up = pocket.crowd.any(triangle => triangle.pointing == :up)
+fn about_pocket(pocket: Pocket, facing: Facing) -> Text {
+  points_up = pocket.crowd.any(triangle => facing.on_screen(triangle.pointing) == :up)
   (many, few) = if points_up { ("upward", "downward") } else { ("downward", "upward") }
   if pocket.partners.is_empty() {
     return "This {many} triangle has no {few} one left to pair with."

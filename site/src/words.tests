@@ -4,8 +4,10 @@ import ./rules/samples { corner_at, dark, down, light, up }
 
 test "a pocket is told by how many triangles point each way" {
   pocket = Pocket { crowd: Set.of([down(0, 1), down(1, 1)]), partners: Set.of([up(1, 1)]) }
-  expect about_pocket(pocket)
+  expect about_pocket(pocket, :upright)
     == "This pocket can't pair off. Its 2 downward triangles can reach only 1 upward one."
+  expect about_pocket(pocket, :turned)
+    == "This pocket can't pair off. Its 2 upward triangles can reach only 1 downward one."
 }
 
 test "a run is told by its depths" {
@@ -17,7 +19,7 @@ test "a run is told by its depths" {
 
 test "a dead end is told by what it forces and what it spoils" {
   tally = Tally { source: :line(:column(1)), diamonds: [light(1, 1)], wanted: 1 }
-  expect about_hint(:step(:rule_out(light(0, 0), [dark(1, 0)], tally)))
+  expect about_hint(:step(:rule_out(light(0, 0), [dark(1, 0)], tally)), :upright)
     == "The diamond in blue would force 1 more, and spoil the count of the red slanting column. Pencil it out."
 }
 

@@ -11,7 +11,7 @@ fn said_while_solving(puzzle: Puzzle, take board: Board) -> List<Text> {
   var said = List<Text>()
   while not puzzle.clues.are_solved_by(board) {
     hint = hints.for_board(puzzle, board).last() else panic("hints have run out")
-    said.push(words.about_hint(hint))
+    said.push(words.about_hint(hint, :upright))
     hint.apply(edit board)
   }
 
