@@ -68,7 +68,10 @@ view Page() {
         <Controls/>
       }
     </main>
-    <Primer material={colors.material_of(game.mask)}/>
+    <Primer
+      material={colors.material_of(game.mask)}
+      facing={if game.is_lifted { :upright } else { game.facing }}
+    />
     <dialog.ConfirmDialog/>
     <toasts.ToastList/>
     <tooltips.Tooltips/>

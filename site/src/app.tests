@@ -1,5 +1,6 @@
 import test_tabs { css, open_blank_tab, open_tab }
 import ./player { Player }
+import ./rules/samples { corner_at }
 
 with test_tabs
 
@@ -23,6 +24,42 @@ test "the primer states the convention that's proved" {
   tab = open_tab("/")
   expect tab.has_text(css("aside"), "a step left, up-right or down-right goes 1 deeper")
   expect tab.has_text(css("aside"), "The same step across a diamond's middle comes 2 nearer.")
+}
+
+// The numbers across the middle of the primer's cube, from left to right on the screen.
+fn across_the_cube(player: Player) -> List<Text> {
+  numbers = player.tab.texts(css(".compass text"))
+  boxes = player.tab.bounding_boxes(css(".compass circle"))
+  peak = boxes[numbers.find("0") else panic("the cube has a peak")]
+  level = List.filled_by(boxes.size, at => at).filter(at => (boxes[at].y - peak.y).abs() < 1.0)
+  level.sorted_by(at => boxes[at].x.to_int_clamped()).map(at => numbers[at])
+}
+
+test "on a turned board, the primer states the directions in which the rim's numbers go deeper" {
+  set_time_limit(120s)
+  player = Player()
+  expect across_the_cube(player) == ["1", "0", "2"]
+  player.tab.click("Turn")
+  expect player.tab.has_text(css("aside"), "a step right, down-left or up-left goes 1 deeper")
+  expect across_the_cube(player) == ["2", "0", "1"]
+
+  // The corners are named by where they lie on the screen. The steps go right, down-left and
+  // up-left.
+  player.look_closely()
+  for (column, row, columns, rows) in [(1, 0, 1, 0), (1, 0, 0, 1), (3, 5, -1, -1)] {
+    start = corner_at(column, row)
+    from = player.depth_at(start) else panic("the rim has its depths")
+    expect player.depth_at(start.moved(columns, rows)) == from + 1
+  }
+}
+
+test "the primer is upright beside a relief, even if the board was turned" {
+  player = Player.near_end(:pebble, 0)
+  for button in ["Lay flat", "Turn", "Lift"] { player.tab.click(button) }
+  expect player.tab.has_text(css("aside"), "a step left, up-right or down-right goes 1 deeper")
+  expect across_the_cube(player) == ["1", "0", "2"]
+  player.tab.click("Lay flat")
+  expect player.tab.has_text(css("aside"), "These directions have turned with the board.")
 }
 
 test "hints alone finish a mask" {
