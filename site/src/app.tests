@@ -1,6 +1,6 @@
 import test_tabs { css, open_blank_tab, open_tab }
 import ./player { Player }
-import ./rules/samples { corner_at }
+import ./rules/samples { corner_at, light, middle }
 
 with test_tabs
 
@@ -102,6 +102,32 @@ test "on a phone held sideways, the board, its words and its buttons are in view
     expect tab.bounding_box(css("canvas")).height > 0.8 * F64(height)
     while tab.count(css("#bench")) == 1 { tab.press("h") }
   }
+}
+
+test "on a phone held either way, Turn is in view with the board, its words and Hint" {
+  set_time_limit(120s)
+  tab = open_blank_tab()
+  tab.add_touch_screen()
+  tab.visit("/")
+  (width, height) = each((360, 700), (800, 390))
+  tab.resize(width, height)
+  tab.click("Pebble")
+  Player { tab }.tap([middle(2, 0), light(1, 1)])
+  for button in ["Turn", "Hint", "Turn"] {
+    tab.tap(button)
+    boxes =
+      [css("canvas"), css(".controls > p"), "Turn", css(".hint")].map(it => tab.bounding_box(it))
+    for at, box in boxes {
+      expect box.x >= 0.0 and box.x + box.width <= F64(width)
+      expect box.y >= 0.0 and box.y + box.height <= F64(height)
+      expect not boxes[..at].any(other => other.overlaps(box))
+    }
+
+    expect tab.bounding_box("Turn").y == tab.bounding_box("Show every depth").y
+    expect not tab.overflows_horizontally(css("html"))
+  }
+
+  expect tab.is_visible("Next hint")
 }
 
 test "random use doesn't break the page" {

@@ -1,6 +1,7 @@
 // The Pebble's outer rim is the same either way up. So a player who doesn't follow a turn names
 // each place on the screen as it's named on the upright board.
 import test_tabs { css, wait }
+import ./paint/colors
 import ./paint/tags
 import ./player { Player, inside }
 import ./reader { ring_type, small_type, tag_type }
@@ -66,6 +67,20 @@ test "a tap on a turned board lays what's under it, and Undo and Redo pass over 
   expect player.tab.is_disabled("Undo")
   for button in ["Turn", "Redo"] { player.tab.click(button) }
   expect player.color_at(plane.middle(light(1, 0))) == light_face and rows_with_eyes(player) == [4]
+}
+
+test "on each mask when it's turned, a tap's diamond is drawn under the pointer" {
+  set_time_limit(5m)
+  mask = Mask.all[each(0..Mask.all.size)]
+  player = Player.resuming(mask, Work {}).turn()
+  pairings = mask.blank_board().open_diamonds()
+  for diamond in [0, pairings.size / 3, pairings.size - 1].map(at => pairings[at]) {
+    player.tap([diamond])
+    face = colors.material_of(mask).color(diamond.shade)
+    expect colors.rgb(player.color_at(plane.middle(diamond))) == face
+    expect player.saved_board(PuzzleId { mask }).diamonds() == [diamond]
+    player.tap([diamond])
+  }
 }
 
 test "a drag and the pencil work on a turned board, and a mark turns back with it" {
