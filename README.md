@@ -141,9 +141,9 @@ These hold for calls that return. That a call ends, and doesn't panic, is only t
 - **Counts.** A line's count is the number of light diamonds in it. It's judged broken only if no
   more diamonds can mend it, and settled only if none can spoil it.
 - **Depths.** However a puzzle's mask is filled, the depths that are measured from the rim follow
-  the convention above along every edge and across every diamond, even round the eyes. A depth
-  that's measured part way stays right if the board is then filled with nothing lifted and no mark
-  overruled.
+  the convention above along every edge and across every diamond, even round the eyes. On a
+  turned board they follow its turned wording. A depth that's measured part way stays right if the
+  board is then filled with nothing lifted and no mark overruled.
 - **Clashes.** On any board at all, depths go unmeasured exactly when two routes clash. Otherwise
   just the corners that a route comes to are measured, each at the depth that every route gives it.
   A ring is judged met only if every route gives its number, and broken only if they all give the
@@ -168,6 +168,11 @@ These hold for calls that return. That a call ends, and doesn't panic, is only t
   mark, or was ever solved. A mask's contents are just its listed puzzles. The next puzzle is the
   first in the grade that isn't listed, going round from 999999 to 1. A number that's accepted is in
   range.
+- **Turning.** A turn changes which way up the board is, and drops any drag. It leaves the puzzle,
+  its diamonds and marks, what can be undone or redone, and the hints as they were, and neither
+  reads nor writes storage. Either way up, the cursor's step goes to a triangle of the mask that
+  lies that way on the screen, and stays put only if there's none. Drawing the turned board is only
+  tested.
 
 ### Checked on every call
 
@@ -206,11 +211,14 @@ A hint panics if it has no move to offer on an unfinished board.
 - Two tabs on two puzzles keep their moves, by turns or at once, heard or unheard. An old win is
   credited only to a solved board.
 - The book's order, words, pictures and check marks, and its keys on a phone with 500 entries. Which
-  typed numbers and links are refused. The layout on a sideways phone.
+  typed numbers and links are refused. The layout on a phone, held either way.
 - The notice of an unread save, for each state of the newer and the earlier save.
 - No one press of a button loses work, and declining a question changes nothing.
-- The grid lies on the screen as the proof of the convention takes it to.
-- Which pairing a tap or a drag is meant for.
+- The grid lies on the screen as the proofs of the convention and the cursor take it to.
+- Which pairing a tap or a drag is meant for, either way up.
+- What a turned board shows and says, that two turns bring back what was there, and what sets it
+  upright. Its numbers are read back on the Cat and the Sun. Its cursor is compared with that on
+  each mask redrawn upside down. The Pebble's answer is laid on it by taps, and solves it.
 - The relief's faces are true squares. The lamp relights them, and flips the relief when it's low.
 - What the page draws and does: shades, marks, each pocket in turn, clues that turn red, interrupted
   gestures, undo, keys, saving and two tabs at once. These tests read colors back from the canvas.
@@ -224,7 +232,8 @@ A hint panics if it has no move to offer on an unfinished board.
 - `site/src/rules/` has no vars or views. Start with `grid` and `board`. `logic` deduces moves, and
   `puzzle` and its part `deep` use it to choose the clues. The main claims are in `pockets`,
   `depth`, `puzzle`, `hints` and `book`, and their lemmas are in `site/src/rules/proofs/`.
-- `site/src/paint/` draws on the canvas.
+- `site/src/paint/` draws on the canvas. A board is always kept upright, and `layout` turns it on
+  its way to the screen, and turns the pointer back.
 - `site/src/` has the state, in `game` and `saves`, and the views. `bench` is the flat board,
   `gallery` is the relief, and `contents` is the book.
 
