@@ -2,10 +2,11 @@
 // comes into what's drawn, pointed at and said.
 import ./grid { Pointing }
 
-// Half a turn sends every step the opposite way, so a step on the screen is the board's times `sign`.
+// Half a turn sends every step the opposite way, so a step on the screen is the board's times
+// `sign`.
 pub table Facing | sign: Int {
-  upright | 1
-  turned  | -1
+  upright        | 1
+  turned         | -1
 }
 
 pub table Facing.after_a_turn(self) -> Facing {
