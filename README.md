@@ -131,48 +131,50 @@ puzzle's work.
 
 ### Proved
 
-These hold for calls that return. That a call ends, and doesn't panic, is only tested.
+The proofs are about the rules behind the page. That the page uses those rules rightly, and draws
+and says what they give, is only tested. So is that the code always finishes, without a panic.
 
 - **Diamonds.** No triangle is ever in two, and none crosses the outline or lies on a pairing that a
   pencil mark forbids. On a solved board, every triangle is in exactly one. Two diamonds have the
   same shade exactly when they lie in the same direction.
-- **Moves.** Toggling a pairing puts a diamond or a mark on it if it's open, or takes that off, and
-  changes no other. It leaves a hidden mark as it is.
-- **Counts.** A line's count is the number of light diamonds in it. It's judged broken only if no
-  more diamonds can mend it, and settled only if none can spoil it.
+- **Taps.** A tap puts a diamond or a pencil mark on a free pairing, or takes it off again. It
+  changes no other pairing, and leaves a hidden mark as it is. What a drag does is only tested.
+- **Tags.** A line's count is the number of light diamonds in it. Its tag turns red only if no more
+  diamonds can mend the count, and fades only if none can spoil it.
 - **Depths.** However a puzzle's mask is filled, the depths that are measured from the rim follow
   the convention above along every edge and across every diamond, even round the eyes. On a
   turned board they follow its turned wording. A depth that's measured part way stays right if the
   board is then filled with nothing lifted and no mark overruled.
 - **Clashes.** On any board at all, depths go unmeasured exactly when two routes clash. Otherwise
   just the corners that a route comes to are measured, each at the depth that every route gives it.
-  A ring is judged met only if every route gives its number, and broken only if they all give the
-  same other number.
+  A ring fades only if every route gives its number, and turns red only if they all give the same
+  other number.
 - **One answer.** Just one picture meets a puzzle's clues, for every mask, grade and number. A board
   counts as solved exactly when it has that picture's diamonds. Every puzzle has a tag and a ring.
 - **Deep.** It has at least two tags and three rings. For each ring, another filling of the mask
   meets the rim's depths, every tag and every other ring.
-- **The shelf.** The picture that's chosen for some puzzles has, for each, a diamond that isn't in
-  its answer. It's the usual portrait whenever that will do.
+- **The shelf.** A mask's picture isn't the answer to a puzzle that's under way. It's the usual
+  portrait unless that would be one. Finding which puzzles are under way is only tested.
 - **Pockets.** Each one in a hint is a true dead end, in which triangles that point one way
   outnumber the neighbors that they can reach. None is missed, since all the bare triangles outside
-  those pockets can be paired off at once. So if hints show no pocket, the board can be filled.
+  those pockets can be paired off at once. So if hints show no pocket, the board can be filled,
+  though perhaps not so as to meet the clues.
 - **Hints.** A diamond or a mark is called a mistake only if it goes against the answer. A step is
-  offered only when there's no mistake. It's about open pairings, and the clues force it.
-- **Saving.** Keeping a board and rebuilding it gives the same diamonds and marks. Keeping one
-  puzzle's work changes no other's entry, and never takes away a win. It's refused, and changes
-  nothing, exactly when that puzzle's board in the book isn't what the move is said to have been
-  made on. No two puzzles share a key in storage. Each board in an old save becomes the entry for
-  that Classic puzzle. Moving entries to and from storage is only tested.
-- **The book.** A puzzle whose work is kept is listed exactly when it has a diamond or a pencil
-  mark, or was ever solved. A mask's contents are just its listed puzzles. The next puzzle is the
-  first in the grade that isn't listed, going round from 999999 to 1. A number that's accepted is in
-  range.
+  offered only when there's no mistake. It settles something new, and the clues force it. The reason
+  that's given for it is only tested.
+- **Saving.** A board that's put in the book comes back with the same diamonds and marks. Saving one
+  puzzle's work changes no other's, and never takes away a win. A move is refused, and changes
+  nothing, exactly when the book's board differs from the one that it was made on. No two puzzles
+  share a key in storage. Each board in an old save is made into an entry for that Classic puzzle.
+  That work reaches the browser's storage, and comes back after a reload or in another tab, is only
+  tested. So is that an old save's entries open.
+- **The book.** A mask's book lists a puzzle exactly when it has a diamond or a pencil mark, or was
+  ever solved. **New puzzle** picks the first number after this one, in the same grade, that isn't
+  listed, going round from 999999 to 1. No typed or linked number outside that range is accepted.
 - **Turning.** A turn changes which way up the board is, and drops any drag. It leaves the puzzle,
   its diamonds and marks, what can be undone or redone, and the hints as they were, and neither
-  reads nor writes storage. Either way up, the cursor's step goes to a triangle of the mask that
-  lies that way on the screen, and stays put only if there's none. Drawing the turned board is only
-  tested.
+  reads nor writes storage. Either way up, an arrow key moves the cursor to a triangle that lies
+  that way on the screen, if the mask has one. That it skips none is only tested.
 
 ### Checked on every call
 
