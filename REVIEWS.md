@@ -72,3 +72,68 @@ The page was built by `stet build`, and driven in Chromium. No real phone or oth
   mask before the last. A book of 10,001 Suns fit in storage, and the page stayed quick.
 - Touch on a turned board, a drag that ends off the canvas, and the site in a subfolder. The buttons
   were in view at twelve window sizes, of which 740 by 280 was the tightest.
+
+## 2027-01-09, a second look, of 3501f70
+
+Two more bugs, neither in the puzzles' rules. The code hasn't changed since the review above, so its
+four still stand.
+
+### Bugs, worst first
+
+**1. One move in another tab wipes out work that's waiting to be saved, and its win.**
+
+- **Input.** Open a blank Pebble no. 1 in two tabs, and fill the site's localStorage to its quota.
+  Solve the puzzle in the first tab, and leave its notice of a failed save up. Make room in storage.
+  The second tab still shows a blank board. Lay one diamond there. Go back to the first, and press
+  "Try again".
+- **Right answer.** The solved board is kept, or at the least its win is, and the page says what was
+  lost. README.md says, "If storage is full, moves stay in play, and the page says so until they've
+  been saved", and that a solved puzzle keeps its check mark.
+- **What it did.** The first tab went from "Solved" to "1 of 25 diamonds", with Undo disabled, and
+  the shelf lost its check mark. "Try again" then took the notice away, as if the work had been
+  saved, though storage had one diamond and no win. If the first tab has moved on to the Cat, the
+  same is lost, and the only sign is that the check mark goes.
+
+**2. The board vanishes when the browser's graphics restart.**
+
+- **Input.** Open Owl no. 1 in Chromium with an accelerated canvas, and lay a few diamonds. Restart
+  the GPU process, as a driver's reset does. Here that took the flags `--enable-gpu
+  --use-gl=angle --use-angle=swiftshader --enable-unsafe-swiftshader --ignore-gpu-blocklist
+  --enable-gpu-rasterization`, and then DevTools' `Browser.crashGpuProcess`.
+- **Right answer.** The board comes back by itself, as the rest of the page does.
+- **What it did.** The canvas was empty, with no outline, diamonds or clues, and was still so after
+  30 s. The heading said "4 of 59 diamonds", and the status line said to tap between two triangles.
+  A touch on the empty space laid a fifth diamond, at a place that the player couldn't see. No work
+  is lost, and a key that changes the drawing, such as D, brings the board back.
+
+### For the owner to decide
+
+- **Should a pinch on the board zoom?** At 360 by 700, the Sun's triangles are 24 pixels wide.
+  Spreading two fingers on a blank Sun no. 1 didn't zoom, and laid four diamonds under the first
+  finger. One Undo lifts them.
+- **Should the shelf hide the answer to a puzzle that's begun, but isn't the latest?** Lay three
+  diamonds on Pebble no. 7, and press "New puzzle". The shelf goes back to the usual portrait, which
+  is no. 7's answer. That it changes as no. 7 opens is a giveaway too. Nos. 16, 42, 86 and 179 have
+  the same answer. README.md's "Proved" says "a puzzle that's under way", while its part on the
+  shelf promises only the latest.
+- **Should the page go back to the last puzzle after a crash?** On a first visit, lay nine diamonds
+  on the Cat, wait 2 s, and kill the browser. The page reopens on its welcome, with "Start the first
+  mask", as though nothing were saved. The diamonds are there once the Cat is chosen. README.md says
+  that a reload opens the last puzzle that any tab used.
+
+### What was tried, and held
+
+The page was built by `stet build`, and driven in Chromium. No real phone or other browser was used.
+
+- The clues that the canvas draws were given to a separate solver, for five random numbers of each
+  mask and grade. All 105 puzzles had one answer, and each of the Deep ones' 286 rings was needed.
+  Laying that answer by drags solved all 42 puzzles on which it was tried.
+- Two versions from before the book were built and played, and this one opened their boards. A tab
+  that's left open on 6304650 can't save once this version has, and says so. A tab on this version
+  went on saving beside a later build.
+- Storage blocked outright, Back after another tab's moves, and odd links. Closing the tab straight
+  after a move, 25 times, and opening a link after a crash, lost nothing.
+- Keys behind the book and Clear's question, Caps Lock, the number pad, and the cursor's walk over
+  every triangle of every mask.
+- Hints solved six large puzzles at 320 pixels wide. None took over 35 ms, or overflowed the status
+  line. The relief at its steepest tilt, forced colors, and a book of 200 with larger type.
