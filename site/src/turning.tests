@@ -1,6 +1,6 @@
 // The Pebble's outer rim is the same either way up. So a player who doesn't follow a turn names
 // each place on the screen as it's named on the upright board.
-import test_tabs { css, wait }
+import test_tabs { css, open_tab, wait }
 import ./paint/colors
 import ./paint/tags
 import ./player { Player, inside }
@@ -11,7 +11,7 @@ import ./rules/masks { Mask }
 import ./rules/plane { Point, position }
 import ./rules/progress { Work }
 import ./rules/puzzle { Puzzle }
-import ./rules/samples { dark, down, light, middle, up }
+import ./rules/samples { corner_at, dark, down, light, middle, up }
 
 with test_tabs
 
@@ -176,6 +176,39 @@ test "each tag and depth goes round with its line or corner, and can be read the
     size = if puzzle.clues.depths.has(corner) { ring_type } else { small_type }
     expect player.number_at(position(corner), size) == wanted
   }
+}
+
+test "the Pebble's top rim reads 3, 2, 1, 0 either way up, and its ring changes to suit" {
+  set_time_limit(120s)
+  player = Player()
+  player.look_closely()
+  (top_rim, ring) = ([1, 2, 3, 4].map(column => corner_at(column, 0)), position(corner_at(3, 1)))
+  turned = player.turn()
+  expect top_rim.map(corner => player.depth_at(corner) else -1) == [3, 2, 1, 0]
+  expect turned.number_at(ring, ring_type) == 3
+  player.tab.click("Turn")
+  expect top_rim.map(corner => player.depth_at(corner) else -1) == [3, 2, 1, 0]
+  expect player.number_at(ring, ring_type) == 0
+}
+
+test "a hint about a run is drawn and told in the depths that a turned board shows" {
+  set_time_limit(120s)
+  player = Player { tab: open_tab("/?mask=cat&grade=deep&no=3"), mask: :cat }
+  player.look_closely()
+  for _ in 0..9 { player.tab.press("h") }
+  ending = "so 1 diamond crosses it. There's only just room."
+  expect player.status()
+    == "Plain edges would take the blue line from depth 3 to 4. It ends at 1, {ending}"
+  turned = player.turn()
+  expect player.status()
+    == "Plain edges would take the blue line from depth 4 to 5. It ends at 2, {ending}"
+  top_rim = [10, 9, 8, 7, 6].map(column => corner_at(column, 9))
+  expect top_rim.map(corner => turned.depth_at(corner) else -1) == [5, 4, 3, 2, 1]
+
+  // The last two are the blue line's lower left end and its upper right.
+  rings = [(8, 7), (6, 7), (7, 5), (5, 3), (8, 4), (8, 5)].map(it => corner_at(it.0, it.1))
+  expect rings.map(ring => turned.number_at(position(ring), ring_type) else -1)
+    == [1, 5, 4, 0, 4, 2]
 }
 
 test "a turn isn't saved, linked to or listed, and a new puzzle or a reload is upright" {
