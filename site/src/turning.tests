@@ -178,6 +178,33 @@ test "each tag and depth goes round with its line or corner, and can be read the
   }
 }
 
+test "either way up, the numbers on the canvas follow the convention over every diamond" {
+  set_time_limit(5m)
+  puzzle = Puzzle(:cat, 1)
+  upright = Player.near_end(:cat, 1)
+  player = if each(false, true) { upright.turn() } else { upright }
+  player.look_closely()
+  player.tab.click("Show every depth")
+  shown = Map.of(puzzle.answer.corners(), corner => {
+    size = if puzzle.clues.depths.has(corner) { ring_type } else { small_type }
+    (corner, player.number_at(position(corner), size) else panic("a depth can't be read"))
+  })
+
+  pixels = Map.of(puzzle.answer.corners(), corner => (corner, player.pixel(position(corner))))
+  deeper_ways = [270.0, 30.0, 150.0].map(plane.heading)
+  for diamond in puzzle.answer.diamonds() {
+    corners = diamond.corners()
+
+    // The last of these goes across the middle.
+    for (start, end, change) in [(0, 1, 1), (1, 2, 1), (2, 3, 1), (3, 0, 1), (0, 2, -2)] {
+      (from, to) = (corners[start], corners[end])
+      step = (pixels[to] - pixels[from]).limited_to(1.0)
+      is_stated = deeper_ways.any(way => way.distance_to(step) < 1e-6)
+      expect shown[to] - shown[from] == if is_stated { change } else { -change }
+    }
+  }
+}
+
 test "the Pebble's top rim reads 3, 2, 1, 0 either way up, and its ring changes to suit" {
   set_time_limit(120s)
   player = Player()

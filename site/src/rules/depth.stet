@@ -3,6 +3,7 @@
 // lit.
 import ./board { Board, only_open_pairings_get_laid }
 import ./facing { Facing }
+import ./gauge { Gauge }
 import ./grid { Corner, Diamond, Shade, Triangle }
 
 part proofs/depth
@@ -225,20 +226,20 @@ spec fn fit_edge(depths: Map<Corner, Int>, board: Board, diamond: Diamond) -> Bo
 
 // This is the convention in the page's own words, with its own numbers. Along a diamond's edge, a
 // step left, up-right or down-right goes 1 deeper. The same step across its middle comes 2 nearer.
-// On a turned board, the page says right, down-left or up-left.
+// The steps are those on the screen, and the depths are those shown, whichever way up the board is.
 pub proof fn depths_follow_the_stated_convention(
   depths: Map<Corner, Int>,
   board: Board,
   diamond: Diamond,
   from: Corner,
   to: Corner,
-  facing: Facing,
+  gauge: Gauge,
 ) {
   require fit_every_edge(depths, board) and board.has(diamond)
   require diamond.corners().has(from) and diamond.corners().has(to)
-  require is_a_stated_step(from, to, facing)
+  require is_a_stated_step(from, to, gauge.facing)
   claim depths.has(from) and depths.has(to)
-  claim depths[to] - depths[from]
+  claim gauge.reading(depths[to]) - gauge.reading(depths[from])
     == if is_in_both_halves(diamond, from) and is_in_both_halves(diamond, to) { -2 } else { 1 }
 
   prove diamond.upward().is_drawable() and diamond.downward().is_drawable()
@@ -250,8 +251,7 @@ pub proof fn depths_follow_the_stated_convention(
 spec fn is_a_stated_step(from: Corner, to: Corner, facing: Facing) -> Bool {
   rows_down = (to.row - from.row) * facing.sign
   halves_right = 2 * (to.column - from.column) * facing.sign - rows_down
-  (level, slanting) = if facing == :turned { (2, -1) } else { (-2, 1) }
-  (halves_right == level and rows_down == 0) or (halves_right == slanting and rows_down.abs() == 1)
+  (halves_right == -2 and rows_down == 0) or (halves_right == 1 and rows_down.abs() == 1)
 }
 
 spec fn is_in_both_halves(diamond: Diamond, corner: Corner) -> Bool {
