@@ -11,12 +11,6 @@ It's written in Stet, whose pages are experimental, and has been tried only in C
     stet prove
     stet release        # writes the site to site/dist
 
-## Open questions
-
-- **Should a turned board keep its depth numbers?** It does, as a page of paper would, so the
-  convention's directions turn with it, and the rules on the page say so. The other way is to keep
-  "left, up-right or down-right" on the screen, and flip the sign of every depth.
-
 ## The owner's decisions
 
 - **A save holds its puzzle's number,** and not its clues. So a mask, grade and number stand for the
@@ -72,9 +66,10 @@ pencil marks, tags and rings turn together, and digits stay the right way up.
 - The cursor stays on its triangle. The keys go by the screen. The cursor starts at the top left,
   where its row and triangle are counted from, and T goes down the rows and then across the columns.
 - Words go by the screen too. A hint or the cursor calls a triangle upward if it's drawn so.
-- Every corner keeps its depth, so the convention turns with the board. While a turned board is on
-  show, the rules on the page say that a step **right, down-left or up-left** goes 1 deeper, and
-  their cube is turned too.
+- The depth convention goes by the screen, so the rules' words and cube never change. A turned board
+  shows each depth as the puzzle's least clue plus its greatest, minus that depth. The rim's numbers
+  and the rings count as clues. That goes for the rim, the rings, **Show every depth**, and a hint's
+  depths and words, which follow its blue line from the other end.
 - It belongs to one tab, and isn't saved or put in a link. A reload or a change of puzzle sets the
   board upright. Clear, another tab's move and choosing the same puzzle again don't.
 - The relief, the shelf and the book are always upright. **Lay flat** goes back to the board as the
@@ -142,9 +137,10 @@ and says what they give, is only tested. So is that the code always finishes, wi
 - **Tags.** A line's count is the number of light diamonds in it. Its tag turns red only if no more
   diamonds can mend the count, and fades only if none can spoil it.
 - **Depths.** However a puzzle's mask is filled, the depths that are measured from the rim follow
-  the convention above along every edge and across every diamond, even round the eyes. On a
-  turned board they follow its turned wording. A depth that's measured part way stays right if the
-  board is then filled with nothing lifted and no mark overruled.
+  the convention above along every edge and across every diamond, even round the eyes. That's for
+  steps on the screen and depths as they're shown, either way up. An upright board shows each depth
+  as it is, and on a turned one the clues keep within the same range. A depth that's measured part
+  way stays right if the board is then filled with nothing lifted and no mark overruled.
 - **Clashes.** On any board at all, depths go unmeasured exactly when two routes clash. Otherwise
   just the corners that a route comes to are measured, each at the depth that every route gives it.
   A ring fades only if every route gives its number, and turns red only if they all give the same
@@ -219,7 +215,7 @@ A hint panics if it has no move to offer on an unfinished board.
 - The grid lies on the screen as the proofs of the convention and the cursor take it to.
 - Which pairing a tap or a drag is meant for, either way up.
 - What a turned board shows and says, that two turns bring back what was there, and what sets it
-  upright. Its numbers are read back on the Cat and the Sun. Its cursor is compared with that on
+  upright. Its numbers are read back on the Cat and the Sun, and a hint's on the Cat. Its cursor is compared with that on
   each mask redrawn upside down. The Pebble's answer is laid on it by taps, and solves it.
 - The relief's faces are true squares. The lamp relights them, and flips the relief when it's low.
 - What the page draws and does: shades, marks, each pocket in turn, clues that turn red, interrupted

@@ -68,10 +68,7 @@ view Page() {
         <Controls/>
       }
     </main>
-    <Primer
-      material={colors.material_of(game.mask)}
-      facing={if game.is_lifted { :upright } else { game.facing }}
-    />
+    <Primer material={colors.material_of(game.mask)}/>
     <dialog.ConfirmDialog/>
     <toasts.ToastList/>
     <tooltips.Tooltips/>

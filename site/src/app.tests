@@ -1,6 +1,6 @@
 import test_tabs { css, open_blank_tab, open_tab }
 import ./player { Player }
-import ./rules/samples { corner_at, light, middle }
+import ./rules/samples { light, middle }
 
 with test_tabs
 
@@ -35,31 +35,13 @@ fn across_the_cube(player: Player) -> List<Text> {
   level.sorted_by(at => boxes[at].x.to_int_clamped()).map(at => numbers[at])
 }
 
-test "on a turned board, the primer states the directions in which the rim's numbers go deeper" {
-  set_time_limit(120s)
-  player = Player()
-  expect across_the_cube(player) == ["1", "0", "2"]
-  player.tab.click("Turn")
-  expect player.tab.has_text(css("aside"), "a step right, down-left or up-left goes 1 deeper")
-  expect across_the_cube(player) == ["2", "0", "1"]
-
-  // The corners are named by where they lie on the screen. The steps go right, down-left and
-  // up-left.
-  player.look_closely()
-  for (column, row, columns, rows) in [(1, 0, 1, 0), (1, 0, 0, 1), (3, 5, -1, -1)] {
-    start = corner_at(column, row)
-    from = player.depth_at(start) else panic("the rim has its depths")
-    expect player.depth_at(start.moved(columns, rows)) == from + 1
-  }
-}
-
-test "the primer is upright beside a relief, even if the board was turned" {
+test "the primer's words and cube are the same beside a board or a relief, either way up" {
   player = Player.near_end(:pebble, 0)
-  for button in ["Lay flat", "Turn", "Lift"] { player.tab.click(button) }
-  expect player.tab.has_text(css("aside"), "a step left, up-right or down-right goes 1 deeper")
-  expect across_the_cube(player) == ["1", "0", "2"]
-  player.tab.click("Lay flat")
-  expect player.tab.has_text(css("aside"), "These directions have turned with the board.")
+  upright = player.tab.texts(css("aside"))
+  for button in ["Lay flat", "Turn", "Lift", "Lay flat"] {
+    player.tab.click(button)
+    expect player.tab.texts(css("aside")) == upright and across_the_cube(player) == ["1", "0", "2"]
+  }
 }
 
 test "hints alone finish a mask" {

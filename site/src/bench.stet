@@ -88,10 +88,10 @@ fn paint() {
   if game.hint is some(hint) { advice.paint(brush, hint, board, material) }
   if keys.chosen is some(triangle) { pointers.paint_cursor(brush, triangle) }
   numbers.paint_counts(brush, @hung, board, material)
-  numbers.paint_depths(brush, game.puzzle.clues, game.depths, game.shows_all_depths)
+  numbers.paint_depths(brush, game.puzzle.clues, game.depths, game.gauge, game.shows_all_depths)
 
   // A hint stays through a drag, which may make the depths clash before it ends.
-  if game.hint is some(hint) and game.depths is not none { advice.paint_depths(brush, hint) }
+  if game.hint is some(hint) and game.depths is not none { advice.paint_depths(brush, hint, game.gauge) }
 }
 
 pub view Bench() {
@@ -102,6 +102,7 @@ pub view Bench() {
       game.studied,
       game.shown_board,
       game.depths,
+      game.gauge,
       game.tool,
       game.hint,
       game.shows_all_depths,

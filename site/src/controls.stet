@@ -12,7 +12,7 @@ fn status_text() -> Text {
   }
 
   if game.refused is not none { return words.refusal }
-  if game.hint is some(hint) { return words.about_hint(hint, game.facing) }
+  if game.hint is some(hint) { return words.about_hint(hint, game.gauge) }
   if game.is_solved { return words.success }
   if game.depths is none { return words.clash }
   words.advice(game.board, game.tool)

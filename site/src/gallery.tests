@@ -5,6 +5,7 @@ import ./rules/grid { Shade }
 import ./rules/masks { Mask }
 import ./rules/progress { Work }
 import ./rules/puzzle { Puzzle }
+import ./rules/samples { corner_at }
 
 with test_tabs
 
@@ -28,6 +29,13 @@ fn face_on(point: Point, size: Point, picture: Board = pebble.answer) -> Point {
   flat = Layout(picture, size)
   shown = Sculpture(Relief(picture, flat.mask_center), colors.material_of(:pebble))
   shown.layout(flat, Pose { lift: 1.0 }).pixel(point - flat.mask_center)
+}
+
+fn ring_at(player: Player, corner: Corner, picture: Board) -> Int? {
+  size = canvas_size(player)
+  center = face_on(plane.position(corner), size, picture)
+  beside = face_on(plane.position(corner) + Point { x: ring_type }, size, picture)
+  number_at(player.tab, center, center.distance_to(beside))
 }
 
 // The brightness at the middle of each face of one shade.
@@ -123,11 +131,8 @@ test "each depth clue reads the same whether the relief bulges or is hollow" {
   player.tab.type("Lamp", each("0", "180"))
   wait(2s)
   player.look_closely()
-  size = canvas_size(player)
   for corner, wanted in puzzle.clues.depths {
-    center = face_on(plane.position(corner), size, picture: puzzle.answer)
-    beside = face_on(plane.position(corner) + Point { x: ring_type }, size, picture: puzzle.answer)
-    expect number_at(player.tab, center, center.distance_to(beside)) == wanted
+    expect ring_at(player, corner, puzzle.answer) == wanted
   }
 }
 
@@ -140,6 +145,9 @@ test "a board that's solved while turned rises upright, and lies flat turned aga
   turned.tap(pebble.answer.diamonds())
   wait(200ms)
   expect player.progress() == "Solved" and brightness(player, :light) == upright
+  player.tab.click("Show the depth clues")
+  player.look_closely()
+  expect ring_at(player, corner_at(3, 1), pebble.answer) == 0
   player.tab.press("u")
   player.tab.click("Book")
   expect picture_in(player.tab, "#entry-classic-1 svg.thumbnail", :pebble) == pebble.answer

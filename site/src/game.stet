@@ -6,6 +6,7 @@ import ./rules/board { Board }
 import ./rules/clues { Line }
 import ./rules/depth
 import ./rules/facing { Facing }
+import ./rules/gauge { Gauge }
 import ./rules/grid { Diamond }
 import ./rules/hints { Hint }
 import ./rules/ids { PuzzleId }
@@ -44,6 +45,7 @@ pub live hint = @offered.first()
 pub live puzzle = make_puzzle()
 pub live shown_board = @stroke?.draft else @board
 pub live depths = depth.measure(@shown_board, @puzzle.clues.rim)
+pub live gauge = Gauge(@puzzle.clues, @facing)
 pub live is_solved = @puzzle.clues.are_solved_by(@board)
 pub live is_lifted = @is_solved and not @is_laid_flat
 

@@ -4,20 +4,13 @@ import ./keys { KeyList }
 import ./paint/colors { Material }
 import ./rules/board { Board }
 import ./rules/depth
-import ./rules/facing { Facing }
 import ./rules/grid { Corner, Diamond, Shade }
 import ./rules/plane { position }
 import ./rules/sketch
 
 const peak = Corner { column: 1, row: 1 }
 
-// Each corner keeps its depth through a turn, so these directions have to turn with the board.
-table deeper_steps(facing: Facing) -> Str {
-  :upright => "left, up-right or down-right"
-  :turned  => "right, down-left or up-left"
-}
-
-pub view Primer(material: Material, facing: Facing) {
+pub view Primer(material: Material) {
   <aside aria-label="How to play">
     <h2>"Pair every triangle"</h2>
     <p>"Two neighbors make a diamond, and its direction fixes its shade."</p>
@@ -41,12 +34,11 @@ pub view Primer(material: Material, facing: Facing) {
     <h2>"Match the depths"</h2>
     <p>
       "A ringed number is the depth of a corner. Along a diamond's edge, a step "
-      <strong>"{deeper_steps(facing)} goes 1 deeper"</strong>
+      <strong>"left, up-right or down-right goes 1 deeper"</strong>
       ", however the picture looks."
-      if facing == :turned { " These directions have turned with the board." }
     </p>
     <div class="depths">
-      <Compass material={material} facing={facing}/>
+      <Compass material={material}/>
       <p>
         "The same step across a diamond's middle comes 2 nearer. "
         "Count from the small numbers on the rim."
@@ -60,10 +52,9 @@ pub view Primer(material: Material, facing: Facing) {
 }
 
 // The numbers on this cube come from the code that judges the clues, so the two can't disagree.
-view Compass(material: Material, facing: Facing) {
+view Compass(material: Material) {
   cube = one_cube()
   center = position(peak)
-  turn = if facing == :turned { 180 } else { 0 }
 
   <svg
     class="compass"
@@ -71,22 +62,20 @@ view Compass(material: Material, facing: Facing) {
     role="img"
     aria-label="A cube with its depths"
   >
-    <g transform="rotate({turn} {center.x} {center.y})">
-      <Faces diamonds={cube.diamonds()} material={material}/>
-      for degrees in [60, 180, 300] {
-        <path
-          class="arrow"
-          d="M0 -.04H.5V-.14L.8 0L.5 .14V.04H0Z"
-          transform="translate({center.x} {center.y}) rotate({degrees})"
-        />
-      }
-      for index, (corner, steps) in depth.of_picture(cube).into_list() key index {
-        <g transform="translate({position(corner).x} {position(corner).y}) scale(0.02)">
-          <circle r="10"/>
-          <text y="4.5" transform="rotate({-turn})">"{steps}"</text>
-        </g>
-      }
-    </g>
+    <Faces diamonds={cube.diamonds()} material={material}/>
+    for degrees in [60, 180, 300] {
+      <path
+        class="arrow"
+        d="M0 -.04H.5V-.14L.8 0L.5 .14V.04H0Z"
+        transform="translate({center.x} {center.y}) rotate({degrees})"
+      />
+    }
+    for index, (corner, steps) in depth.of_picture(cube).into_list() key index {
+      <g transform="translate({position(corner).x} {position(corner).y}) scale(0.02)">
+        <circle r="10"/>
+        <text y="4.5">"{steps}"</text>
+      </g>
+    }
   </svg>
 }
 

@@ -172,9 +172,10 @@ test "each tag and depth goes round with its line or corner, and can be read the
     expect player.number_at(tag.center, tag_type) == tag.wanted
   }
 
-  for corner, wanted in depth.of_picture(puzzle.answer) {
+  clues = (puzzle.clues.rim.values() + puzzle.clues.depths.values()).sorted()
+  for corner, upright in depth.of_picture(puzzle.answer) {
     size = if puzzle.clues.depths.has(corner) { ring_type } else { small_type }
-    expect player.number_at(position(corner), size) == wanted
+    expect player.number_at(position(corner), size) == clues[0] + clues[clues.size - 1] - upright
   }
 }
 

@@ -3,6 +3,7 @@ import ./rules/board { Board }
 import ./rules/clues { Line }
 import ./rules/cursor { reading_order }
 import ./rules/facing { Facing }
+import ./rules/gauge { Gauge }
 import ./rules/grades { Grade }
 import ./rules/grid { Triangle }
 import ./rules/hints { Hint }
@@ -67,13 +68,13 @@ fn name_of(line: Line) -> Str {
   if line is :row(_) { "row" } else { "slanting column" }
 }
 
-pub fn about_hint(hint: Hint, facing: Facing) -> Text {
+pub fn about_hint(hint: Hint, gauge: Gauge) -> Text {
   match hint {
-    :pocket(pocket) => about_pocket(pocket, facing)
+    :pocket(pocket) => about_pocket(pocket, gauge.facing)
     :wrong_diamond(_) => "The outlined diamond isn't part of the answer. Lift it."
     :wrong_mark(_) => "The outlined pencil mark forbids a diamond that you'll need. Rub it out."
-    :step(:lay(tally, _)) => why_lay(tally)
-    :step(:forbid(tally, _)) => why_forbid(tally)
+    :step(:lay(tally, _)) => why_lay(tally, gauge)
+    :step(:forbid(tally, _)) => why_forbid(tally, gauge)
     :step(:rule_out(_, forced, broken)) => why_rule_out(forced.size, broken)
   }
 }
@@ -89,20 +90,20 @@ fn about_pocket(pocket: Pocket, facing: Facing) -> Text {
   "This pocket can't pair off. Its {pocket.crowd.size} {many} triangles can reach only {partners}."
 }
 
-fn why_lay(tally: Tally) -> Text {
+fn why_lay(tally: Tally, gauge: Gauge) -> Text {
   match tally.source {
     :triangle(_) => "The blue triangle has only one neighbor left to pair with."
     :line(line) => "{needs(line, tally.wanted)}, and has only just room."
-    :run(run) => "{about_run(run, tally)} There's only just room."
+    :run(run) => "{about_run(gauge.shown_run(run), tally)} There's only just room."
   }
 }
 
-fn why_forbid(tally: Tally) -> Text {
+fn why_forbid(tally: Tally, gauge: Gauge) -> Text {
   reason = match tally.source {
     :triangle(_) => "This triangle is already paired."
     :line(line) if tally.wanted == 0 => "This {name_of(line)} takes no light diamonds."
     :line(line) => "This {name_of(line)} has all the light diamonds that it needs."
-    :run(run) => about_run(run, tally)
+    :run(run) => about_run(gauge.shown_run(run), tally)
   }
 
   "{reason} Pencil in each blue cross."

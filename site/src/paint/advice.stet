@@ -6,6 +6,7 @@ import ./pointers
 import ./shapes
 import ./tiles
 import ../rules/board { Board }
+import ../rules/gauge { Gauge }
 import ../rules/grid { Diamond, Triangle }
 import ../rules/hints { Hint }
 import ../rules/logic { Step }
@@ -69,9 +70,9 @@ fn paint_source(brush: Brush, source: Source, board: Board, color: Color) {
 }
 
 // Rings the two depths that a hint speaks of. This goes over the board's own numbers.
-pub fn paint_depths(brush: Brush, hint: Hint) {
+pub fn paint_depths(brush: Brush, hint: Hint, gauge: Gauge) {
   if hint is :step(step) and step.reason().source is :run(run) {
-    numbers.paint_ringed(brush, run.from_depth, position(run.from), guide)
-    numbers.paint_ringed(brush, run.to_depth, position(run.to), guide)
+    numbers.paint_ringed(brush, gauge.reading(run.from_depth), position(run.from), guide)
+    numbers.paint_ringed(brush, gauge.reading(run.to_depth), position(run.to), guide)
   }
 }

@@ -5,6 +5,7 @@ import ./shapes
 import ./tags { Tag }
 import ../rules/board { Board }
 import ../rules/clues { Clues, Standing, depth_standing }
+import ../rules/gauge { Gauge }
 import ../rules/grid { Corner, Diamond }
 import ../rules/plane { Point, position }
 
@@ -33,13 +34,13 @@ fn tag_shape(center: Point) -> List<Point> {
 
 // The rim always has its depths. With `shows_all`, so does every corner that can be measured.
 // `measured` is none while the depths clash.
-pub fn paint_depths(brush: Brush, clues: Clues, measured: Map<Corner, Int>?, shows_all: Bool) {
+pub fn paint_depths(brush: Brush, clues: Clues, measured: Map<Corner, Int>?, gauge: Gauge, shows_all: Bool) {
   numbered = if shows_all { measured else clues.rim } else { clues.rim }
-  for corner, value in numbered { paint_measured(brush, value, position(corner)) }
+  for corner, value in numbered { paint_measured(brush, gauge.reading(value), position(corner)) }
 
   for corner, wanted in clues.depths {
     color = ring_color(depth_standing(measured?.get(corner), wanted))
-    paint_ringed(brush, wanted, position(corner), color)
+    paint_ringed(brush, gauge.reading(wanted), position(corner), color)
   }
 }
 

@@ -2,6 +2,7 @@ import random
 import ../words
 import ./board { Board }
 import ./clues { Clues }
+import ./gauge { Gauge }
 import ./hints
 import ./puzzle { Puzzle }
 import ./samples { could_meet }
@@ -11,7 +12,7 @@ fn said_while_solving(puzzle: Puzzle, take board: Board) -> List<Text> {
   var said = List<Text>()
   while not puzzle.clues.are_solved_by(board) {
     hint = hints.for_board(puzzle, board).last() else panic("hints have run out")
-    said.push(words.about_hint(hint, :upright))
+    said.push(words.about_hint(hint, Gauge(puzzle.clues, :upright)))
     hint.apply(edit board)
   }
 
