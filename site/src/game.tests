@@ -8,6 +8,7 @@ import ./rules/samples { dark, light, middle }
 with test_tabs
 
 const pebble_1 = PuzzleId { mask: :pebble }
+const failed_save = "Your changes couldn't be saved on this device."
 
 test "each mask keeps its own work, across a reload" {
   player = Player()
@@ -41,20 +42,43 @@ test "moves that storage has no room for stay in play, and are saved once it has
 }
 
 test "a move that couldn't be saved is told of until it is, even from another puzzle" {
-  notice = "Your changes couldn't be saved on this device."
   player = Player()
   player.tab.set_storage_full(true)
   player.tap([light(3, 4)])
-  expect player.tab.is_visible(notice)
+  expect player.tab.is_visible(failed_save)
   player.tab.click("New puzzle for this mask")
   player.tab.click("Try again")
-  expect player.tab.is_visible(notice)
+  expect player.tab.is_visible(failed_save)
   player.tab.set_storage_full(false)
   wait(1s)
   player.tab.click("Try again")
   wait(1s)
-  expect not player.tab.is_visible(notice)
+  expect not player.tab.is_visible(failed_save)
   expect player.saved_board(pebble_1).diamonds() == [light(3, 4)]
+}
+
+test "a dismissed notice comes back at the next move that can't be saved, and only once" {
+  set_time_limit(120s)
+  player = Player()
+  player.tab.set_storage_full(true)
+  player.tap([light(3, 4)])
+  player.tab.click("Dismiss")
+  expect player.notices().is_empty()
+  for diamond in [dark(4, 0), middle(5, 5)] {
+    player.tap([diamond])
+    expect player.notices() == [failed_save]
+  }
+
+  for button in ["Dismiss", "Cat"] { player.tab.click(button) }
+  Player { ..player, mask: :cat }.tap([light(3, 2)])
+  expect player.notices() == [failed_save]
+  player.tab.set_storage_full(false)
+  player.tab.click("Try again")
+  expect player.notices().is_empty()
+  player.tab.reload()
+  expect player.progress() == "1 of 49 diamonds"
+  player.tab.click("Pebble")
+  expect player.progress() == "3 of 25 diamonds"
 }
 
 // A test can't kill its browser, so this asks where the move went.

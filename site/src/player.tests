@@ -92,6 +92,11 @@ pub fn Player.status(self) -> Text { @tab.texts(css(".controls [role=status]")).
 pub fn Player.title(self) -> Text { @tab.texts(css(".puzzle-name strong")).join("") }
 pub fn Player.progress(self) -> Text { @tab.texts(css(".progress")).join("") }
 
+// The words of each notice that's on show, without its buttons.
+pub fn Player.notices(self) -> List<Text> {
+  @tab.texts(css(".toast")).map(text => text.replace("Try again", "").trim())
+}
+
 pub fn Player.look_up(self, grade: Str, number: Str) {
   @tab.click("Book")
   @tab.click(grade)
