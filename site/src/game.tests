@@ -1,3 +1,4 @@
+import random
 import test_tabs { css, open_blank_tab, wait }
 import ./player { Player }
 import ./rules/ids { PuzzleId }
@@ -79,6 +80,30 @@ test "a dismissed notice comes back at the next move that can't be saved, and on
   expect player.progress() == "1 of 49 diamonds"
   player.tab.click("Pebble")
   expect player.progress() == "3 of 25 diamonds"
+}
+
+test "whatever came before, each kind of move brings one notice if storage is full, or else none" {
+  set_time_limit(5m)
+  var rng = random.new(each(1, 2))
+  player = Player()
+  for _ in 0..4 {
+    // Each of these moves makes the next one possible.
+    for move in ["tap", "Undo", "Redo", "Clear,Clear the board", "Hint,Do it"] {
+      for button in ["Try again", "Dismiss", "Pebble"] {
+        if rng.chance(0.4) and player.tab.is_visible(button) { player.tab.click(button) }
+      }
+
+      is_full = rng.chance(0.75)
+      player.tab.set_storage_full(is_full)
+      for button in move.split(',') {
+        if button == "tap" { player.tap([dark(4, 0)]) } else { player.tab.click(button) }
+      }
+
+      expect player.notices() == if is_full { [failed_save] } else { [] }
+    }
+
+    player.tab.click("New puzzle for this mask")
+  }
 }
 
 // A test can't kill its browser, so this asks where the move went.
