@@ -112,8 +112,8 @@ Every save from before the book opens with all its work, which becomes that Clas
 check marks stay on the shelf, but the book credits a win only if the saved board is solved. If it
 was edited by hand to a number outside the range, that puzzle opens too, but no link can name it.
 
-If storage is full, moves stay in play, and the page says so until they've been saved. There's room
-for over 10,000 entries.
+If storage is full, moves stay in play, and one notice says so until they've been saved. If it's
+dismissed, it comes back at the next move that can't be saved. There's room for over 10,000 entries.
 
 If the page opens on a save that it can't read, it says so, until that's dismissed or a reload finds
 a readable save. The next save sets the unread text aside under "progress.unread". An earlier
@@ -210,6 +210,7 @@ A hint panics if it has no move to offer on an unfinished board.
   credited only to a solved board.
 - The book's order, words, pictures and check marks, and its keys on a phone with 500 entries. Which
   typed numbers and links are refused. The layout on a phone, held either way.
+- The notice of a failed save, after each kind of move, whether or not it had been dismissed.
 - The notice of an unread save, for each state of the newer and the earlier save.
 - No one press of a button loses work, and declining a question changes nothing.
 - The grid lies on the screen as the proofs of the convention and the cursor take it to.

@@ -39,8 +39,13 @@ task follow_a_link {
 task tell_of_a_failed_save {
   run while saves.has_failed
 
-  while await toasts.show_with_button(words.failed_save, "Try again", kind: :error, duration: 0s) {
-    game.open(game.id)
+  loop {
+    if await toasts.show_with_button(words.failed_save, "Try again", kind: :error, duration: 0s) {
+      game.open(game.id)
+    } else {
+      dismissed_at = saves.move_count
+      await until saves.move_count != dismissed_at
+    }
   }
 }
 

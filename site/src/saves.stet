@@ -21,6 +21,9 @@ live inherited = workshop.inherit(@old_works)
 var archive = Archive(@inherited)
 var has_unsaved_work = false
 
+// This counts the moves in this tab, whether or not there was room to save them.
+pub var move_count = 0
+
 pub live book: Book = @archive.book
 pub live last_mask = @saved.value.last_mask
 pub live has_failed = @has_unsaved_work or @saved.has_failed
@@ -66,6 +69,7 @@ pub fn turn_to(id: PuzzleId) {
 pub fn keep(id: PuzzleId, seen: Board, board: Board, is_solved: Bool) -> Bool {
   read_progress()
   if not @archive.keep(id, seen, board, is_solved) { return false }
+  @move_count += 1
   turn_to(id)
   true
 }
