@@ -4,12 +4,14 @@ import ./player { Player }
 import ./rules/ids { PuzzleId }
 import ./rules/masks { Mask }
 import ./rules/progress { Work }
+import ./rules/puzzle { Puzzle }
 import ./rules/samples { dark, light, middle }
 
 with test_tabs
 
 const pebble_1 = PuzzleId { mask: :pebble }
 const failed_save = "Your changes couldn't be saved on this device."
+const lost_moves = "Another tab changed a puzzle, so your unsaved moves on it were lost."
 
 test "each mask keeps its own work, across a reload" {
   player = Player()
@@ -191,6 +193,26 @@ test "two tabs share one board, and neither can undo the other's work" {
   second.tap([dark(4, 0)])
   wait(100ms)
   expect first.progress() == "2 of 25 diamonds" and first.tab.is_disabled("Undo")
+  expect first.notices().is_empty() and second.notices().is_empty()
+}
+
+test "another tab's move costs unsaved moves but not their win, and the page says so" {
+  set_time_limit(120s)
+  (first, second) = (Player(), Player())
+  first.tab.set_storage_full(true)
+  first.tap(Puzzle(:pebble, 1).answer.diamonds())
+  (chosen, shown) =
+    each(("Pebble, solved", "Pebble no. 1 1 of 25 diamonds"), ("Cat", "Cat no. 1 0 of 49 diamonds"))
+  first.tab.click(chosen)
+  first.tab.set_storage_full(false)
+  second.tap([light(3, 4)])
+  wait(100ms)
+  expect first.tab.texts(css(".puzzle-name")) == [shown] and first.tab.is_visible("Pebble, solved")
+  if first.tab.is_visible("Try again") { first.tab.click("Try again") }
+  expect first.notices() == [lost_moves] and second.notices().is_empty()
+  first.tab.reload()
+  for button in ["Pebble, solved", "Book"] { first.tab.click(button) }
+  expect first.entries() == ["Classic no. 1 1 of 25 diamonds"] and first.tab.is_visible("Won")
 }
 
 test "a tab that missed another's save doesn't write over it" {
