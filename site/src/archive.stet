@@ -11,6 +11,8 @@ pub type Archive {
   texts: Map<PuzzleId, Text> = Map(),
   // For these, storage doesn't have what the book does. It was full, or its text can't be read.
   pub readonly unsaved: Set<PuzzleId> = Set(),
+  // This is how often another tab's save has cost moves that weren't saved.
+  pub readonly loss_count: Int = 0,
 }
 
 pub fn Archive.new(take inherited: Map<PuzzleId, Entry>) -> Archive {
@@ -33,18 +35,18 @@ pub fn Archive.read_all(edit self) {
 fn Archive.read(edit self, id: PuzzleId) {
   text = Storage.get(:unsent, id.key())
   if text == @texts.get(id) { return }
+  (before, saved) = (entry_in(@texts.get(id)), entry_in(text))
   @note_stored(id, text)
-  if text is some(json_text) {
-    @book.entries[id] = json.try_decode<Entry>(json_text) else {
-      @unsaved.add(id)
-      return
-    }
-  } else {
-    @book.entries.swap_remove(id)
+  if text is not none and saved is none {
+    @unsaved.add(id)
+    return
   }
 
+  if @book.take_up(id, before, saved) { @loss_count += 1 }
   @unsaved.swap_remove(id)
 }
+
+fn entry_in(text: Text?) -> Entry? { json.try_decode<Entry>(try text) }
 
 // Returns false if the puzzle's saved board is no longer `seen`.
 pub fn Archive.keep(edit self, id: PuzzleId, seen: Board, board: Board, is_solved: Bool) -> Bool {

@@ -87,8 +87,10 @@ fn Entry.those(self, pairings: [Diamond], letter: u8) -> List<Diamond> {
   found
 }
 
-pub fn Book.entry(self, id: PuzzleId) -> Entry {
-  @entries.get(id) else @inherited.get(id) else Entry { pairings: "" }
+pub fn Book.entry(self, id: PuzzleId) -> Entry { @or_stand_in(id, @entries.get(id)) }
+
+fn Book.or_stand_in(self, id: PuzzleId, entry: Entry?) -> Entry {
+  entry else @inherited.get(id) else Entry { pairings: "" }
 }
 
 pub fn Book.board(self, id: PuzzleId) -> Board { @entry(id).board(id.mask) }
@@ -162,4 +164,22 @@ pub fn Book.keep(
   if @board(id) != seen { return false }
   @entries[id] = Entry(board, is_solved, is_solved or @entry(id).was_solved)
   true
+}
+
+// Another tab has changed what's saved for a puzzle from `before` to `saved`. Returns true if that
+// costs moves that this tab hadn't saved.
+pub fn Book.take_up(edit self, id: PuzzleId, before: Entry?, saved: Entry?) -> Bool {
+  spec mine = (old self).entry(id)
+  spec theirs = (old self).or_stand_in(id, saved)
+
+  // The saved board stands, and so does a win in either tab.
+  claim @entry(id) == Entry { ..theirs, was_solved: theirs.was_solved or mine.was_solved }
+  claim every other: PuzzleId { other == id or @entry(other) == (old self).entry(other) }
+
+  // A board goes untold exactly when it had been saved, or is still there.
+  claim result
+    != (mine.pairings == @or_stand_in(id, before).pairings or mine.pairings == @entry(id).pairings)
+
+  if saved is some(entry) { @entries[id] = entry } else { @entries.swap_remove(id) }
+  false
 }
