@@ -115,6 +115,11 @@ was edited by hand to a number outside the range, that puzzle opens too, but no 
 If storage is full, moves stay in play, and one notice says so until they've been saved. If it's
 dismissed, it comes back at the next move that can't be saved. There's room for over 10,000 entries.
 
+If another tab changes a puzzle on which this one has unsaved moves, the saved board stands. This tab
+says "Another tab changed a puzzle, so your unsaved moves on it were lost." until that's dismissed,
+whichever puzzle it's on. A win is always kept. It's saved at once if there's room, and otherwise
+waits as a move does. An open tab puts a win back even if its entry has been removed from storage.
+
 If the page opens on a save that it can't read, it says so, until that's dismissed or a reload finds
 a readable save. The next save sets the unread text aside under "progress.unread". An earlier
 version's save that can't be read counts only when there's no newer one. If it's the newer one that
@@ -160,7 +165,9 @@ and says what they give, is only tested. So is that the code always finishes, wi
   that's given for it is only tested.
 - **Saving.** A board that's put in the book comes back with the same diamonds and marks. Saving one
   puzzle's work changes no other's, and never takes away a win. A move is refused, and changes
-  nothing, exactly when the book's board differs from the one that it was made on. No two puzzles
+  nothing, exactly when the book's board differs from the one that it was made on. Taking up another
+  tab's save gives its board, keeps either tab's win, and changes no other puzzle. It reports a loss
+  exactly when this tab's board is neither the one that was saved before nor the new one. No two puzzles
   share a key in storage. Each board in an old save is made into an entry for that Classic puzzle.
   That work reaches the browser's storage, and comes back after a reload or in another tab, is only
   tested. So is that an old save's entries open.
@@ -211,6 +218,8 @@ A hint panics if it has no move to offer on an unfinished board.
 - The book's order, words, pictures and check marks, and its keys on a phone with 500 entries. Which
   typed numbers and links are refused. The layout on a phone, held either way.
 - The notice of a failed save, after each kind of move, whether or not it had been dismissed.
+- Three tabs that move at random, while storage fills and empties, lose no win and count every loss
+  of unsaved moves. That the page tells of one is tried on examples.
 - The notice of an unread save, for each state of the newer and the earlier save.
 - No one press of a button loses work, and declining a question changes nothing.
 - The grid lies on the screen as the proofs of the convention and the cursor take it to.

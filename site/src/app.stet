@@ -49,6 +49,14 @@ task tell_of_a_failed_save {
   }
 }
 
+// A toast with a button goes when its task restarts, so a second loss doesn't leave two.
+task tell_of_lost_moves {
+  run while saves.loss_count > 0
+  restart on saves.loss_count
+
+  _ = await toasts.show_with_button(words.lost_moves, "OK", kind: :warning, duration: 0s)
+}
+
 view Page() {
   <div
     class="studio dark"

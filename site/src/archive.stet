@@ -13,18 +13,24 @@ pub type Archive {
   pub readonly unsaved: Set<PuzzleId> = Set(),
   // This is how often another tab's save has cost moves that weren't saved.
   pub readonly loss_count: Int = 0,
+  // An entry that can't be read is unsaved too, but that's no failure until a write is refused.
+  was_refused: Bool = false,
 }
 
 pub fn Archive.new(take inherited: Map<PuzzleId, Entry>) -> Archive {
   var archive = Archive {}
-  archive.inherit(inherited)
   archive.read_all()
+
+  // This comes last, so that an entry doesn't take a win from the work that it has replaced.
+  archive.inherit(inherited)
   archive
 }
 
 pub fn Archive.inherit(edit self, take inherited: Map<PuzzleId, Entry>) {
   @book.inherited = inherited
 }
+
+pub fn Archive.has_failed(self) -> Bool { @was_refused and not @unsaved.is_empty() }
 
 pub fn Archive.read_all(edit self) {
   stored = Storage.keys(:unsent).filter_map(key => PuzzleId.from_key(key))
@@ -43,7 +49,9 @@ fn Archive.read(edit self, id: PuzzleId) {
   }
 
   if @book.take_up(id, before, saved) { @loss_count += 1 }
-  @unsaved.swap_remove(id)
+
+  // The two differ only if this tab has a win that the other didn't know of.
+  if @book.entries.get(id) == saved { @unsaved.swap_remove(id) } else { @save(id) }
 }
 
 fn entry_in(text: Text?) -> Entry? { json.try_decode<Entry>(try text) }
@@ -56,14 +64,21 @@ pub fn Archive.keep(edit self, id: PuzzleId, seen: Board, board: Board, is_solve
   true
 }
 
-// Returns false if there was no room for some of them.
-pub fn Archive.write_unsaved(edit self) -> Bool {
+pub fn Archive.write_unsaved(edit self) {
+  @was_refused = false
   for id in @unsaved.keys() {
     @read(id)
-    if @unsaved.has(id) and @write(id) { @unsaved.swap_remove(id) }
+    if @unsaved.has(id) { @save(id) }
   }
+}
 
-  @unsaved.is_empty()
+fn Archive.save(edit self, id: PuzzleId) {
+  if @write(id) {
+    @unsaved.swap_remove(id)
+  } else {
+    @unsaved.add(id)
+    @was_refused = true
+  }
 }
 
 fn Archive.write(edit self, id: PuzzleId) -> Bool {

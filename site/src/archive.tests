@@ -2,6 +2,8 @@
 import page { FakeStorage }
 import random
 
+with Storage = FakeStorage()
+
 const puzzles = [PuzzleId { mask: :pebble }, PuzzleId { mask: :pebble, number: 2 }]
 
 fn new_tab() -> Archive { Archive(Map()) }
@@ -15,8 +17,7 @@ fn board_for(number: Int) -> Board {
   board
 }
 
-test "no tab loses a win, or loses unsaved moves without counting that" (seed: u32)
-    with Storage = FakeStorage() {
+test "no tab loses a win, or loses unsaved moves without counting that" (seed: u32) {
   var rng = random.new(seed), tabs = List.filled_by(3, _ => new_tab())
   var waiting = List.filled(3, Set<PuzzleId>()), won = Set<PuzzleId>()
   for number in 0..30 {
@@ -31,7 +32,7 @@ test "no tab loses a win, or loses unsaved moves without counting that" (seed: u
       boards[id] = board_for(number)
       waiting[at].add(id)
       if is_solved { won.add(id) }
-      _ = tab.write_unsaved()
+      tab.write_unsaved()
     }
 
     lost = waiting[at].filter(it => tab.book.board(it) != boards[it])
@@ -39,10 +40,31 @@ test "no tab loses a win, or loses unsaved moves without counting that" (seed: u
     expect wins_in(before).all(it => wins_in(tab).has(it))
     stored = new_tab().book
     waiting[at] = waiting[at].filter(it => not lost.has(it) and stored.board(it) != boards[it])
+    is_a_win_waiting = wins_in(tab).any(it => not stored.entry(it).was_solved)
+    expect tab.has_failed() or (waiting[at].is_empty() and not is_a_win_waiting)
   }
 
   Storage.is_full = false
-  for edit tab in tabs { expect tab.write_unsaved() }
+  for edit tab in tabs { tab.write_unsaved() }
 
   expect Set.of(wins_in(new_tab())) == won
+}
+
+test "a saved win is put back at once if another tab writes over it, or removes its entry" {
+  id = puzzles[0]
+  var tab = new_tab()
+  expect tab.keep(id, tab.book.board(id), board_for(0), true)
+  tab.write_unsaved()
+  theirs = each(some(Entry(board_for(1), false, false)), none)
+  expect Storage.set(:unsent, id.key(), theirs.map(entry => json.encode(entry)))
+  tab.read_all()
+  expect wins_in(new_tab()) == [id] and tab.loss_count == 0 and not tab.has_failed()
+  expect new_tab().book.board(id) == (theirs?.board(id.mask) else id.mask.blank_board())
+}
+
+test "opening the page writes nothing, even over an entry that has replaced an old win" {
+  (id, text) = (puzzles[0], json.encode(Entry(board_for(1), false, false)))
+  expect Storage.set(:unsent, id.key(), text)
+  tab = Archive(Map.of_pairs([(id, Entry(board_for(0), true, true))]))
+  expect Storage.get(:unsent, id.key()) == text and tab.loss_count == 0
 }

@@ -1,5 +1,5 @@
 import random
-import test_tabs { css, open_blank_tab, wait }
+import test_tabs { css, open_blank_tab, role, wait }
 import ./player { Player }
 import ./rules/ids { PuzzleId }
 import ./rules/masks { Mask }
@@ -212,7 +212,26 @@ test "another tab's move costs unsaved moves but not their win, and the page say
   expect first.notices() == [lost_moves] and second.notices().is_empty()
   first.tab.reload()
   for button in ["Pebble, solved", "Book"] { first.tab.click(button) }
-  expect first.entries() == ["Classic no. 1 1 of 25 diamonds"] and first.tab.is_visible("Won")
+  expect first.entries() == ["Classic no. 1 1 of 25 diamonds"]
+  expect first.tab.is_visible(role(:img, "Won"))
+}
+
+test "lost moves are told of by one notice, which stays until it's dismissed" {
+  set_time_limit(120s)
+  player = Player()
+  for (at, diamond) in [(0, dark(4, 0)), (1, middle(5, 5)), (2, light(2, 1))] {
+    player.tab.set_storage_full(true)
+    player.tap([light(3, 4)])
+    player.tab.set_storage_full(false)
+    player.miss_a_save(pebble_1, Work { diamonds: [diamond] })
+    player.tab.click("Try again")
+    wait(1m)
+    expect player.notices() == [lost_moves] and player.progress() == "1 of 25 diamonds"
+    if at == 1 {
+      player.tab.click("Dismiss")
+      expect player.notices().is_empty()
+    }
+  }
 }
 
 test "a tab that missed another's save doesn't write over it" {

@@ -94,7 +94,7 @@ pub fn Player.progress(self) -> Text { @tab.texts(css(".progress")).join("") }
 
 // The words of each notice that's on show, without its buttons.
 pub fn Player.notices(self) -> List<Text> {
-  @tab.texts(css(".toast")).map(text => text.replace("Try again", "").replace("×", "").trim())
+  @tab.texts(css(".toast")).map(text => "{text.cut_last('.').0}.")
 }
 
 pub fn Player.look_up(self, grade: Str, number: Str) {

@@ -19,14 +19,14 @@ live old_works = @saved.value.works
 live inherited = workshop.inherit(@old_works)
 
 var archive = Archive(@inherited)
-var has_unsaved_work = false
 
 // This counts the moves in this tab, whether or not there was room to save them.
 pub var move_count = 0
 
 pub live book: Book = @archive.book
 pub live last_mask = @saved.value.last_mask
-pub live has_failed = @has_unsaved_work or @saved.has_failed
+pub live has_failed = @archive.has_failed() or @saved.has_failed
+pub live loss_count = @archive.loss_count
 
 pub live won_masks =
   Mask.all.filter(mask => @saved.value.work_on(mask).is_won or @book.has_a_win(mask))
@@ -61,7 +61,7 @@ fn read_progress() {
 
 // Makes this the latest puzzle, and saves whatever is waiting to be.
 pub fn turn_to(id: PuzzleId) {
-  @has_unsaved_work = not @archive.write_unsaved()
+  @archive.write_unsaved()
   @saved.change(it => it.turn_to(id))
 }
 

@@ -17,6 +17,7 @@ pub const unread_save = "Your saved work couldn't be read, so the page has start
 pub const older_save = "Your latest work couldn't be read, so an older save was opened."
 pub const unread_puzzle = "Your work on a puzzle couldn't be read, so that one has started afresh."
 pub const failed_save = "Your changes couldn't be saved on this device."
+pub const lost_moves = "Another tab changed a puzzle, so your unsaved moves on it were lost."
 pub const bad_number = "Enter a number from 1 to 999999."
 pub const bad_link = "That link doesn't name a puzzle."
 pub const link_copied = "The link is copied."

@@ -180,6 +180,11 @@ pub fn Book.take_up(edit self, id: PuzzleId, before: Entry?, saved: Entry?) -> B
   claim result
     != (mine.pairings == @or_stand_in(id, before).pairings or mine.pairings == @entry(id).pairings)
 
+  held = @entry(id)
   if saved is some(entry) { @entries[id] = entry } else { @entries.swap_remove(id) }
-  false
+  if held.was_solved and not @entry(id).was_solved {
+    @entries[id] = Entry { ..@entry(id), was_solved: true }
+  }
+
+  held.pairings != @or_stand_in(id, before).pairings and held.pairings != @entry(id).pairings
 }
