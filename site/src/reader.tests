@@ -9,6 +9,9 @@ pub const tag_type = 0.31
 pub const ring_type = 0.253
 pub const small_type = 0.16
 
+// No type is smaller than this many pixels.
+pub const smallest_type = 9.0
+
 // A digit is probed at fifteen places, given here as shares of the type's size.
 const columns = [-0.19, 0.0, 0.17]
 const rows = [-0.31, -0.18, 0.0, 0.14, 0.31]
