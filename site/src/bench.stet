@@ -27,7 +27,7 @@ var hovered_pixel: Point? = none
 var pointer_id = 0
 
 live layout = Layout(game.puzzle.answer, @size, game.facing)
-live hung = tags.hang(game.puzzle.clues, game.puzzle.answer)
+live hung = tags.hang(game.puzzle.clues, game.puzzle.answer, @layout)
 live aimed = aimed_at(@hovered_pixel)
 
 fn aimed_at(pixel: Point?) -> Diamond? {
@@ -91,7 +91,9 @@ fn paint() {
   numbers.paint_depths(brush, game.puzzle.clues, game.depths, game.gauge, game.shows_all_depths)
 
   // A hint stays through a drag, which may make the depths clash before it ends.
-  if game.hint is some(hint) and game.depths is not none { advice.paint_depths(brush, hint, game.gauge) }
+  if game.hint is some(hint) and game.depths is not none {
+    advice.paint_depths(brush, hint, game.gauge)
+  }
 }
 
 pub view Bench() {

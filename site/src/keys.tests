@@ -1,5 +1,4 @@
 import test_tabs { css }
-import ./paint/tags
 import ./player { Player, inside }
 import ./rules/plane { Point }
 import ./rules/puzzle { Puzzle }
@@ -57,7 +56,7 @@ test "the keys go through all that pointing at each tag shows, either way, and t
   player = Player.near_end(:pebble, 12)
   at_rest = study_of(player)
   var pointed = Set<(Text, List<Int>)>()
-  for tag in tags.hang(puzzle.clues, puzzle.answer) {
+  for tag in player.tags_for(puzzle.clues) {
     player.point_at(tag.center)
     pointed.add(study_of(player))
   }

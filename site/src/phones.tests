@@ -1,12 +1,12 @@
 // The largest mask on the smallest phones.
-import test_tabs { open_blank_tab, wait }
-import ./paint/tags
+import test_tabs { BrowserTab, css, open_blank_tab, wait }
 import ./player { Player }
-import ./reader { ring_type, small_type, tag_type }
+import ./reader { ring_type, small_type, smallest_canvas, tag_type }
 import ./rules/gauge { Gauge }
 import ./rules/grades { Grade }
 import ./rules/plane { position }
 import ./rules/puzzle { Puzzle }
+import ./rules/samples { light }
 
 with test_tabs
 
@@ -21,14 +21,14 @@ test "on a small phone, each of the Sun's counts, rings and rim numbers can be r
   set_time_limit(5m)
   (grade, number) = each((Grade.classic, 1), (Grade.deep, 3))
   (width, height) = each((320, 568), (375, 553), (568, 320))
-  Puzzle { clues, answer } = Puzzle(:sun, number, grade)
+  clues = Puzzle(:sun, number, grade).clues
   upright = on_a_phone(grade, number)
   upright.tab.resize(width, height, pixel_ratio: 2.0)
   wait(200ms)
   for is_turned in [false, true] {
     player = if is_turned { upright.turn() } else { upright }
     gauge = Gauge(clues, if is_turned { :turned } else { :upright })
-    for tag in tags.hang(clues, answer) {
+    for tag in player.tags_for(clues) {
       expect player.number_at(tag.center, tag_type) == tag.wanted
     }
 
@@ -38,4 +38,33 @@ test "on a small phone, each of the Sun's counts, rings and rim numbers can be r
       }
     }
   }
+}
+
+fn has_room_for_all(tab: BrowserTab, width: Int, height: Int) -> Bool {
+  tab.resize(width, height)
+  boxes = tab.bounding_boxes(css("canvas, .controls > p, .controls button, .masthead button"))
+  canvas = tab.bounding_box(css("canvas"))
+  canvas.width >= smallest_canvas.x
+    and canvas.height >= smallest_canvas.y
+    and boxes.all(box => box.x >= 0.0 and box.x + box.width <= F64(width))
+    and boxes.all(box => box.y >= 0.0 and box.y + box.height <= F64(height))
+    and boxes.all(box => boxes.count(other => other.overlaps(box)) == 1)
+    and not tab.overflows_horizontally(css("html"))
+}
+
+// The sizes are the smallest, and those on each side of where the style sheet changes.
+test "from a small phone up, the board has room, and is in view with its words and buttons" {
+  set_time_limit(5m)
+  player = on_a_phone(:deep, 999_999)
+  tab = player.tab
+
+  // A pocket's hint has the widest button.
+  player.tap([light(4, 1)])
+  tab.press("h")
+  expect tab.is_visible("Next hint")
+  widths = [320, 359, 360, 375, 568, 576, 577, 640, 960, 961]
+  heights = [320, 544, 545, 568, 608, 609, 1000]
+  sizes = widths.flat_map(width => heights.map(height => (width, height)))
+  promised = sizes.filter(((width, height)) => max(width, height) >= 568) + [(375, 553)]
+  expect promised.filter(((width, height)) => not has_room_for_all(tab, width, height)) == []
 }

@@ -4,10 +4,12 @@ import test_tabs { BrowserTab, css, open_blank_tab, open_tab, wait }
 import ./reader
 import ./rules/board { Board }
 import ./rules/book { Entry }
+import ./rules/clues { Clues }
 import ./rules/ids { PuzzleId }
 import ./rules/progress { Progress, Work }
 import ./rules/puzzle { Puzzle }
 import ./paint/layout { Layout }
+import ./paint/tags { Tag, hang }
 import ./rules/grid { Corner, Diamond, Triangle }
 import ./rules/masks { Mask }
 import ./rules/plane { Point }
@@ -21,11 +23,18 @@ pub fn Player.new() -> Player {
   Player { tab }
 }
 
-pub fn Player.pixel(self, point: Point) -> Point {
+fn Player.upright_layout(self) -> Layout {
   box = @tab.bounding_box(css("canvas"))
-  size = Point { x: box.width, y: box.height }
-  upright = Layout(@mask.blank_board(), size).pixel(point)
-  if @is_upside_down { size - upright } else { upright }
+  Layout(@mask.blank_board(), Point { x: box.width, y: box.height })
+}
+
+pub fn Player.pixel(self, point: Point) -> Point {
+  upright = @upright_layout()
+  if @is_upside_down { upright.canvas_size - upright.pixel(point) } else { upright.pixel(point) }
+}
+
+pub fn Player.tags_for(self, clues: Clues) -> List<Tag> {
+  hang(clues, @mask.blank_board(), @upright_layout())
 }
 
 // Presses Turn, and gives a player who follows the board round. This one still looks for each thing

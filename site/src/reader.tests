@@ -9,6 +9,9 @@ pub const tag_type = 0.31
 pub const ring_type = 0.253
 pub const small_type = 0.16
 
+// tags.tests tries canvases from this size up, and phones.tests that the page gives none smaller.
+pub const smallest_canvas = Point { x: 280.0, y: 255.0 }
+
 // No type is smaller than this many pixels.
 pub const smallest_type = 9.0
 

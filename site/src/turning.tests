@@ -2,7 +2,6 @@
 // each place on the screen as it's named on the upright board.
 import test_tabs { css, open_tab, wait }
 import ./paint/colors
-import ./paint/tags
 import ./player { Player, inside }
 import ./reader { ring_type, small_type, tag_type }
 import ./rules/depth
@@ -168,7 +167,7 @@ test "each tag and depth goes round with its line or corner, and can be read the
   player = Player.near_end(mask, 1).turn()
   player.look_closely()
   player.tab.click("Show every depth")
-  for tag in tags.hang(puzzle.clues, puzzle.answer) {
+  for tag in player.tags_for(puzzle.clues) {
     expect player.number_at(tag.center, tag_type) == tag.wanted
   }
 

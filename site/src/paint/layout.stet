@@ -35,4 +35,9 @@ pub fn Layout.point(self, pixel: Point) -> Point {
   (pixel - @canvas_size / 2.0) / @signed_scale() + @mask_center
 }
 
+// These are in the grid's units. Each stops shrinking where its number would be too small to read.
+pub fn Layout.disc_radius(self) -> F64 { max(0.125, 5.5 / @scale) }
+pub fn Layout.ring_radius(self) -> F64 { max(0.22, 8.0 / @scale) }
+pub fn Layout.tag_side(self) -> F64 { 0.5 }
+
 fn Layout.signed_scale(self) -> F64 { @scale * F64(@facing.sign) }

@@ -1,12 +1,11 @@
 // Paints the clues, and shows how each one stands.
 import ./brush { Brush }
 import ./colors { Color, Material, alarm, chalk, ink, slate }
-import ./shapes
 import ./tags { Tag }
 import ../rules/board { Board }
 import ../rules/clues { Clues, Standing, depth_standing }
 import ../rules/gauge { Gauge }
-import ../rules/grid { Corner, Diamond }
+import ../rules/grid { Corner }
 import ../rules/plane { Point, position }
 
 const faded = chalk.toward(ink, 0.38)
@@ -20,23 +19,25 @@ pub fn paint_counts(brush: Brush, hung: [Tag], board: Board, material: Material)
       :broken => (alarm, alarm, ink)
     }
 
-    brush.stroke([[tag.anchor, tag.center], tag_shape(tag.center)], border, 0.03)
-    brush.fill([tag_shape(tag.center)], paper)
+    brush.stroke([[tag.anchor, tag.center], tag.shape()], border, 0.03)
+    brush.fill([tag.shape()], paper)
     brush.number(tag.wanted, tag.center, 0.31, figure)
   }
 }
 
-// A tag has the shape of the diamonds that it counts.
-fn tag_shape(center: Point) -> List<Point> {
-  model = Diamond { column: 0, row: 0, shade: :light }
-  shapes.of_diamond(model).map(point => center + (point - plane.middle(model)) * 0.5)
-}
-
 // The rim always has its depths. With `shows_all`, so does every corner that can be measured.
 // `measured` is none while the depths clash.
-pub fn paint_depths(brush: Brush, clues: Clues, measured: Map<Corner, Int>?, gauge: Gauge, shows_all: Bool) {
+pub fn paint_depths(
+  brush: Brush,
+  clues: Clues,
+  measured: Map<Corner, Int>?,
+  gauge: Gauge,
+  shows_all: Bool,
+) {
   numbered = if shows_all { measured else clues.rim } else { clues.rim }
-  for corner, value in numbered { paint_measured(brush, gauge.reading(value), position(corner)) }
+  for corner, value in numbered {
+    paint_measured(brush, gauge.reading(value), position(corner))
+  }
 
   for corner, wanted in clues.depths {
     color = ring_color(depth_standing(measured?.get(corner), wanted))
@@ -51,12 +52,12 @@ table ring_color(standing: Standing) -> Color {
 }
 
 pub fn paint_measured(brush: Brush, value: Int, center: Point) {
-  brush.disc(center, max(0.125, 5.5 / brush.layout.scale), ink)
+  brush.disc(center, brush.layout.disc_radius(), ink)
   brush.number(value, center, 0.16, faded)
 }
 
 pub fn paint_ringed(brush: Brush, value: Int, center: Point, color: Color) {
-  radius = max(0.22, 8.0 / brush.layout.scale)
+  radius = brush.layout.ring_radius()
   brush.disc(center, radius, color)
   brush.disc(center, radius * 0.85, ink)
   brush.number(value, center, radius * 1.15, color)

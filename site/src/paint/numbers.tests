@@ -21,7 +21,7 @@ test "every count, ringed depth and rim depth of each mask is drawn as its own n
   wrong = pictures.portrait(mask.blank_board()).diamonds()
   player = Player.resuming(mask, Work { number: 4, diamonds: wrong[..wrong.size / 2] })
   player.look_closely()
-  hung = tags.hang(clues, mask.blank_board())
+  hung = player.tags_for(clues)
   expect Map.of(hung, tag => (tag.line, player.number_at(tag.center, tag_type) else -1))
     == clues.light_counts
   for corner, wanted in clues.depths {
@@ -40,9 +40,7 @@ test "the largest mask's Gentle and Deep clues reach the canvas unchanged" {
   player = Player.resuming(:sun, Work {})
   player.look_up(grade.title, "999999")
   player.look_closely()
-  for tag in tags.hang(clues, Mask.sun.blank_board()) {
-    expect player.number_at(tag.center, tag_type) == tag.wanted
-  }
+  for tag in player.tags_for(clues) { expect player.number_at(tag.center, tag_type) == tag.wanted }
 
   for corner, wanted in clues.depths {
     expect player.number_at(position(corner), ring_type) == wanted
