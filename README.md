@@ -51,7 +51,10 @@ is shaded just like a hollow that's lit from above. Not everyone sees that unaid
 lamp is low the relief is also drawn to move as the hollow would. The padlock holds the solid rigid,
 and leaves the flip to your eyes.
 
-On a phone that's held either way, the board, the status line and the buttons are in view together.
+On a phone of 320 by 568 or larger, held either way, the board, the status line and the buttons are
+in view together. Every count lies whole on its tag, and no number covers another. To that end, tags
+stop shrinking on a small board, and hang further out. The smallest screens leave out the page's
+title, or the icons of buttons that have words.
 
 ## Turning the board
 
@@ -230,6 +233,9 @@ A hint panics if it has no move to offer on an unfinished board.
 - The relief's faces are true squares. The lamp relights them, and flips the relief when it's low.
 - What the page draws and does: shades, marks, each pocket in turn, clues that turn red, interrupted
   gestures, undo, keys, saving and two tabs at once. These tests read colors back from the canvas.
+- Every tag that a mask could have holds its count, and is clear of other tags and of the numbers
+  at corners, on canvases from the smallest up. The page gives no smaller one, in windows on each
+  side of where its layout changes. Two Suns are read back on three small phones, either way up.
 - The numbers on the canvas. Every count, ringed depth and rim depth is read back on one puzzle of
   each mask, and on a few puzzles so are the inner depths, a hint's and the relief's. Inner depths
   are read from -9 to 17, sign included. The reader has been tried only with DejaVu Sans as the

@@ -108,6 +108,26 @@ main {
   .tool-icons { order: 1; width: 100%; text-align: center }
 }
 
+/* On the smallest screens the rest gives way, so that the Sun's numbers have room. */
+@media (width < 22.5rem), (max-width: 39rem) and (orientation: landscape) {
+  :is(.masthead, .controls) button:not(.icon) svg { display: none }
+  .masthead button:not(.icon) { padding-inline: 0.3rem }
+  .hint { min-width: 6.5rem }
+}
+
+@media (max-width: 44rem) and (34rem < height <= 38rem) {
+  .masthead { min-height: 2.85rem; padding-block: 0 }
+  h1:has(~ .puzzle-name) { position: absolute; width: 1px; height: 1px; overflow: hidden; clip-path: inset(50%) }
+  main { height: calc(100svh - 7.3rem) }
+  .controls { gap: 0.25rem }
+  .buttons { row-gap: 0.25rem }
+
+  /* With a mouse, this is kept to make up for the shelf's scroll bar. */
+  @media (pointer: coarse) {
+    .controls { padding-bottom: 0.25rem }
+  }
+}
+
 /* On a phone that's held sideways, the status line and the buttons go beside the board. */
 @media (max-height: 34rem) and (orientation: landscape) {
   .studio {
@@ -119,10 +139,11 @@ main {
   .masthead { flex-wrap: nowrap; min-height: 0; padding: 0 0.4rem 0 0.8rem }
   h1 { width: auto; font-size: 1.15rem }
   .puzzle-name { flex: none }
-  main { grid-template: minmax(0, 1fr) / minmax(0, 1fr) 15.5rem; height: auto }
-  .controls { align-content: center; padding: 0 0.6rem 0 0 }
+  main { grid-template: minmax(0, 1fr) / minmax(0, 1fr) clamp(13.25rem, 100% - 19rem, 15.5rem); height: auto }
+  .controls { grid-template-columns: 100%; align-content: center; padding: 0 0.6rem 0 0 }
   .controls > p { height: 7rem; font-size: 0.875rem }
-  .buttons { gap: 0.4rem }
-  .tool-icons { order: 0; width: 100%; text-align: center }
+  .buttons { gap: 0.4rem; max-width: 100% }
+  .tool-icons { order: 0; display: flex; justify-content: center; width: 100% }
+  .tool-icons button { flex-shrink: 1; min-width: 0 }
   .toasts { --toasts-inset: 0.25rem auto auto 0.25rem }
 }

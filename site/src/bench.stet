@@ -37,7 +37,7 @@ fn aimed_at(pixel: Point?) -> Diamond? {
 
 fn tag_at(pixel: Point?) -> Tag? {
   point = @layout.point(try pixel)
-  @hung.first_where(tag => tag.center.distance_to(point) < 0.4)
+  @hung.first_where(tag => tag.center.distance_to(point) < 0.8 * tag.side)
 }
 
 fn hover(pixel: Point?) {

@@ -1,20 +1,31 @@
-// The largest mask on the smallest phones.
+// The page on the smallest phones.
 import test_tabs { BrowserTab, css, open_blank_tab, wait }
 import ./player { Player }
-import ./reader { ring_type, small_type, smallest_canvas, tag_type }
+import ./reader { smallest_canvas, smallest_type }
 import ./rules/gauge { Gauge }
 import ./rules/grades { Grade }
-import ./rules/plane { position }
+import ./rules/masks { Mask }
+import ./rules/plane { Point, position }
 import ./rules/puzzle { Puzzle }
-import ./rules/samples { light }
+import ./rules/samples { light, middle }
 
 with test_tabs
 
-fn on_a_phone(grade: Grade, number: Int) -> Player {
+fn on_a_phone(mask: Mask, grade: Grade, number: Int) -> Player {
   tab = open_blank_tab()
   tab.add_touch_screen()
-  tab.visit("/?mask=sun&grade={grade.name}&no={number}")
-  Player { tab, mask: :sun }
+  tab.visit("/?mask={mask.name}&grade={grade.name}&no={number}")
+  Player { tab, mask }
+}
+
+// Type snaps to the screen's pixels, and at this size that's enough to move a stroke off a probe.
+// So the number is looked for within a pixel of its place.
+fn shows(player: Player, point: Point, wanted: Int) -> Bool {
+  center = player.pixel(point)
+  shifts = [0.0, -0.4, 0.4]
+  shifts.any(y => shifts.any(x => {
+    reader.number_at(player.tab, center + Point { x, y }, smallest_type) == wanted
+  }))
 }
 
 test "on a small phone, each of the Sun's counts, rings and rim numbers can be read" {
@@ -22,20 +33,16 @@ test "on a small phone, each of the Sun's counts, rings and rim numbers can be r
   (grade, number) = each((Grade.classic, 1), (Grade.deep, 3))
   (width, height) = each((320, 568), (375, 553), (568, 320))
   clues = Puzzle(:sun, number, grade).clues
-  upright = on_a_phone(grade, number)
+  upright = on_a_phone(:sun, grade, number)
   upright.tab.resize(width, height, pixel_ratio: 2.0)
   wait(200ms)
   for is_turned in [false, true] {
     player = if is_turned { upright.turn() } else { upright }
     gauge = Gauge(clues, if is_turned { :turned } else { :upright })
-    for tag in player.tags_for(clues) {
-      expect player.number_at(tag.center, tag_type) == tag.wanted
-    }
+    for tag in player.tags_for(clues) { expect shows(player, tag.center, tag.wanted) }
 
-    for (depths, size) in [(clues.depths, ring_type), (clues.rim, small_type)] {
-      for corner, depth in depths {
-        expect player.number_at(position(corner), size) == gauge.reading(depth)
-      }
+    for (corner, depth) in clues.depths.into_list() + clues.rim.into_list() {
+      expect shows(player, position(corner), gauge.reading(depth))
     }
   }
 }
@@ -55,14 +62,14 @@ fn has_room_for_all(tab: BrowserTab, width: Int, height: Int) -> Bool {
 // The sizes are the smallest, and those on each side of where the style sheet changes.
 test "from a small phone up, the board has room, and is in view with its words and buttons" {
   set_time_limit(5m)
-  player = on_a_phone(:deep, 999_999)
-  tab = player.tab
 
-  // A pocket's hint has the widest button.
-  player.tap([light(4, 1)])
+  // This puzzle has the longest heading, and a pocket's hint has the widest button.
+  player = on_a_phone(:pebble, :gentle, 999_999)
+  tab = player.tab
+  player.tap([middle(2, 0), light(1, 1)])
   tab.press("h")
   expect tab.is_visible("Next hint")
-  widths = [320, 359, 360, 375, 568, 576, 577, 640, 960, 961]
+  widths = [320, 359, 360, 375, 568, 576, 577, 624, 625, 704, 705, 960, 961]
   heights = [320, 544, 545, 568, 608, 609, 1000]
   sizes = widths.flat_map(width => heights.map(height => (width, height)))
   promised = sizes.filter(((width, height)) => max(width, height) >= 568) + [(375, 553)]

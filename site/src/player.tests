@@ -72,8 +72,7 @@ pub fn Player.color_at(self, point: Point) -> Int {
 // The number at a point of the flat board, whose type has that size in the grid's units.
 pub fn Player.number_at(self, point: Point, size: F64) -> Int? {
   center = @pixel(point)
-  type_size = @pixel(point + Point { x: size }).distance_to(center)
-  reader.number_at(@tab, center, max(type_size, reader.smallest_type))
+  reader.number_at(@tab, center, @pixel(point + Point { x: size }).distance_to(center))
 }
 
 // The small number at a corner, if it has the dark disc that one is drawn on.

@@ -17,6 +17,18 @@ pub fn scaled(polygon: [Point], factor: F64) -> List<Point> {
   polygon.map(point => center.toward(point, factor))
 }
 
+pub fn distance_to_border(polygon: [Point], point: Point) -> F64 {
+  var least = point.distance_to(polygon[0])
+  for at, from in polygon {
+    to = polygon[(at + 1) % polygon.size]
+    (side, offset) = (to - from, point - from)
+    share = (side.x * offset.x + side.y * offset.y) / (side.x * side.x + side.y * side.y)
+    least = min(least, point.distance_to(from.toward(to, share.clamp(0.0, 1.0))))
+  }
+
+  least
+}
+
 // The top left and bottom right of the box that holds the points.
 pub fn bounds(points: [Point]) -> (Point, Point) {
   var low = points[0], high = points[0]

@@ -10,13 +10,41 @@ pub data Tag { line: Line, wanted: Int, anchor: Point, center: Point, side: F64 
 
 const reach = 0.58
 
-// A row's tag goes at its left, and a column's at its top.
+// A tag that's crowded moves out by this many pixels at a time.
+const nudge = 0.4
+
+// A count keeps within this share of its tag's side from the center.
+const count_radius = 0.4
+
+// A row's tag goes at its left, and a column's at its top. On a small board it hangs further out,
+// so as to clear the rim's numbers.
 pub fn hang(clues: Clues, board: Board, layout: Layout) -> List<Tag> {
+  corners = board.corners().map(plane.position)
   clues.light_counts.map((line, wanted) => {
     (anchor, far_end) = ends(line, board)
-    center = anchor.toward(far_end, -reach / anchor.distance_to(far_end))
-    Tag { line, wanted, anchor, center, side: layout.tag_side() }
+    outward = (anchor - far_end) / anchor.distance_to(far_end)
+    var tag = Tag {
+      line,
+      wanted,
+      anchor,
+      center: anchor + outward * reach,
+      side: layout.tag_side(),
+    }
+
+    while corners.any(corner => tag.is_crowded_by(corner, layout)) {
+      tag.center += outward * (nudge / layout.scale)
+    }
+
+    tag
   })
+}
+
+// A corner's small number keeps off the tag and its border, and a hint's ring there off the count.
+fn Tag.is_crowded_by(self, corner: Point, layout: Layout) -> Bool {
+  distance = @center.distance_to(corner)
+  clearance = layout.disc_radius() + 0.5 / layout.scale
+  distance < layout.ring_radius() + count_radius * @side
+    or (distance < @side + clearance and shapes.distance_to_border(@shape(), corner) < clearance)
 }
 
 // A tag has the shape of the diamonds that it counts.
