@@ -95,10 +95,18 @@ async function expectItToComeBack(name) {
   if (!isSame) process.exitCode = 1;
 }
 
+// These are all the screens that have a canvas. Motion is reduced, so a relief stands still.
 try {
+  await open("");
+  await expectItToComeBack("The welcome's relief");
   await open("?mask=owl&grade=classic&no=1");
   await takeHintsUntil("4 of");
   await expectItToComeBack("The Owl's board");
+  await evaluate(`for (const button of document.querySelectorAll("[aria-label=Turn], .hint")) button.click()`);
+  await expectItToComeBack("The same board, turned and with a hint,");
+  await open("?mask=pebble&grade=classic&no=1");
+  await takeHintsUntil("Solved");
+  await expectItToComeBack("The solved Pebble's relief");
 } finally {
   chromium.kill();
   await closed;
