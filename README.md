@@ -7,7 +7,7 @@ puzzles in three grades. Your work is kept in the browser.
 It's written in Stet, whose pages are experimental, and has been tried only in Chromium.
 
     stet run --watch    # serves the page, and prints its address
-    stet test           # needs Node 22.15 or later, and Chromium
+    stet test --scripts # needs Node 22.15 or later, and Chromium
     stet prove
     stet release        # writes the site to site/dist
 
@@ -45,6 +45,8 @@ cross. The depths *clash* when two routes give some corner different depths, and
 **depths aren't measured**. Only the rim's numbers and the ringed clues are shown, every ring is
 plain, and the status line says why, unless it has a hint, a refusal or a tag to speak of. That goes
 for a drag that's under way too. A pocket without a clash hides nothing.
+
+If the browser's graphics restart, the board or the relief comes back by itself.
 
 Once a mask is solved, drag it to rock it, and drag the lamp round it. A bulge that's lit from below
 is shaded just like a hollow that's lit from above. Not everyone sees that unaided, so while the
@@ -236,6 +238,8 @@ A hint panics if it has no move to offer on an unfinished board.
 - Every tag that a mask could have holds its count, and is clear of other tags and of the numbers
   at corners, on canvases from the smallest up. The page gives no smaller one, in windows on each
   side of where its layout changes. Two Suns are read back on three small phones, either way up.
+- Each screen's canvas comes back within two seconds when Chromium's GPU process has been restarted.
+  That's a script in `test/`.
 - The numbers on the canvas. Every count, ringed depth and rim depth is read back on one puzzle of
   each mask, and on a few puzzles so are the inner depths, a hint's and the relief's. Inner depths
   are read from -9 to 17, sign included. The reader has been tried only with DejaVu Sans as the

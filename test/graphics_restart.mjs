@@ -53,7 +53,8 @@ const { targetId } = await send("Target.createTarget", { url: "about:blank" });
 const { sessionId } = await send("Target.attachToTarget", { targetId, flatten: true });
 
 async function evaluate(expression) {
-  return (await send("Runtime.evaluate", { expression, returnByValue: true }, sessionId)).result.value;
+  const options = { expression, returnByValue: true, awaitPromise: true };
+  return (await send("Runtime.evaluate", options, sessionId)).result.value;
 }
 
 async function until(condition) {
@@ -82,6 +83,20 @@ async function picture() {
   return (await send("Page.captureScreenshot", { clip }, sessionId)).data;
 }
 
+// This runs in the browser, which can decode the two pictures.
+async function greatestDifference(pictures) {
+  const [first, second] = await Promise.all(pictures.map(async (base64) => {
+    const image = await createImageBitmap(new Blob([Uint8Array.from(atob(base64), (it) => it.charCodeAt(0))]));
+    const pen = new OffscreenCanvas(image.width, image.height).getContext("2d", { willReadFrequently: true });
+    pen.drawImage(image, 0, 0);
+    return pen.getImageData(0, 0, image.width, image.height).data;
+  }));
+  return first.reduce((most, level, at) => Math.max(most, Math.abs(level - second[at])), 0);
+}
+
+// A fresh GPU may smooth an edge a little differently, by some 20 levels of 255.
+const smoothing = 64;
+
 async function expectItToComeBack(name) {
   await sleep(1000);
   const before = await picture();
@@ -90,8 +105,9 @@ async function expectItToComeBack(name) {
   await send("Browser.crashGpuProcess");
   await until("isBack");
   await sleep(2000);
-  const isSame = (await picture()) == before;
-  console.log(`${name} ${isSame ? "came" : "didn't come"} back as it was.`);
+  const difference = await evaluate(`(${greatestDifference})(${JSON.stringify([before, await picture()])})`);
+  const isSame = difference < smoothing;
+  console.log(`${name} ${isSame ? "came" : "didn't come"} back as it was. It differs by ${difference}.`);
   if (!isSame) process.exitCode = 1;
 }
 
@@ -108,8 +124,8 @@ try {
   await takeHintsUntil("Solved");
   await expectItToComeBack("The solved Pebble's relief");
 } finally {
-  chromium.kill();
+  await send("Browser.close");
   await closed;
   server.close();
-  fs.rmSync(profile, { recursive: true, force: true, maxRetries: 10 });
+  await fs.promises.rm(profile, { recursive: true, force: true, maxRetries: 10 });
 }

@@ -53,6 +53,9 @@ fn set_up(canvas: HTMLCanvasElement) {
   hover(none)
   game.drop_stroke()
   ResizeObserver(_ => @size = size_of(canvas)).observe(canvas)
+
+  // The browser wipes a canvas when its graphics restart.
+  canvas.on_contextrestored(_ => paint())
 }
 
 // On a Mac, a click with Control is a right click.

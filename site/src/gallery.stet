@@ -68,9 +68,20 @@ pub view Gallery(title: Str, picture: Board, material: Material, depths: Map<Cor
     restart on @layout, @sculpture, @pose, @shows_depths
 
     await next_draw()
+    paint()
+  }
+
+  fn paint() {
     brush = Brush.begin(document.element("canvas#gallery"), @layout) else return
     @sculpture.paint(brush, @pose)
     if @shows_depths { @sculpture.paint_depths(brush, @pose, depths) }
+  }
+
+  fn set_up(canvas: HTMLCanvasElement) {
+    ResizeObserver(_ => @size = size_of(canvas)).observe(canvas)
+
+    // The browser wipes a canvas when its graphics restart.
+    canvas.on_contextrestored(_ => paint())
   }
 
   fn press(event: PointerEvent) {
@@ -99,7 +110,7 @@ pub view Gallery(title: Str, picture: Board, material: Material, depths: Map<Cor
     role="application"
     tabindex="0"
     aria-label="The {title} mask in relief. The arrow keys rock it."
-    on.mount={ResizeObserver(_ => @size = size_of(element)).observe(element)}
+    on.mount={set_up(element)}
     on.pointerdown={press(event)}
     on.pointermove={drag(event)}
     on.pointerup={@grip = none}
