@@ -3,7 +3,7 @@
 import assert from "node:assert/strict";
 import { launch } from "./support/chromium.mjs";
 
-const { evaluate, open, close } = await launch();
+const { origin, evaluate, open, close } = await launch();
 
 const press = (label) => evaluate(`document.querySelector('[aria-label="${label}"]').click()`);
 
@@ -13,11 +13,19 @@ const shown = () => evaluate(`new Promise((done) => setTimeout(done, 300)).then(
 
 const address = () => evaluate("location.href.slice(location.origin.length)");
 
-async function followLinksAt(page) {
-  await open(`${page}?mask=skull&grade=deep&no=12`);
+// `plain` is the same page with one slash at its start.
+async function followLinksAt(page, plain) {
+  const link = "?mask=skull&grade=deep&no=12";
+  await open(page + link);
+  const copied = evaluate("new Promise((done) => navigator.clipboard.writeText = async (text) => done(text))");
+  await press("Copy link");
+  assert.equal(await copied, origin + plain + link);
+
+  await open(page + link);
   await press("New puzzle for this mask");
   assert.deepEqual(await shown(), ["Deep Skull no. 13"], `New puzzle, at ${page}`);
-  await open(await address());
+  assert.equal(await address(), plain);
+  await open(plain);
   assert.deepEqual(await shown(), ["Deep Skull no. 13"], `A reload, at ${page}`);
 
   const complaint = "That link doesn't name a puzzle.";
@@ -28,7 +36,9 @@ async function followLinksAt(page) {
 }
 
 try {
-  await followLinksAt("//");
+  for (const slashes of ["/", "//", "///"]) {
+    for (const rest of ["", "index.html", "sub/", "sub//"]) await followLinksAt(slashes + rest, `/${rest}`);
+  }
 } finally {
   await close();
 }
