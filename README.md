@@ -105,7 +105,7 @@ own puzzle, whose answer isn't shown either.
 **Copy link** gives the page's address, ending like `?mask=skull&grade=deep&no=12`. That opens the
 puzzle with the opener's own work, even on a first visit. Once you move on, a reload doesn't go back
 to it. If a part is missing or wrong, the page opens as usual, and says so. An address with none of
-the three parts isn't taken for a link.
+the three parts isn't taken for a link. Extra slashes after the host make no difference.
 
 ## Saved work
 
@@ -239,7 +239,7 @@ A hint panics if it has no move to offer on an unfinished board.
   at corners, on canvases from the smallest up. The page gives no smaller one, in windows on each
   side of where its layout changes. Two Suns are read back on three small phones, either way up.
 - Each screen's canvas comes back within two seconds when Chromium's GPU process has been restarted.
-  That's a script in `test/`.
+  Links work with extra slashes, at the top of a site or in a folder. These two are scripts in `test/`.
 - The numbers on the canvas. Every count, ringed depth and rim depth is read back on one puzzle of
   each mask, and on a few puzzles so are the inner depths, a hint's and the relief's. Inner depths
   are read from -9 to 17, sign included. The reader has been tried only with DejaVu Sans as the

@@ -3,18 +3,19 @@
 import assert from "node:assert/strict";
 import { launch } from "./support/chromium.mjs";
 
-const { origin, evaluate, open, close } = await launch();
+const { origin, evaluate, until, open, close } = await launch();
 
 const press = (label) => evaluate(`document.querySelector('[aria-label="${label}"]').click()`);
 
-// The puzzle's name, and then each notice.
-const shown = () => evaluate(`new Promise((done) => setTimeout(done, 300)).then(() =>
-  [...document.querySelectorAll(".puzzle-name strong, .toast")].map((it) => it.textContent.replace("×", "")))`);
+// `texts` has the puzzle's name, and then each notice.
+const expectToSee = (texts) => until(`[...document.querySelectorAll(".puzzle-name strong, .toast")]
+  .map((it) => it.textContent.replace("×", "")).join() == ${JSON.stringify(texts.join())}`);
 
 const address = () => evaluate("location.href.slice(location.origin.length)");
 
 // `plain` is the same page with one slash at its start.
 async function followLinksAt(page, plain) {
+  console.log(`Following links at ${page}`);
   const link = "?mask=skull&grade=deep&no=12";
   await open(page + link);
   const copied = evaluate("new Promise((done) => navigator.clipboard.writeText = async (text) => done(text))");
@@ -23,16 +24,16 @@ async function followLinksAt(page, plain) {
 
   await open(page + link);
   await press("New puzzle for this mask");
-  assert.deepEqual(await shown(), ["Deep Skull no. 13"], `New puzzle, at ${page}`);
+  await expectToSee(["Deep Skull no. 13"]);
   assert.equal(await address(), plain);
   await open(plain);
-  assert.deepEqual(await shown(), ["Deep Skull no. 13"], `A reload, at ${page}`);
+  await expectToSee(["Deep Skull no. 13"]);
 
   const complaint = "That link doesn't name a puzzle.";
   await open(`${page}?mask=fox`);
-  assert.deepEqual(await shown(), ["Deep Skull no. 13", complaint], `A bad link, at ${page}`);
+  await expectToSee(["Deep Skull no. 13", complaint]);
   await press("Cat");
-  assert.deepEqual(await shown(), ["Cat no. 1", complaint], `The Cat, at ${page}`);
+  await expectToSee(["Cat no. 1", complaint]);
 }
 
 try {
