@@ -11,6 +11,12 @@ It's written in Stet, whose pages are experimental, and has been tried only in C
     stet prove
     stet release        # writes the site to site/dist
 
+## Open questions
+
+- **Should a refused move bring the notice of lost moves too?** A move in a tab that hasn't yet heard
+  of another's work never comes into play. That work is shown instead, with no notice unless earlier
+  moves were waiting to be saved.
+
 ## The owner's decisions
 
 - **A save holds its puzzle's number,** and not its clues. So a mask, grade and number stand for the
@@ -22,6 +28,15 @@ It's written in Stet, whose pages are experimental, and has been tried only in C
 - **Moving to another puzzle never asks,** since each one keeps its own work.
 - **A Deep puzzle needn't call for looking ahead.** About a third of Deep Suns need none.
 - **A reload opens the last puzzle that any tab used,** unless a link is still in the address.
+
+These limits are accepted too:
+
+- **The two seconds** in which a puzzle opens are promised for a desktop machine.
+- **Another tab's move** on the puzzle ends Undo, even of Clear.
+- **A pinch doesn't zoom,** and its first finger counts as a drag.
+- **The shelf hides only** the answers to a mask's latest puzzle and the tab's own.
+- **After a crash,** the page may open on an earlier puzzle or the welcome.
+- **During a drag,** a tag's words give the count from before it.
 
 ## How to play
 
@@ -37,7 +52,7 @@ It's written in Stet, whose pages are experimental, and has been tried only in C
 - **Hint** shows each pocket that can't pair off, and then a mistake or the next deduction, with its
   reason. The keys are listed on the page.
 - **Clear** always asks first, even on a solved board. It's one step, which can be undone until a
-  reload or a change of puzzle.
+  reload, a change of puzzle or another tab's move on it.
 
 The page measures depths along *routes*. A route starts at the rim, and follows the outline (holes
 too), the edges and middles of laid diamonds, and edges that a pencil mark forbids a diamond to
@@ -83,7 +98,8 @@ pencil marks, tags and rings turn together, and digits stay the right way up.
 ## Grades, the book and links
 
 A puzzle is a mask, a grade and a number from 1 to 999999. Each grade invents its own pictures.
-Every puzzle has one answer, opens within two seconds, and can be finished by hints.
+Every puzzle has one answer, opens within two seconds on a desktop machine, and can be finished by
+hints.
 
 - **Gentle** has tags and at least one ring. Each step follows from one triangle, tag or line of
   depths, so Hint never has to try a diamond out.
@@ -120,10 +136,11 @@ was edited by hand to a number outside the range, that puzzle opens too, but no 
 If storage is full, moves stay in play, and one notice says so until they've been saved. If it's
 dismissed, it comes back at the next move that can't be saved. There's room for over 10,000 entries.
 
-If another tab changes a puzzle on which this one has unsaved moves, the saved board stands. This tab
-says "Another tab changed a puzzle, so your unsaved moves on it were lost." until that's dismissed,
-whichever puzzle it's on. A win is always kept. It's saved at once if there's room, and otherwise
-waits as a move does. An open tab puts a win back even if its entry has been removed from storage.
+If another tab changes a puzzle on which this one has unsaved moves, the saved board stands. This
+tab says "Another tab changed a puzzle, so your unsaved moves on it were lost." until that's
+dismissed, whichever puzzle it's on. A win is always kept. It's saved at once if there's room, and
+otherwise waits as a move does. An open tab puts a win back even if its entry has been removed from
+storage.
 
 If the page opens on a save that it can't read, it says so, until that's dismissed or a reload finds
 a readable save. The next save sets the unread text aside under "progress.unread". An earlier
@@ -159,8 +176,8 @@ and says what they give, is only tested. So is that the code always finishes, wi
   counts as solved exactly when it has that picture's diamonds. Every puzzle has a tag and a ring.
 - **Deep.** It has at least two tags and three rings. For each ring, another filling of the mask
   meets the rim's depths, every tag and every other ring.
-- **The shelf.** A mask's picture isn't the answer to a puzzle that's under way. It's the usual
-  portrait unless that would be one. Finding which puzzles are under way is only tested.
+- **The shelf.** A mask's picture isn't the answer to its latest puzzle, or to the tab's own. It's
+  the usual portrait unless that would be one. Finding those puzzles is only tested.
 - **Pockets.** Each one in a hint is a true dead end, in which triangles that point one way
   outnumber the neighbors that they can reach. None is missed, since all the bare triangles outside
   those pockets can be paired off at once. So if hints show no pocket, the board can be filled,
@@ -172,10 +189,10 @@ and says what they give, is only tested. So is that the code always finishes, wi
   puzzle's work changes no other's, and never takes away a win. A move is refused, and changes
   nothing, exactly when the book's board differs from the one that it was made on. Taking up another
   tab's save gives its board, keeps either tab's win, and changes no other puzzle. It reports a loss
-  exactly when this tab's board is neither the one that was saved before nor the new one. No two puzzles
-  share a key in storage. Each board in an old save is made into an entry for that Classic puzzle.
-  That work reaches the browser's storage, and comes back after a reload or in another tab, is only
-  tested. So is that an old save's entries open.
+  exactly when this tab's board is neither the one that was saved before nor the new one. No two
+  puzzles share a key in storage. Each board in an old save is made into an entry for that Classic
+  puzzle. That work reaches the browser's storage, and comes back after a reload or in another tab,
+  is only tested. So is that an old save's entries open, and that a loss brings its notice.
 - **The book.** A mask's book lists a puzzle exactly when it has a diamond or a pencil mark, or was
   ever solved. **New puzzle** picks the first number after this one, in the same grade, that isn't
   listed, going round from 999999 to 1. No typed or linked number outside that range is accepted.
@@ -239,7 +256,7 @@ A hint panics if it has no move to offer on an unfinished board.
   at corners, on canvases from the smallest up. The page gives no smaller one, in windows on each
   side of where its layout changes. Two Suns are read back on three small phones, either way up.
 - Each screen's canvas comes back within two seconds when Chromium's GPU process has been restarted.
-  Links work with extra slashes, at the top of a site or in a folder. These two are scripts in `test/`.
+- Links work with extra slashes, at the top of a site or in a folder.
 - The numbers on the canvas. Every count, ringed depth and rim depth is read back on one puzzle of
   each mask, and on a few puzzles so are the inner depths, a hint's and the relief's. Inner depths
   are read from -9 to 17, sign included. The reader has been tried only with DejaVu Sans as the
@@ -251,9 +268,10 @@ A hint panics if it has no move to offer on an unfinished board.
   `puzzle` and its part `deep` use it to choose the clues. The main claims are in `pockets`,
   `depth`, `puzzle`, `hints` and `book`, and their lemmas are in `site/src/rules/proofs/`.
 - `site/src/paint/` draws on the canvas. A board is always kept upright, and `layout` turns it on
-  its way to the screen, and turns the pointer back.
+  its way to the screen, and turns the pointer back. Its depths go through `rules/gauge`.
 - `site/src/` has the state, in `game` and `saves`, and the views. `bench` is the flat board,
   `gallery` is the relief, and `contents` is the book.
+- `test/` has scripts that drive the built site in Chromium, for what a page test can't do.
 
 Before you change a puzzle maker, `logic` or the portraits, read the top of
 `site/src/rules/workshop.tests`.
