@@ -13,9 +13,9 @@ It's written in Stet, whose pages are experimental, and has been tried only in C
 
 ## Open questions
 
-- **Should a refused move bring the notice of lost moves too?** A move in a tab that hasn't yet heard
-  of another's work never comes into play. That work is shown instead, with no notice unless earlier
-  moves were waiting to be saved.
+- **Should a refused move bring the notice of lost moves too?** A move in a tab that hasn't yet
+  heard of another's work never comes into play. That work is shown instead, with no notice unless
+  earlier moves were waiting to be saved.
 
 ## The owner's decisions
 
@@ -247,8 +247,9 @@ A hint panics if it has no move to offer on an unfinished board.
 - The grid lies on the screen as the proofs of the convention and the cursor take it to.
 - Which pairing a tap or a drag is meant for, either way up.
 - What a turned board shows and says, that two turns bring back what was there, and what sets it
-  upright. Its numbers are read back on the Cat and the Sun, and a hint's on the Cat. Its cursor is compared with that on
-  each mask redrawn upside down. The Pebble's answer is laid on it by taps, and solves it.
+  upright. Its numbers are read back on the Cat and the Sun, and a hint's on the Cat. Its cursor is
+  compared with that on each mask redrawn upside down. The Pebble's answer is laid on it by taps,
+  and solves it.
 - The relief's faces are true squares. The lamp relights them, and flips the relief when it's low.
 - What the page draws and does: shades, marks, each pocket in turn, clues that turn red, interrupted
   gestures, undo, keys, saving and two tabs at once. These tests read colors back from the canvas.
