@@ -139,7 +139,8 @@ main {
   .masthead { flex-wrap: nowrap; min-height: 0; padding: 0 0.4rem 0 0.8rem }
   h1 { width: auto; font-size: 1.15rem }
   .puzzle-name { flex: none }
-  main { grid-template: minmax(0, 1fr) / minmax(0, 1fr) clamp(13.25rem, 100% - 19rem, 15.5rem); height: auto }
+  main { grid-template: minmax(0, 1fr) / minmax(0, 1fr) 15.5rem; height: auto }
+  main:has(#bench) { grid-template-columns: minmax(0, 1fr) clamp(13.25rem, 100% - 19rem, 15.5rem) }
   .controls { grid-template-columns: 100%; align-content: center; padding: 0 0.6rem 0 0 }
   .controls > p { height: 7rem; font-size: 0.875rem }
   .buttons { gap: 0.4rem; max-width: 100% }

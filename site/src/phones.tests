@@ -4,8 +4,10 @@ import ./player { Player }
 import ./reader { smallest_canvas, smallest_type }
 import ./rules/gauge { Gauge }
 import ./rules/grades { Grade }
+import ./rules/ids { PuzzleId }
 import ./rules/masks { Mask }
 import ./rules/plane { Point, position }
+import ./rules/progress { Work }
 import ./rules/puzzle { Puzzle }
 import ./rules/samples { light, middle }
 
@@ -48,12 +50,15 @@ test "on a small phone, each of the Sun's counts, rings and rim numbers can be r
 }
 
 fn has_room_for_all(tab: BrowserTab, width: Int, height: Int) -> Bool {
+  if not keeps_all_in_view(tab, width, height) { return false }
+  canvas = tab.bounding_box(css("canvas"))
+  canvas.width >= smallest_canvas.x and canvas.height >= smallest_canvas.y
+}
+
+fn keeps_all_in_view(tab: BrowserTab, width: Int, height: Int) -> Bool {
   tab.resize(width, height)
   boxes = tab.bounding_boxes(css("canvas, .controls > p, .controls button, .masthead button"))
-  canvas = tab.bounding_box(css("canvas"))
-  canvas.width >= smallest_canvas.x
-    and canvas.height >= smallest_canvas.y
-    and boxes.all(box => box.x >= 0.0 and box.x + box.width <= F64(width))
+  boxes.all(box => box.x >= 0.0 and box.x + box.width <= F64(width))
     and boxes.all(box => box.y >= 0.0 and box.y + box.height <= F64(height))
     and boxes.all(box => boxes.count(other => other.overlaps(box)) == 1)
     and not tab.overflows_horizontally(css("html"))
@@ -74,4 +79,16 @@ test "from a small phone up, the board has room, and is in view with its words a
   sizes = widths.flat_map(width => heights.map(height => (width, height)))
   promised = sizes.filter(((width, height)) => max(width, height) >= 568) + [(375, 553)]
   expect promised.filter(((width, height)) => not has_room_for_all(tab, width, height)) == []
+}
+
+test "on a small phone, the Sun's relief is in view with its buttons, which are the widest" {
+  set_time_limit(120s)
+  player = on_a_phone(:sun, :classic, 1)
+  player.miss_a_save(PuzzleId { mask: :sun }, Work { diamonds: Puzzle(:sun, 1).answer.diamonds() })
+  player.tab.set_reduced_motion(true)
+  player.tab.reload()
+  expect player.tab.is_visible("Another puzzle")
+  for (width, height) in [(320, 568), (375, 553), (568, 320)] {
+    expect keeps_all_in_view(player.tab, width, height)
+  }
 }
