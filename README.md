@@ -11,12 +11,6 @@ It's written in Stet, whose pages are experimental, and has been tried only in C
     stet prove
     stet release        # writes the site to site/dist
 
-## Open questions
-
-- **Should a refused move bring the notice of lost moves too?** A move in a tab that hasn't yet
-  heard of another's work never comes into play. That work is shown instead, with no notice unless
-  earlier moves were waiting to be saved.
-
 ## The owner's decisions
 
 - **A save holds its puzzle's number,** and not its clues. So a mask, grade and number stand for the
@@ -37,6 +31,10 @@ These limits are accepted too:
 - **The shelf hides only** the answers to a mask's latest puzzle and the tab's own.
 - **After a crash,** the page may open on an earlier puzzle or the welcome.
 - **During a drag,** a tag's words give the count from before it.
+- **A move that's refused,** in a tab that had missed another's work, brings no notice.
+- **Saving a kept win** may write over a move that another tab makes in the same instant.
+- **Neighboring rings may touch** in a desktop window that's about 570 pixels wide and under 545
+  high.
 
 ## How to play
 
