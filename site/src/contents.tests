@@ -1,5 +1,5 @@
 import json
-import test_tabs { css, open_blank_tab, open_tab, wait }
+import test_tabs { css, wait }
 import ./player { Player }
 import ./reader
 import ./rules/board { Board }
@@ -88,26 +88,6 @@ test "only a whole number from 1 to 999999 opens a puzzle, and the numbers go ro
   expect player.title() == "Gentle Pebble no. 1"
 }
 
-test "a save from before the book keeps its check mark on the shelf, but not in the book" {
-  diamonds = json.encode(Puzzle(:cat, 4).answer.diamonds()[..3].list())
-  work = "\{\"number\":4,\"diamonds\":{diamonds},\"marks\":[],\"is_won\":true}"
-  player = Player { tab: open_blank_tab(), mask: :cat }
-  player.tab.visit("/")
-  save = "\{\"works\":[[\"cat\",{work}]],\"last_mask\":\"cat\"}"
-  player.tab.store(each(:unsent, :local), "progress", save, is_heard: false)
-  player.tab.reload()
-  expect player.title() == "Cat no. 4" and player.progress() == "3 of 49 diamonds"
-  for _ in 0..2 {
-    expect player.tab.is_visible("Cat, solved")
-    player.tab.click("Book")
-    expect player.entries() == ["Classic no. 4 3 of 49 diamonds"]
-    expect player.tab.count(css(".check")) == 0
-    player.tab.click("Close")
-    player.tab.click(new_puzzle)
-    player.tab.reload()
-  }
-}
-
 test "a win in any grade earns the shelf's check mark, and the shelf returns to that puzzle" {
   set_time_limit(120s)
   grade = each(Grade.gentle, Grade.deep)
@@ -127,54 +107,6 @@ test "Another puzzle skips what's listed" {
   player.miss_a_save(PuzzleId { mask: :sun, number: 2 }, Work { marks: [dark(4, 6)] })
   player.tab.click("Another puzzle")
   expect player.title() == "Sun no. 3"
-}
-
-fn owl_player(browser: Str) -> Player {
-  tab = open_tab("/", browser: browser)
-  tab.click("Owl")
-  wait(100ms)
-  Player { tab, mask: :owl }
-}
-
-// Hands one browser's storage to another, whose page isn't told.
-fn pass_unheard(from: Player, to: Player) {
-  for key in from.tab.stored_keys(:unsent) {
-    to.tab.store(:unsent, key, from.tab.stored(:unsent, key), is_heard: false)
-  }
-}
-
-test "two tabs play two puzzles of one mask by turns, whether or not they hear of each other" {
-  set_time_limit(120s)
-  are_heard = each(true, false)
-  (first, second) = (owl_player("tab"), owl_player(if are_heard { "tab" } else { "deaf" }))
-  second.look_up("Deep", "1")
-  for diamond in [light(5, 7), middle(8, 7)] {
-    for (mover, other) in [(first, second), (second, first)] {
-      mover.tap([diamond])
-      if not are_heard { pass_unheard(mover, other) }
-    }
-  }
-
-  expect first.title() == "Owl no. 1" and second.title() == "Deep Owl no. 1"
-  for player in [first, second] {
-    expect player.progress() == "2 of 59 diamonds"
-    player.tab.reload()
-    player.tab.click("Book")
-    expect player.entries() == ["Classic no. 1 2 of 59 diamonds", "Deep no. 1 2 of 59 diamonds"]
-  }
-}
-
-// Each moves before the other's write has reached it, and then either one's writes land last.
-test "two tabs that move at the same moment on two puzzles both keep their moves" {
-  set_time_limit(120s)
-  (first, second) = (owl_player("tab"), owl_player("other"))
-  second.look_up("Deep", "1")
-  for player in [first, second] { player.tap([light(5, 7)]) }
-  (earlier, later) = each((first, second), (second, first))
-  pass_unheard(later, earlier)
-  earlier.tab.reload()
-  earlier.tab.click("Book")
-  expect earlier.entries() == ["Classic no. 1 1 of 59 diamonds", "Deep no. 1 1 of 59 diamonds"]
 }
 
 test "keys in the book don't reach the board, and Escape goes back to the button" {

@@ -1,0 +1,112 @@
+// What the page does with saved text that it can't read.
+import json
+import test_tabs { css, open_tab, wait }
+import ./player { Player }
+import ./rules/ids { PuzzleId }
+import ./rules/masks { Mask }
+import ./rules/progress { Progress, Work }
+import ./rules/samples { light }
+
+with test_tabs
+
+const notice = "Your saved work couldn't be read, so the page has started afresh."
+const older = "Your latest work couldn't be read, so an older save was opened."
+const pebble_1 = PuzzleId { mask: :pebble }
+const cut_short = `{"works":`
+
+test "a save that can't be read is told of, and kept, until a reload finds a readable one" {
+  player = Player()
+  player.tab.store(:unsent, "progress", cut_short, is_heard: false)
+  player.tab.reload()
+  expect player.tab.is_visible(notice) and player.tab.is_visible("Start the first mask")
+  player.tab.click("Pebble")
+  wait(1m)
+  player.tap([light(3, 4)])
+  expect player.tab.is_visible(notice)
+  player.tab.reload()
+  expect player.progress() == "1 of 25 diamonds" and not player.tab.is_visible(notice)
+  expect player.tab.stored(:unsent, "progress.unread") == cut_short
+}
+
+type Save = missing | readable | unreadable
+
+fn text_of(save: Save, number: Int) -> Text? {
+  works = Map.of_pairs([(Mask.pebble, Work { number })])
+  match save {
+    :missing => none
+    :readable => json.encode(Progress { works, last_mask: :pebble })
+    :unreadable => cut_short
+  }
+}
+
+test "the page speaks up just when the newest save that there is can't be read" {
+  set_time_limit(120s)
+  (newer, earlier) = (Save.all[each(0..3)], Save.all[each(0..3)])
+  tab = open_tab("/")
+  tab.store(:local, "progress", text_of(earlier, 2), is_heard: false)
+  tab.store(:unsent, "progress", text_of(newer, 3), is_heard: false)
+  tab.reload()
+  newest = if newer == :missing { earlier } else { newer }
+  said = if earlier == :readable { older } else { notice }
+  expect tab.is_visible(said) == (newest == :unreadable)
+  expect tab.count(css(".toast")) == (if newest == :unreadable { 1 } else { 0 })
+  tab.click("Pebble")
+  number = if newer == :readable { 3 } else if earlier == :readable { 2 } else { 1 }
+  expect tab.is_visible(said) == (newest == :unreadable) and tab.is_visible("Pebble no. {number}")
+  tab.click("Cat")
+  tab.reload()
+  expect tab.count(css(".toast")) == 0 and tab.stored(:local, "progress") == text_of(earlier, 2)
+}
+
+test "any kind of damage is told of, until that's dismissed" {
+  tab = open_tab("/")
+  damaged = each("", "null", "[1]", `{"works":{"pebble":{"number":"one"}}}`)
+  tab.store(:unsent, "progress", damaged, is_heard: false)
+  tab.reload()
+  expect tab.is_visible(notice)
+  tab.click("Dismiss")
+  tab.click("Pebble")
+  wait(1s)
+  expect not tab.is_visible(notice) and tab.stored(:unsent, "progress.unread") == damaged
+}
+
+test "a save that goes bad under an open page loses nothing, so nothing is said" {
+  player = Player()
+  player.tap([light(3, 4)])
+  key = each("progress", "puzzle/pebble/classic/1")
+  player.tab.store(:unsent, key, cut_short, is_heard: each(true, false))
+  player.tab.click("Cat")
+  expect player.saved_board(pebble_1).diamonds() == [light(3, 4)]
+  expect player.saved().latest_of(:pebble) == pebble_1 and player.tab.count(css(".toast")) == 0
+  expect player.tab.stored(:unsent, "{key}.unread") == cut_short
+}
+
+test "a puzzle whose entry can't be read is told of and set aside, and the others are unharmed" {
+  told = "Your work on a puzzle couldn't be read, so that one has started afresh."
+  player = Player()
+  player.tap([light(3, 4)])
+  damaged = each(cut_short, "", "\{}")
+  player.tab.store(:unsent, "puzzle/cat/deep/3", damaged, is_heard: false)
+  player.tab.reload()
+  expect player.tab.is_visible(told) and player.progress() == "1 of 25 diamonds"
+  player.tab.click("Owl")
+  player.tab.reload()
+  expect not player.tab.is_visible(told)
+  expect player.tab.stored(:unsent, "puzzle/cat/deep/3.unread") == damaged
+}
+
+test "work from before the book opens in place of an entry that can't be read" {
+  player = Player.resuming(:pebble, Work { diamonds: [light(3, 4)] })
+  player.tab.store(:unsent, pebble_1.key(), cut_short, is_heard: false)
+  player.tab.reload()
+  expect player.tab.is_visible(older) and player.progress() == "1 of 25 diamonds"
+}
+
+test "on a phone, the notice covers neither the board nor its buttons" {
+  tab = open_tab("/")
+  tab.resize(360, 700)
+  tab.store(:unsent, "progress", cut_short, is_heard: false)
+  tab.reload()
+  wait(1s)
+  expect not tab.bounding_box(css(".toast")).overlaps(tab.bounding_box(css("main")))
+}

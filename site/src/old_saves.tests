@@ -1,0 +1,71 @@
+// What the page does with a save from before the book.
+import json
+import test_tabs { css, open_blank_tab, wait }
+import ./player { Player }
+import ./rules/progress { Work }
+import ./rules/puzzle { Puzzle }
+import ./rules/samples { dark, light, middle }
+
+with test_tabs
+
+test "a save from before the book keeps its check mark on the shelf, but not in the book" {
+  diamonds = json.encode(Puzzle(:cat, 4).answer.diamonds()[..3].list())
+  work = "\{\"number\":4,\"diamonds\":{diamonds},\"marks\":[],\"is_won\":true}"
+  player = Player { tab: open_blank_tab(), mask: :cat }
+  player.tab.visit("/")
+  save = "\{\"works\":[[\"cat\",{work}]],\"last_mask\":\"cat\"}"
+  player.tab.store(each(:unsent, :local), "progress", save, is_heard: false)
+  player.tab.reload()
+  expect player.title() == "Cat no. 4" and player.progress() == "3 of 49 diamonds"
+  for _ in 0..2 {
+    expect player.tab.is_visible("Cat, solved")
+    player.tab.click("Book")
+    expect player.entries() == ["Classic no. 4 3 of 49 diamonds"]
+    expect player.tab.count(css(".check")) == 0
+    player.tab.click("Close")
+    player.tab.click("New puzzle for this mask")
+    player.tab.reload()
+  }
+}
+
+test "an old save opens with its work even if its number is out of range" {
+  number = each(0, -3, 5_000_000_000)
+  player = Player.resuming(:pebble, Work { number, diamonds: [light(3, 4)] })
+  player.tap([dark(4, 0)])
+  player.tab.reload()
+  expect player.title() == "Pebble no. {number}" and player.progress() == "2 of 25 diamonds"
+  player.tab.click("New puzzle for this mask")
+  expect player.title() == "Pebble no. 1"
+}
+
+test "a tab that's still running the last version loses none of the book" {
+  player = Player()
+  player.tap([light(3, 4)])
+  player.tab.store(:unsent, "progress", `{"works":[["cat",{"number":2}]],"last_mask":"cat"}`)
+  expect player.title() == "Pebble no. 1" and player.progress() == "1 of 25 diamonds"
+  player.tab.reload()
+  expect player.title() == "Cat no. 2"
+  player.tab.click("Pebble")
+  expect player.progress() == "1 of 25 diamonds"
+}
+
+// This is Pebble no. 2 as the first version saved it. Its last diamond is penciled out by mistake.
+const first_save: [u8] = embed "golden/first_save.json"
+
+test "a game that the first version saved can still be finished" {
+  player = Player { tab: open_blank_tab() }
+  player.tab.store(:local, "progress", first_save.utf8_lossy())
+  player.tab.visit("/")
+  wait(200ms)
+  expect player.tab.is_visible("Pebble no. 2")
+  for tool in ["Diamond", "Pencil", "Diamond"] {
+    expect player.progress() == "24 of 25 diamonds"
+    player.tab.click(tool)
+    player.tap([middle(6, 5)])
+  }
+
+  player.tab.reload()
+  expect player.progress() == "Solved"
+  player.tab.click("Owl, solved")
+  expect player.tab.is_visible("Owl no. 7")
+}
