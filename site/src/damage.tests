@@ -11,6 +11,7 @@ with test_tabs
 
 const notice = "Your saved work couldn't be read, so the page has started afresh."
 const older = "Your latest work couldn't be read, so an older save was opened."
+const unread_puzzle = "Your work on a puzzle couldn't be read, so that one has started afresh."
 const pebble_1 = PuzzleId { mask: :pebble }
 const cut_short = `{"works":`
 
@@ -82,17 +83,34 @@ test "a save that goes bad under an open page loses nothing, so nothing is said"
 }
 
 test "a puzzle whose entry can't be read is told of and set aside, and the others are unharmed" {
-  told = "Your work on a puzzle couldn't be read, so that one has started afresh."
   player = Player()
   player.tap([light(3, 4)])
   damaged = each(cut_short, "", "\{}")
   player.tab.store(:unsent, "puzzle/cat/deep/3", damaged, is_heard: false)
   player.tab.reload()
-  expect player.tab.is_visible(told) and player.progress() == "1 of 25 diamonds"
+  expect player.tab.is_visible(unread_puzzle) and player.progress() == "1 of 25 diamonds"
   player.tab.click("Owl")
   player.tab.reload()
-  expect not player.tab.is_visible(told)
+  expect not player.tab.is_visible(unread_puzzle)
   expect player.tab.stored(:unsent, "puzzle/cat/deep/3.unread") == damaged
+}
+
+test "an entry that can't be read is no failed save until a write is refused" {
+  set_time_limit(120s)
+  player = Player()
+  player.tab.store(:unsent, "puzzle/cat/deep/3", cut_short, is_heard: false)
+  player.tab.set_storage_full(true)
+  player.tab.reload()
+  wait(200ms)
+  expect player.notices() == [unread_puzzle]
+  player.tap([light(3, 4)])
+  expect player.notices() == ["Your changes couldn't be saved on this device.", unread_puzzle]
+  player.tab.set_storage_full(false)
+  player.tab.click("Try again")
+  expect player.notices() == [unread_puzzle]
+  expect player.tab.stored(:unsent, "puzzle/cat/deep/3.unread") == cut_short
+  player.tab.reload()
+  expect player.notices().is_empty() and player.progress() == "1 of 25 diamonds"
 }
 
 test "work from before the book opens in place of an entry that can't be read" {

@@ -154,5 +154,5 @@ test "a board that's solved while turned rises upright, and lies flat turned aga
   for button in ["Close", "Lay flat"] { player.tab.click(button) }
   lights = pebble.answer.diamonds().filter(diamond => diamond.shade == :light)
   expect lights.all(diamond => turned.color_at(plane.middle(diamond)) == 0xfbe6c4)
-  expect player.is_turn_pressed()
+  expect player.is_pressed("Turn")
 }

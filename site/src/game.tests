@@ -87,3 +87,29 @@ test "no one press of any button loses work, whether that's diamonds or only mar
     expect player.saved_board(pebble_1) == work.board(:pebble)
   }
 }
+
+fn pressed_buttons(player: Player) -> List<Str> {
+  ["Diamond", "Pencil", "Show every depth", "Turn"].filter(button => player.is_pressed(button))
+}
+
+test "the tool and Show every depth outlast a change of mask, but not a reload" {
+  player = Player()
+  for button in ["Pencil", "Show every depth", "Turn"] { player.tab.click(button) }
+  expect pressed_buttons(player) == ["Pencil", "Show every depth", "Turn"]
+  player.tab.click("Cat")
+  expect pressed_buttons(player) == ["Pencil", "Show every depth"]
+  player.tab.reload()
+  expect player.title() == "Cat no. 1" and pressed_buttons(player) == ["Diamond"]
+}
+
+test "Next mask opens that mask's latest puzzle" {
+  set_time_limit(120s)
+  player = Player()
+  player.tab.set_frame_rate(10)
+  player.tab.click("Cat")
+  player.look_up("Deep", "3")
+  player.tab.click("Pebble")
+  player.tap(Puzzle(:pebble, 1).answer.diamonds())
+  player.tab.click("Next mask")
+  expect player.title() == "Deep Cat no. 3"
+}

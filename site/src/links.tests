@@ -67,3 +67,12 @@ test "the longest heading and its buttons fit a narrow screen" {
   tab.resize(each(320, 360, 600), 700)
   expect tab.is_visible("Gentle Pebble no. 999999") and not tab.overflows_horizontally(css("html"))
 }
+
+test "a number that's typed with spaces and zeros is linked to plainly" {
+  player = Player()
+  player.look_up("Gentle", " 007 ")
+  expect player.title() == "Gentle Pebble no. 7"
+  player.tab.click("Copy link")
+  expect player.tab.copied()?.ends_with("?mask=pebble&grade=gentle&no=7") == true
+  expect player.notices() == ["The link is copied."]
+}

@@ -44,7 +44,9 @@ pub fn Player.turn(self) -> Player {
   Player { ..self, is_upside_down: not @is_upside_down }
 }
 
-pub fn Player.is_turn_pressed(self) -> Bool { @tab.attribute("Turn", "aria-pressed") == "true" }
+pub fn Player.is_pressed(self, button: Str) -> Bool {
+  @tab.attribute(button, "aria-pressed") == "true"
+}
 
 pub fn Player.point_at(self, point: Point) {
   pixel = @pixel(point)
@@ -101,7 +103,7 @@ pub fn Player.status(self) -> Text { @tab.texts(css(".controls [role=status]")).
 pub fn Player.title(self) -> Text { @tab.texts(css(".puzzle-name strong")).join("") }
 pub fn Player.progress(self) -> Text { @tab.texts(css(".progress")).join("") }
 
-// The words of each notice that's on show, without its buttons.
+// The words of each notice that's on show, newest first, without its buttons.
 pub fn Player.notices(self) -> List<Text> {
   @tab.texts(css(".toast")).map(text => "{text.cut_last('.').0}.")
 }

@@ -55,6 +55,18 @@ test "a move that couldn't be saved is told of until it is, even from another pu
   expect player.saved_board(pebble_1).diamonds() == [light(3, 4)]
 }
 
+test "a change of puzzle that couldn't be saved is told of, and Try again saves it" {
+  player = Player()
+  player.tab.set_storage_full(true)
+  player.tab.click("Cat")
+  expect player.title() == "Cat no. 1" and player.notices() == [failed_save]
+  player.tab.set_storage_full(false)
+  player.tab.click("Try again")
+  expect player.notices().is_empty()
+  player.tab.reload()
+  expect player.title() == "Cat no. 1"
+}
+
 test "a dismissed notice comes back at the next move that can't be saved, and only once" {
   set_time_limit(120s)
   player = Player()

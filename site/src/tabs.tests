@@ -59,10 +59,29 @@ test "lost moves are told of by one notice, which stays until it's dismissed" {
   }
 }
 
-test "a tab that missed another's save doesn't write over it" {
+test "after a loss of unsaved moves, OK ends the notice, and the tabs share their work again" {
+  set_time_limit(120s)
+  (first, second) = (Player(), Player())
+  first.tab.set_storage_full(true)
+  first.tap([dark(4, 0), middle(5, 5)])
+  first.tab.set_storage_full(false)
+  second.tap([light(3, 4)])
+  wait(100ms)
+  expect first.progress() == "1 of 25 diamonds" and first.notices() == [lost_moves]
+  first.tab.click("OK")
+  expect first.notices().is_empty()
+  first.tap([dark(4, 0)])
+  wait(100ms)
+  expect [first, second].all(player => player.progress() == "2 of 25 diamonds")
+  expect first.notices().is_empty()
+}
+
+test "a tab that missed another's save shows it without a notice, and doesn't write over it" {
   player = Player()
   player.miss_a_save(pebble_1, Work { diamonds: [dark(4, 0), middle(5, 5)] })
   player.tap([light(3, 4)])
+  expect player.progress() == "2 of 25 diamonds" and player.tab.is_disabled("Undo")
+  expect player.notices().is_empty()
   player.tab.reload()
   expect player.title() == "Pebble no. 1" and player.progress() == "2 of 25 diamonds"
   expect not player.saved_board(pebble_1).has(light(3, 4))

@@ -41,14 +41,14 @@ test "Turn takes the outline and a diamond round, and a second turn brings them 
   player = Player()
   player.tap([top_left])
   before = looks(player)
-  expect rows_with_eyes(player) == [3] and not player.is_turn_pressed()
+  expect rows_with_eyes(player) == [3] and not player.is_pressed("Turn")
   player.tab.click("Turn")
-  expect rows_with_eyes(player) == [4] and player.is_turn_pressed()
+  expect rows_with_eyes(player) == [4] and player.is_pressed("Turn")
   expect [up(6, 4), down(6, 5)].all(half => player.color_at(inside(half)) == dark_face)
   expect player.color_at(plane.middle(top_left)) != dark_face
   expect player.progress() == "1 of 25 diamonds"
   player.tab.click("Turn")
-  expect looks(player) == before and not player.is_turn_pressed()
+  expect looks(player) == before and not player.is_pressed("Turn")
 }
 
 test "a tap on a turned board lays what's under it, and Undo and Redo pass over the turns" {
@@ -218,6 +218,16 @@ test "the Pebble's top rim reads 3, 2, 1, 0 either way up, and its ring changes 
   expect player.number_at(ring, ring_type) == 0
 }
 
+test "a depth that's nearer than every clue is deeper than them all once it's turned" {
+  set_time_limit(120s)
+  player = Player()
+  player.look_closely()
+  player.tab.click("Show every depth")
+  player.tap([light(3, 0)])
+  expect player.depth_at(corner_at(4, 1)) == -1
+  expect player.turn().depth_at(corner_at(4, 1)) == 4
+}
+
 test "a hint about a run is drawn and told in the depths that a turned board shows" {
   set_time_limit(120s)
   player = Player { tab: open_tab("/?mask=cat&grade=deep&no=3"), mask: :cat }
@@ -253,7 +263,7 @@ test "a turn isn't saved, linked to or listed, and a new puzzle or a reload is u
   expect rows_with_eyes(player) == [4]
   player.tab.reload()
   wait(200ms)
-  expect rows_with_eyes(player) == [3] and not player.is_turn_pressed()
+  expect rows_with_eyes(player) == [3] and not player.is_pressed("Turn")
 }
 
 test "leaving a puzzle sets it upright, but clearing it or choosing it again doesn't" {
