@@ -2,17 +2,15 @@
 import json
 import test_tabs { css, open_tab, wait }
 import ./player { Player }
-import ./rules/ids { PuzzleId }
 import ./rules/masks { Mask }
 import ./rules/progress { Progress, Work }
-import ./rules/samples { light }
+import ./rules/samples { light, pebble_1 }
 
 with test_tabs
 
 const notice = "Your saved work couldn't be read, so the page has started afresh."
 const older = "Your latest work couldn't be read, so an older save was opened."
 const unread_puzzle = "Your work on a puzzle couldn't be read, so that one has started afresh."
-const pebble_1 = PuzzleId { mask: :pebble }
 const cut_short = `{"works":`
 
 test "a save that can't be read is told of, and kept, until a reload finds a readable one" {

@@ -1,12 +1,9 @@
 import test_tabs { css }
 import ./player { Player }
-import ./rules/ids { PuzzleId }
 import ./rules/progress { Work }
-import ./rules/samples { dark, light, middle }
+import ./rules/samples { dark, light, middle, pebble_1 }
 
 with test_tabs
-
-const pebble_1 = PuzzleId { mask: :pebble }
 
 test "choosing the open mask again loses nothing" {
   player = Player()

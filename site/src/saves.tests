@@ -2,11 +2,10 @@
 import random
 import test_tabs { wait }
 import ./player { Player }
-import ./rules/samples { dark, light, middle }
+import ./rules/samples { dark, light, middle, pebble_1 }
 
 with test_tabs
 
-const pebble_1 = PuzzleId { mask: :pebble }
 const failed_save = "Your changes couldn't be saved on this device."
 
 test "each mask keeps its own work, across a reload" {

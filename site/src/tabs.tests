@@ -5,11 +5,10 @@ import ./rules/ids { PuzzleId }
 import ./rules/masks { Mask }
 import ./rules/progress { Work }
 import ./rules/puzzle { Puzzle }
-import ./rules/samples { dark, light, middle }
+import ./rules/samples { dark, light, middle, pebble_1 }
 
 with test_tabs
 
-const pebble_1 = PuzzleId { mask: :pebble }
 const lost_moves = "Another tab changed a puzzle, so your unsaved moves on it were lost."
 
 test "two tabs share one board, and neither can undo the other's work" {

@@ -10,11 +10,9 @@ import ./rules/masks { Mask }
 import ./rules/plane { Point, position }
 import ./rules/progress { Work }
 import ./rules/puzzle { Puzzle }
-import ./rules/samples { corner_at, dark, down, light, middle, up }
+import ./rules/samples { corner_at, dark, down, is_a_deeper_way, light, middle, pebble_1, up }
 
 with test_tabs
-
-const pebble_1 = PuzzleId { mask: :pebble }
 
 // These stand on the first triangle of row 1, and on the last of row 6.
 const top_left = dark(1, 0)
@@ -191,7 +189,6 @@ test "either way up, the numbers on the canvas follow the convention over every 
   })
 
   pixels = Map.of(puzzle.answer.corners(), corner => (corner, player.pixel(position(corner))))
-  deeper_ways = [270.0, 30.0, 150.0].map(plane.heading)
   for diamond in puzzle.answer.diamonds() {
     corners = diamond.corners()
 
@@ -199,8 +196,7 @@ test "either way up, the numbers on the canvas follow the convention over every 
     for (start, end, change) in [(0, 1, 1), (1, 2, 1), (2, 3, 1), (3, 0, 1), (0, 2, -2)] {
       (from, to) = (corners[start], corners[end])
       step = (pixels[to] - pixels[from]).limited_to(1.0)
-      is_stated = deeper_ways.any(way => way.distance_to(step) < 1e-6)
-      expect shown[to] - shown[from] == if is_stated { change } else { -change }
+      expect shown[to] - shown[from] == if is_a_deeper_way(step) { change } else { -change }
     }
   }
 }

@@ -1,10 +1,8 @@
 import random
 import ./grades { Grade }
 import ./grid { Shade }
-import ./samples { dark, light, middle }
+import ./samples { dark, light, middle, pebble_1 }
 import ./stroke { Tool, toggle }
-
-const first = PuzzleId { mask: :pebble }
 
 fn with_a_mark_on(ids: [PuzzleId]) -> Book {
   var book = Book {}
@@ -31,11 +29,11 @@ test "a mask's book goes by grade, and then by number" {
 
 test "a cleared puzzle leaves the book, unless it was ever solved" {
   was_solved = each(false, true)
-  var book = Book { inherited: with_a_mark_on([first]).entries }
-  expect book.keep(first, book.board(first), book.board(first), was_solved)
-  expect book.keep(first, book.board(first), Mask.pebble.blank_board(), false)
-  expect book.lists(first) == was_solved and book.has_a_win(:pebble) == was_solved
-  expect book.board(first).is_blank() and not book.entry(first).is_solved
+  var book = Book { inherited: with_a_mark_on([pebble_1]).entries }
+  expect book.keep(pebble_1, book.board(pebble_1), book.board(pebble_1), was_solved)
+  expect book.keep(pebble_1, book.board(pebble_1), Mask.pebble.blank_board(), false)
+  expect book.lists(pebble_1) == was_solved and book.has_a_win(:pebble) == was_solved
+  expect book.board(pebble_1).is_blank() and not book.entry(pebble_1).is_solved
 }
 
 test "the next puzzle skips those that are listed in its grade, and goes round" {

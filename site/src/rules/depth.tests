@@ -5,7 +5,8 @@ import ./pictures
 import ./plane { position }
 import ./pockets
 import ./samples {
-  board_of, completions, corner_at, cube, large_hexagon, light, nook, small_hexagon,
+  board_of, completions, corner_at, cube, is_a_deeper_way, large_hexagon, light, nook,
+  small_hexagon,
 }
 
 const rim = [(0, 0), (1, 0), (2, 1), (2, 2), (1, 2), (0, 1)]
@@ -38,12 +39,11 @@ test "each of a hexagon's twenty pictures has its own depths" {
 test "on the screen, a step left, up-right or down-right along an edge goes 1 deeper" {
   picture = pictures.portrait(Mask.all[each(0..Mask.all.size)].blank_board())
   depths = of_picture(picture)
-  deeper_ways = [270.0, 30.0, 150.0].map(plane.heading)
   for diamond in picture.diamonds() {
     corners = diamond.corners()
     for at, from in corners {
       to = corners[(at + 1) % 4]
-      is_deeper = deeper_ways.any(way => way.distance_to(position(to) - position(from)) < 1e-9)
+      is_deeper = is_a_deeper_way(position(to) - position(from))
       expect depths[to] - depths[from] == if is_deeper { 1 } else { -1 }
     }
   }
@@ -66,9 +66,8 @@ fn drawn_steps(board: Board) -> List<(Corner, Corner, Int)> {
     lines.push((corners[0], corners[2], -2))
   }
 
-  deeper_ways = [270.0, 30.0, 150.0].map(plane.heading)
   lines.flat_map(((from, to, size)) => {
-    is_deeper = deeper_ways.any(way => way.distance_to(position(to) - position(from)) < 1e-9)
+    is_deeper = is_a_deeper_way(position(to) - position(from))
     change = if is_deeper { size } else { -size }
     [(from, to, change), (to, from, -change)]
   })

@@ -1,11 +1,10 @@
-import random
 import ../words
 import ./board { Board }
 import ./clues { Clues }
 import ./gauge { Gauge }
 import ./hints
 import ./puzzle { Puzzle }
-import ./samples { could_meet }
+import ./samples { could_meet, muddle }
 
 // Does as hints say until the puzzle is solved, and gives all that they said.
 fn said_while_solving(puzzle: Puzzle, take board: Board) -> List<Text> {
@@ -20,15 +19,6 @@ fn said_while_solving(puzzle: Puzzle, take board: Board) -> List<Text> {
 }
 
 fn tries_a_diamond_out(said: Str) -> Bool { said.starts_with("The diamond in blue would") }
-
-fn muddle(mask: Mask, seed: Int) -> Board {
-  var rng = random.new(seed), board = mask.blank_board()
-  for diamond in rng.sample(board.open_diamonds(), 25) {
-    if rng.chance(0.7) { board.lay(diamond) } else { board.mark(diamond) }
-  }
-
-  board
-}
 
 test "hints solve a Gentle puzzle without trying a diamond out, from a blank board or a muddle" {
   set_time_limit(120s)

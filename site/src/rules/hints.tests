@@ -1,6 +1,7 @@
 import random
 import ./depth
 import ./masks { Mask }
+import ./samples { muddle }
 import ./tallies { Tally }
 
 test "from any muddle, hints show each pocket and then lead to the answer" {
@@ -8,11 +9,7 @@ test "from any muddle, hints show each pocket and then lead to the answer" {
   mask = Mask.all[each(0..Mask.all.size)]
   number = each(1..=4)
   puzzle = Puzzle(mask, number)
-  var rng = random.new(number), board = mask.blank_board()
-  for diamond in rng.sample(board.open_diamonds(), 25) {
-    if rng.chance(0.7) { board.lay(diamond) } else { board.mark(diamond) }
-  }
-
+  var board = muddle(mask, number)
   while not puzzle.clues.are_solved_by(board) {
     hints = for_board(puzzle, board)
     expect hints.size == pockets.find(board).size + 1

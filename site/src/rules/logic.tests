@@ -1,4 +1,4 @@
-import random
+import random { Rng }
 import ./clues { Line, lines_through }
 import ./depth
 import ./samples {
@@ -28,10 +28,8 @@ test "one depth settles a hexagon" {
 
 const hexagon_pictures = completions(board_of(large_hexagon), _ => true)
 
-test "no step goes against a picture that meets the clues" (seed: u32) {
-  var rng = random.new(seed)
-  picture = hexagon_pictures[rng.below(hexagon_pictures.size)]
-  var clues = Clues(picture), board = board_of(large_hexagon)
+fn random_clues(picture: Board, edit rng: Rng) -> Clues {
+  var clues = Clues(picture)
   for line in rng.sample(picture.outline.keys().flat_map(lines_through), rng.below(5)) {
     clues.light_counts[line] = line.light_count(picture)
   }
@@ -40,6 +38,14 @@ test "no step goes against a picture that meets the clues" (seed: u32) {
     clues.depths[corner] = depth.of_picture(picture)[corner]
   }
 
+  clues
+}
+
+test "no step goes against a picture that meets the clues" (seed: u32) {
+  var rng = random.new(seed)
+  picture = hexagon_pictures[rng.below(hexagon_pictures.size)]
+  clues = random_clues(picture, edit rng)
+  var board = board_of(large_hexagon)
   advance(clues, edit board, rng.below(6))
   expect board.diamonds().all(diamond => picture.has(diamond))
   expect not board.marks.any(mark => picture.has(mark))
@@ -48,15 +54,8 @@ test "no step goes against a picture that meets the clues" (seed: u32) {
 test "sweeping leads where single steps do" (seed: u32) {
   var rng = random.new(seed)
   picture = hexagon_pictures[rng.below(hexagon_pictures.size)]
-  var clues = Clues(picture), swept = board_of(large_hexagon), stepped = board_of(large_hexagon)
-  for line in rng.sample(picture.outline.keys().flat_map(lines_through), rng.below(5)) {
-    clues.light_counts[line] = line.light_count(picture)
-  }
-
-  for corner in rng.sample(picture.corners(), rng.below(4)) {
-    clues.depths[corner] = depth.of_picture(picture)[corner]
-  }
-
+  clues = random_clues(picture, edit rng)
+  var swept = board_of(large_hexagon), stepped = board_of(large_hexagon)
   foresight = rng.below(4)
   advance(clues, edit swept, foresight)
   while next_step(clues, stepped, foresight) is some(step) { step.apply(edit stepped) }

@@ -1,9 +1,15 @@
-// Small outlines and short names, for the other tests.
+// Sample boards, short names and plain searches, for the other tests.
+import random
 import ./board { Board }
 import ./clues { Clues }
 import ./depth
 import ./grid { Corner, Diamond, Triangle }
+import ./ids { PuzzleId }
+import ./masks { Mask }
+import ./plane { Point }
 import ./sketch
+
+pub const pebble_1 = PuzzleId { mask: :pebble }
 
 // This holds one cube, round the corner at column 1, row 1.
 pub const small_hexagon = "AVA\nVAV"
@@ -36,6 +42,21 @@ pub fn up(column: Int, row: Int) -> Triangle { Triangle { column, row, pointing:
 pub fn down(column: Int, row: Int) -> Triangle { Triangle { column, row, pointing: :down } }
 
 pub const large_hexagon = "\n AVAVA\nAVAVAVA\nVAVAVAV\n VAVAV"
+
+// A mask on which diamonds and pencil marks have been put at random.
+pub fn muddle(mask: Mask, seed: Int) -> Board {
+  var rng = random.new(seed), board = mask.blank_board()
+  for diamond in rng.sample(board.open_diamonds(), 25) {
+    if rng.chance(0.7) { board.lay(diamond) } else { board.mark(diamond) }
+  }
+
+  board
+}
+
+// Whether a step of length 1 goes left, up-right or down-right on the screen.
+pub fn is_a_deeper_way(step: Point) -> Bool {
+  [270.0, 30.0, 150.0].any(degrees => plane.heading(degrees).distance_to(step) < 1e-9)
+}
 
 // Tries every way to fill the rest of a board, and gives up on a branch that `is_hopeful` rejects.
 // This slow, plain search is what the cleverer code is compared with.
