@@ -1,6 +1,7 @@
 import test_tabs { css, wait }
+import ./palette
 import ./player { Player, inside }
-import ./reader { ring_type, small_type, tag_type }
+import ./reader { past_a_count, ring_type, small_type, tag_reach, tag_type }
 import ./rules/plane
 import ./rules/progress { Work }
 import ./rules/puzzle { Puzzle }
@@ -13,11 +14,11 @@ test "a tap lays a diamond in the shade of its direction, and another lifts it" 
   laid = [light(3, 4), middle(5, 5), dark(4, 0)]
   player.tap(laid)
   expect laid.map(diamond => player.color_at(plane.middle(diamond)))
-    == [0xfbe6c4, 0xdd8f55, 0x8a4430]
+    == [palette.light_face, palette.middle_face, palette.dark_face]
   expect player.progress() == "3 of 25 diamonds"
   player.tap([light(3, 4)])
   expect player.progress() == "2 of 25 diamonds"
-  expect player.color_at(inside(down(3, 4))) == 0x2c2a39
+  expect player.color_at(inside(down(3, 4))) == palette.slate
 }
 
 test "a drag is one step to undo, and so is Clear" {
@@ -42,7 +43,7 @@ test "a pencil mark forbids its diamond until it's rubbed out" {
     player.tap([light(3, 4)])
     expect player.progress() == "{laid} of 25 diamonds"
     expect player.status().starts_with("Your pencil mark forbids") == (laid == 0)
-    expect player.color_at(plane.middle(light(3, 4))) == [0xf4ecdd, 0xfbe6c4][laid]
+    expect player.color_at(plane.middle(light(3, 4))) == [palette.chalk, palette.light_face][laid]
   }
 }
 
@@ -135,10 +136,10 @@ test "however a board is come to, it looks as it would on a fresh page with the 
 
 test "a count explains itself, and turns red when it's exceeded" {
   player = Player()
-  beside_figure = plane.middle(middle(1, 1)) - Point { x: 0.76 }
-  expect player.color_at(beside_figure) == 0xfbe6c4
+  beside_figure = plane.middle(middle(1, 1)) - Point { x: tag_reach + past_a_count }
+  expect player.color_at(beside_figure) == palette.light_face
   player.tap([light(1, 1), light(2, 1)])
-  expect player.color_at(beside_figure) == 0xff6b6b
+  expect player.color_at(beside_figure) == palette.red
   player.point_at(beside_figure)
   expect player.status() == "This row needs 1 light diamond, and has 2."
 }
@@ -161,14 +162,14 @@ test "only the two main buttons of a mouse draw" (in_hand: Tool, ctrl: Bool) {
 
 test "a depth's ring turns red when it's wrong, and fades when it's right" {
   player = Player()
-  ring = plane.position(corner_at(3, 1)) + Point { x: 0.203 }
-  expect player.color_at(ring) == 0xf4ecdd
+  ring = corner_at(3, 1)
+  expect player.ring_at(ring) == "plain"
 
   // The clue is 0, one step down-right from a 2 on the rim. An edge makes that 3, and a face 0.
   player.tap([middle(3, 0)])
-  expect player.color_at(ring) == 0xff6b6b
+  expect player.ring_at(ring) == "red"
   player.tap([middle(3, 0), light(2, 0)])
-  expect player.color_at(ring) == 0x9f9a93
+  expect player.ring_at(ring) == "faded"
 }
 
 test "the canvas shows each clue's own number, whatever has been laid" {
@@ -177,7 +178,7 @@ test "the canvas shows each clue's own number, whatever has been laid" {
   player.tap([light(3, 3)])
   player.look_closely()
   for (rim, wanted) in [(middle(1, 1), 1), (light(1, 3), 2), (light(2, 4), 0)] {
-    expect player.number_at(plane.middle(rim) - Point { x: 0.58 }, tag_type) == wanted
+    expect player.number_at(plane.middle(rim) - Point { x: tag_reach }, tag_type) == wanted
   }
 
   expect player.number_at(plane.position(corner_at(3, 1)), ring_type) == 0

@@ -1,5 +1,6 @@
 import json
 import test_tabs { css, wait }
+import ./palette
 import ./player { Player }
 import ./reader
 import ./rules/board { Board }
@@ -32,7 +33,8 @@ test "the book lists a puzzle that was left, and opens it with nothing to undo" 
   expect thumbnail(player, "classic-1") == Work { diamonds: [dark(1, 0)] }.board(:pebble)
   choose(player, "classic-1")
   expect player.title() == "Pebble no. 1" and player.progress() == "1 of 25 diamonds"
-  expect player.color_at(plane.middle(dark(1, 0))) == 0x8a4430 and player.tab.is_disabled("Undo")
+  expect player.color_at(plane.middle(dark(1, 0))) == palette.dark_face
+    and player.tab.is_disabled("Undo")
 }
 
 test "marks and wins are listed and skipped, and a win outlasts Clear" {

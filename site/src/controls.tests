@@ -1,5 +1,7 @@
 import test_tabs { css, wait }
+import ./palette
 import ./player { Player, inside }
+import ./reader { tag_reach }
 import ./rules/plane { Point }
 import ./rules/masks { Mask }
 import ./rules/pockets
@@ -12,26 +14,26 @@ test "a hint points out a stranded triangle, and goes when the board changes" {
   player.tap([middle(2, 0), light(1, 1)])
   player.tab.click("Hint")
   expect player.status() == "This upward triangle has no downward one left to pair with."
-  expect player.color_at(inside(up(1, 0))) == 0xff6b6b
+  expect player.color_at(inside(up(1, 0))) == palette.red
   player.tab.click("Next hint")
   expect player.status().contains("downward triangles can reach only")
   player.tab.click("Undo")
   expect player.tab.is_visible("Hint") and player.status().starts_with("Tap between")
-  expect player.color_at(inside(up(1, 0))) != 0xff6b6b
+  expect player.color_at(inside(up(1, 0))) != palette.red
 }
 
 test "a hint gives its reason, and makes its move only when asked" {
   player = Player()
   player.tab.click("Hint")
   expect player.status() == "This row takes no light diamonds. Pencil in each blue cross."
-  expect player.color_at(plane.middle(light(3, 4))) == 0x6fe3ff
+  expect player.color_at(plane.middle(light(3, 4))) == palette.blue
   expect player.tab.is_disabled("Undo")
   player.tab.click("Do it")
-  expect player.color_at(plane.middle(light(3, 4))) == 0xf4ecdd
+  expect player.color_at(plane.middle(light(3, 4))) == palette.chalk
   expect player.tab.is_enabled("Undo")
 }
 
-const top_tag = plane.middle(middle(1, 1)) - Point { x: 0.58 }
+const top_tag = plane.middle(middle(1, 1)) - Point { x: tag_reach }
 
 test "a hint gives its reason while the pointer rests on a tag" {
   player = Player()
@@ -81,8 +83,9 @@ test "hints step through every pocket in turn, and only then point out a mistake
   bare = board.outline.filter(triangle => board.is_bare(triangle))
   for pocket in found {
     player.tab.press("h")
-    expect bare.filter(triangle => player.color_at(inside(triangle)) == 0xff6b6b) == pocket.crowd
-    expect bare.filter(triangle => player.color_at(inside(triangle)) == 0xf4ecdd) == pocket.partners
+    expect bare.filter(triangle => player.color_at(inside(triangle)) == palette.red) == pocket.crowd
+    expect bare.filter(triangle => player.color_at(inside(triangle)) == palette.chalk)
+      == pocket.partners
   }
 
   player.tab.press("h")

@@ -1,4 +1,5 @@
 import test_tabs { css, wait }
+import ./palette
 import ./player { Player }
 import ./reader { number_at, picture_in, ring_type }
 import ./rules/grid { Shade }
@@ -75,9 +76,13 @@ test "the last diamond lifts the picture, which can be laid flat and lifted agai
 // Faces nearer the lamp are brighter, so this compares the averages.
 test "at first the lamp gives each face about its flat shade" {
   player = lifted()
-  for (shade, flat_green) in [(Shade.light, 0xe6), (Shade.middle, 0x8f), (Shade.dark, 0x44)] {
+  for (shade, flat) in [
+    (Shade.light, palette.light_face),
+    (Shade.middle, palette.middle_face),
+    (Shade.dark, palette.dark_face),
+  ] {
     levels = brightness(player, shade)
-    expect (levels.sum() / levels.size - flat_green).abs() <= 6
+    expect (levels.sum() / levels.size - palette.green_of(flat)).abs() <= 6
   }
 }
 
@@ -153,6 +158,6 @@ test "a board that's solved while turned rises upright, and lies flat turned aga
   expect picture_in(player.tab, "#entry-classic-1 svg.thumbnail", :pebble) == pebble.answer
   for button in ["Close", "Lay flat"] { player.tab.click(button) }
   lights = pebble.answer.diamonds().filter(diamond => diamond.shade == :light)
-  expect lights.all(diamond => turned.color_at(plane.middle(diamond)) == 0xfbe6c4)
+  expect lights.all(diamond => turned.color_at(plane.middle(diamond)) == palette.light_face)
   expect player.is_pressed("Turn")
 }

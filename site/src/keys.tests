@@ -1,16 +1,18 @@
 import test_tabs { css }
+import ./palette
 import ./player { Player, inside }
-import ./rules/plane { Point }
+import ./reader { beside_a_depth, onto_the_cursor }
 import ./rules/puzzle { Puzzle }
 import ./rules/samples { corner_at, dark, down, light, up }
+import ./rules/plane
 
 with test_tabs
 
 test "keys move a cursor, lay a diamond, pencil a mark and undo" {
   player = Player()
   for key in ["right", "1", "right", "right", "p", "3"] { player.tab.press(key) }
-  expect player.color_at(plane.middle(light(1, 0))) == 0xfbe6c4
-  expect player.color_at(plane.middle(dark(2, 0))) == 0xf4ecdd
+  expect player.color_at(plane.middle(light(1, 0))) == palette.light_face
+  expect player.color_at(plane.middle(dark(2, 0))) == palette.chalk
   expect player.tab.texts(css(".cursor")) == ["Row 1, triangle 3, pointing up, bare."]
   for key in ["ctrl+z", "ctrl+z"] { player.tab.press(key) }
   expect player.progress() == "0 of 25 diamonds"
@@ -30,18 +32,18 @@ test "an undo in the middle of a drag ends the drag" {
 test "an inner corner gets its number only when every depth is asked for" {
   player = Player()
   player.tap([light(1, 0)])
-  beside_corner = plane.position(corner_at(2, 1)) + Point { x: -0.09, y: -0.04 }
-  expect player.color_at(beside_corner) == 0xfbe6c4
+  beside_corner = plane.position(corner_at(2, 1)) + beside_a_depth
+  expect player.color_at(beside_corner) == palette.light_face
   player.tab.press("d")
-  expect player.color_at(beside_corner) == 0x15131b
+  expect player.color_at(beside_corner) == palette.ink
 }
 
 test "a key shows a tag's line and says what it has, as pointing at the tag does" {
   player = Player()
-  expect player.color_at(inside(down(1, 1))) == 0x2c2a39
+  expect player.color_at(inside(down(1, 1))) == palette.slate
   player.tab.press("t")
   expect player.status() == "This row needs 1 light diamond, and has 0."
-  expect player.color_at(inside(down(1, 1))) != 0x2c2a39
+  expect player.color_at(inside(down(1, 1))) != palette.slate
 }
 
 // The words, and enough colors to tell which line is lit up.
@@ -78,7 +80,7 @@ test "the keys go through all that pointing at each tag shows, either way, and t
 test "keys neither rub out nor blame a pencil mark that a diamond hides" {
   player = Player()
   for key in ["right", "p", "1", "p", "3", "p", "1", "p", "3"] { player.tab.press(key) }
-  expect player.color_at(plane.middle(light(1, 0))) == 0xf4ecdd
+  expect player.color_at(plane.middle(light(1, 0))) == palette.chalk
   for key in ["3", "1"] { player.tab.press(key) }
   expect player.progress() == "1 of 25 diamonds" and player.status().starts_with("Tap between")
 }
@@ -87,11 +89,11 @@ test "the cursor stays on its triangle through a turn, and then goes by the scre
   player = Player()
   for key in ["right", "u"] { player.tab.press(key) }
   expect player.tab.texts(css(".cursor")) == ["Row 6, triangle 7, pointing down, bare."]
-  expect player.color_at(inside(down(6, 5)) - Point { y: 0.179 }) == 0xf4ecdd
+  expect player.color_at(inside(down(6, 5)) + onto_the_cursor) == palette.chalk
   player.tab.press("left")
   expect player.tab.texts(css(".cursor")) == ["Row 6, triangle 6, pointing up, bare."]
   player.tab.press("1")
-  expect [up(6, 5), down(6, 5)].all(half => player.color_at(inside(half)) == 0xfbe6c4)
+  expect [up(6, 5), down(6, 5)].all(half => player.color_at(inside(half)) == palette.light_face)
   player.tab.press("up")
   expect player.tab.texts(css(".cursor")) == ["Row 5, triangle 7, pointing down, bare."]
 }

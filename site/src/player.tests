@@ -1,6 +1,7 @@
 // Plays the page as a person would, for the page tests.
 import json
 import test_tabs { BrowserTab, css, open_blank_tab, open_tab, wait }
+import ./palette
 import ./reader
 import ./rules/board { Board }
 import ./rules/book { Entry }
@@ -80,15 +81,19 @@ pub fn Player.number_at(self, point: Point, size: F64) -> Int? {
 // The small number at a corner, if it has the dark disc that one is drawn on.
 pub fn Player.depth_at(self, corner: Corner) -> Int? {
   center = plane.position(corner)
-  if @color_at(center + Point { y: -0.1 }) != 0x15131b { return none }
+  if @color_at(center + reader.above_a_depth) != palette.ink { return none }
   @number_at(center, reader.small_type) else panic("a depth can't be read")
 }
 
+pub fn Player.ring_color_at(self, corner: Corner) -> Int {
+  @color_at(plane.position(corner) + reader.onto_a_ring)
+}
+
 pub fn Player.ring_at(self, corner: Corner) -> Text {
-  match @color_at(plane.position(corner) + Point { x: 0.203 }) {
-    0xf4ecdd => "plain"
-    0x9f9a93 => "faded"
-    0xff6b6b => "red"
+  match @ring_color_at(corner) {
+    palette.chalk => "plain"
+    palette.faded => "faded"
+    palette.red => "red"
     else => panic("there's no ring")
   }
 }

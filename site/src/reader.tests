@@ -9,6 +9,21 @@ pub const tag_type = 0.31
 pub const ring_type = 0.253
 pub const small_type = 0.16
 
+// A tag's center hangs this far beyond the end of its line.
+pub const tag_reach = 0.58
+
+// This far to the side of its center, a tag shows its own color and not its count's.
+pub const past_a_count = 0.18
+
+// These steps go from a corner to the line of its ring, and to two bare parts of the disc that's
+// under its small number.
+pub const onto_a_ring = Point { x: 0.203 }
+pub const above_a_depth = Point { y: -0.1 }
+pub const beside_a_depth = Point { x: -0.09, y: -0.04 }
+
+// This step goes from the middle of a downward triangle to the top of the cursor that's in it.
+pub const onto_the_cursor = Point { y: -0.179 }
+
 // tags.tests tries canvases from this size up, and phones.tests that the page gives none smaller.
 pub const smallest_canvas = Point { x: 280.0, y: 255.0 }
 

@@ -2,8 +2,9 @@
 // each place on the screen as it's named on the upright board.
 import test_tabs { css, open_tab, wait }
 import ./paint/colors
+import ./palette
 import ./player { Player, inside }
-import ./reader { ring_type, small_type, tag_type }
+import ./reader { ring_type, small_type, tag_reach, tag_type }
 import ./rules/depth
 import ./rules/ids { PuzzleId }
 import ./rules/masks { Mask }
@@ -18,13 +19,12 @@ with test_tabs
 const top_left = dark(1, 0)
 const bottom_right = dark(6, 4)
 
-const light_face = 0xfbe6c4
-const dark_face = 0x8a4430
-
 // The rows of the screen, from 1, in which the Pebble has holes.
 fn rows_with_eyes(player: Player) -> List<Int> {
   pupils = [(3, up(2, 2)), (4, down(2, 3))]
-  pupils.filter(((_, pupil)) => player.color_at(inside(pupil)) == 0).map(((row, _)) => row)
+  pupils
+    .filter(((_, pupil)) => player.color_at(inside(pupil)) == palette.unpainted)
+    .map(((row, _)) => row)
 }
 
 // The words, and a color from each triangle and from each pairing.
@@ -42,8 +42,8 @@ test "Turn takes the outline and a diamond round, and a second turn brings them 
   expect rows_with_eyes(player) == [3] and not player.is_pressed("Turn")
   player.tab.click("Turn")
   expect rows_with_eyes(player) == [4] and player.is_pressed("Turn")
-  expect [up(6, 4), down(6, 5)].all(half => player.color_at(inside(half)) == dark_face)
-  expect player.color_at(plane.middle(top_left)) != dark_face
+  expect [up(6, 4), down(6, 5)].all(half => player.color_at(inside(half)) == palette.dark_face)
+  expect player.color_at(plane.middle(top_left)) != palette.dark_face
   expect player.progress() == "1 of 25 diamonds"
   player.tab.click("Turn")
   expect looks(player) == before and not player.is_pressed("Turn")
@@ -54,16 +54,17 @@ test "a tap on a turned board lays what's under it, and Undo and Redo pass over 
   player.tab.click("Turn")
   expect player.tab.is_disabled("Undo")
   player.tap([light(1, 0)])
-  expect player.color_at(plane.middle(light(1, 0))) == light_face
-  player.point_at(plane.middle(light(4, 0)) + Point { x: 0.58 })
+  expect player.color_at(plane.middle(light(1, 0))) == palette.light_face
+  player.point_at(plane.middle(light(4, 0)) + Point { x: tag_reach })
   expect player.status() == "This row needs 2 light diamonds, and has 1."
   player.tab.click("Turn")
-  expect [up(6, 5), down(6, 5)].all(half => player.color_at(inside(half)) == light_face)
+  expect [up(6, 5), down(6, 5)].all(half => player.color_at(inside(half)) == palette.light_face)
   player.tab.click("Undo")
   expect player.progress() == "0 of 25 diamonds" and rows_with_eyes(player) == [3]
   expect player.tab.is_disabled("Undo")
   for button in ["Turn", "Redo"] { player.tab.click(button) }
-  expect player.color_at(plane.middle(light(1, 0))) == light_face and rows_with_eyes(player) == [4]
+  expect player.color_at(plane.middle(light(1, 0))) == palette.light_face
+    and rows_with_eyes(player) == [4]
 }
 
 test "on each mask when it's turned, a tap's diamond is drawn under the pointer" {
@@ -89,12 +90,12 @@ test "a drag and the pencil work on a turned board, and a mark turns back with i
   player.tab.pointer_up()
   player.tab.click("Pencil")
   player.tap([bottom_right])
-  expect player.color_at(plane.middle(light(2, 0))) == light_face
-  expect player.color_at(plane.middle(bottom_right)) == 0xf4ecdd
+  expect player.color_at(plane.middle(light(2, 0))) == palette.light_face
+  expect player.color_at(plane.middle(bottom_right)) == palette.chalk
   expect player.saved_board(pebble_1)
     == Work { diamonds: [light(5, 5), light(6, 5)], marks: [top_left] }.board(:pebble)
   player.tab.click("Turn")
-  expect player.color_at(plane.middle(top_left)) == 0xf4ecdd
+  expect player.color_at(plane.middle(top_left)) == palette.chalk
 }
 
 test "a turn drops a drag or a press that's under way" {
@@ -124,10 +125,10 @@ test "a hint stays through a turn, and goes round with its diamond" {
   player.tab.click("Hint")
   (first_side, last_side) = (plane.middle(middle(1, 0)), plane.middle(middle(7, 5)))
   said = "The outlined diamond isn't part of the answer. Lift it."
-  expect player.status() == said and player.color_at(first_side) == 0xff6b6b
+  expect player.status() == said and player.color_at(first_side) == palette.red
   player.tab.click("Turn")
-  expect player.status() == said and player.color_at(last_side) == 0xff6b6b
-  expect player.color_at(first_side) != 0xff6b6b
+  expect player.status() == said and player.color_at(last_side) == palette.red
+  expect player.color_at(first_side) != palette.red
   player.tab.click("Do it")
   expect player.progress() == "0 of 25 diamonds" and rows_with_eyes(player) == [4]
 }
@@ -137,10 +138,10 @@ test "a pocket's triangles are called upward or downward as they're drawn" {
   player.tap([middle(2, 0), light(1, 1)])
   player.tab.click("Hint")
   said = "This upward triangle has no downward one left to pair with."
-  expect player.status() == said and player.color_at(inside(up(1, 0))) == 0xff6b6b
+  expect player.status() == said and player.color_at(inside(up(1, 0))) == palette.red
   player.tab.click("Turn")
   expect player.status() == "This downward triangle has no upward one left to pair with."
-  expect player.color_at(inside(down(6, 5))) == 0xff6b6b
+  expect player.color_at(inside(down(6, 5))) == palette.red
   player.tab.click("Turn")
   expect player.status() == said
   for button in ["Turn", "Next hint"] { player.tab.click(button) }
@@ -278,8 +279,10 @@ test "a turn belongs to one tab, which stays turned when it takes up another's m
   first.tab.click("Turn")
   second.tap([top_left])
   wait(100ms)
-  expect rows_with_eyes(second) == [3] and second.color_at(plane.middle(top_left)) == dark_face
-  expect rows_with_eyes(first) == [4] and first.color_at(plane.middle(bottom_right)) == dark_face
+  expect rows_with_eyes(second) == [3]
+    and second.color_at(plane.middle(top_left)) == palette.dark_face
+  expect rows_with_eyes(first) == [4]
+    and first.color_at(plane.middle(bottom_right)) == palette.dark_face
   first.tab.click("Turn")
   wait(100ms)
   expect second.tab.is_enabled("Undo") and second.progress() == "1 of 25 diamonds"

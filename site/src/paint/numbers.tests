@@ -1,4 +1,5 @@
 import test_tabs
+import ../palette
 import ../player { Player, inside }
 import ../reader { ring_type, small_type, tag_type }
 import ../rules/depth
@@ -114,12 +115,12 @@ test "a hint about a run rings the depth at each of its ends" {
 test "a hint's rings go while a drag makes the depths clash, and its words stay" {
   set_time_limit(120s)
   (player, run) = at_a_hint_about_a_run()
-  rings = [run.from, run.to].map(end => position(end) + Point { x: 0.203 })
+  rings = [run.from, run.to]
   said = player.status()
   player.tab.click("Pencil")
   player.point_at(inside(down(4, 7)))
   player.tab.pointer_down()
-  expect rings.all(ring => player.color_at(ring) == 0x6fe3ff)
+  expect rings.all(ring => player.ring_color_at(ring) == palette.blue)
   player.point_at(inside(down(15, 7)))
-  expect rings.all(ring => player.color_at(ring) != 0x6fe3ff) and player.status() == said
+  expect rings.all(ring => player.ring_color_at(ring) != palette.blue) and player.status() == said
 }
