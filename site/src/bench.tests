@@ -100,10 +100,6 @@ test "a stroke that the relief cuts short doesn't go on when it's laid flat" {
 
 type Arrival = after_a_win | after_a_lift | by_keys | by_resizing
 
-fn looks(player: Player) -> (Text, List<Int>) {
-  (player.status(), player.mask.blank_board().outline.map(it => player.color_at(inside(it))))
-}
-
 test "however a board is come to, it looks as it would on a fresh page with the pointer there" {
   set_time_limit(120s)
   arrival = Arrival.all[each(0..Arrival.all.size)]
@@ -126,12 +122,12 @@ test "however a board is come to, it looks as it would on a fresh page with the 
   if arrival == :after_a_lift { tab.point_at(css("canvas"), x, y) }
   wait(200ms)
   player = Player { tab, mask: if arrival is :after_a_win | :by_keys { :cat } else { :pebble } }
-  found = looks(player)
+  found = player.sight()
   tab.reload()
   wait(200ms)
   if arrival == :after_a_lift { tab.click("Lay flat") }
   if arrival != :after_a_win { tab.point_at(css("canvas"), x, y) }
-  expect found == looks(player)
+  expect found == player.sight()
 }
 
 test "a count explains itself, and turns red when it's exceeded" {

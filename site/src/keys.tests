@@ -1,6 +1,6 @@
 import test_tabs { css }
 import ./palette
-import ./player { Player, inside }
+import ./player { Player, Sight, inside }
 import ./reader { beside_a_depth, onto_the_cursor }
 import ./rules/puzzle { Puzzle }
 import ./rules/samples { corner_at, dark, down, light, up }
@@ -46,35 +46,29 @@ test "a key shows a tag's line and says what it has, as pointing at the tag does
   expect player.color_at(inside(down(1, 1))) != palette.slate
 }
 
-// The words, and enough colors to tell which line is lit up.
-fn study_of(player: Player) -> (Text, List<Int>) {
-  triangles = player.mask.blank_board().outline.keys().filter(it => it.pointing == :up)
-  (player.status(), triangles.map(triangle => player.color_at(inside(triangle))))
-}
-
 test "the keys go through all that pointing at each tag shows, either way, and then stop" {
   set_time_limit(5m)
   puzzle = Puzzle(:pebble, 1)
   player = Player.near_end(:pebble, 12)
-  at_rest = study_of(player)
-  var pointed = Set<(Text, List<Int>)>()
+  at_rest = player.sight()
+  var pointed = Set<Sight>()
   for tag in player.tags_for(puzzle.clues) {
     player.point_at(tag.center)
-    pointed.add(study_of(player))
+    pointed.add(player.sight())
   }
 
   player.tab.hover(css("h1"))
-  var keyed = List<(Text, List<Int>)>()
+  var keyed = List<Sight>()
   for _ in puzzle.clues.light_counts.keys() {
     player.tab.press("t")
-    keyed.push(study_of(player))
+    keyed.push(player.sight())
   }
 
   expect Set.of(keyed) == pointed and pointed.size == keyed.size
   player.tab.press("t")
-  expect study_of(player) == at_rest
+  expect player.sight() == at_rest
   player.tab.press("shift+t")
-  expect study_of(player) == keyed[keyed.size - 1]
+  expect player.sight() == keyed[keyed.size - 1]
 }
 
 test "keys neither rub out nor blame a pencil mark that a diamond hides" {

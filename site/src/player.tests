@@ -6,6 +6,7 @@ import ./reader
 import ./rules/board { Board }
 import ./rules/book { Entry }
 import ./rules/clues { Clues }
+import ./rules/facing { Facing }
 import ./rules/ids { PuzzleId }
 import ./rules/progress { Progress, Work }
 import ./rules/puzzle { Puzzle }
@@ -15,7 +16,11 @@ import ./rules/grid { Corner, Diamond, Triangle }
 import ./rules/masks { Mask }
 import ./rules/plane { Point }
 
-pub data Player { tab: BrowserTab, mask: Mask = :pebble, is_upside_down: Bool = false }
+// `facing` is which way up the player takes the board to be.
+pub data Player { tab: BrowserTab, mask: Mask = :pebble, facing: Facing = :upright }
+
+// The page's words, and a color from each triangle and from each pairing.
+pub data Sight { progress: Text, status: Text, colors: List<Int> }
 
 pub fn Player.new() -> Player {
   tab = open_tab("/")
@@ -29,20 +34,25 @@ fn Player.upright_layout(self) -> Layout {
   Layout(@mask.blank_board(), Point { x: box.width, y: box.height })
 }
 
-pub fn Player.pixel(self, point: Point) -> Point {
-  upright = @upright_layout()
-  if @is_upside_down { upright.canvas_size - upright.pixel(point) } else { upright.pixel(point) }
+pub fn Player.pixel(self, point: Point) -> Point { @pixel_in(@upright_layout(), point) }
+
+// This makes the half turn by itself, so as to check the one in Layout.
+fn Player.pixel_in(self, upright: Layout, point: Point) -> Point {
+  match @facing {
+    :upright => upright.pixel(point)
+    :turned => upright.canvas_size - upright.pixel(point)
+  }
 }
 
 pub fn Player.tags_for(self, clues: Clues) -> List<Tag> {
   hang(clues, @mask.blank_board(), @upright_layout())
 }
 
-// Presses Turn, and gives a player who follows the board round. This one still looks for each thing
-// where it was on the screen.
+// Presses Turn, and returns a second player, who knows that the board has gone round. `self` isn't
+// told, and goes on looking for each thing where it was before.
 pub fn Player.turn(self) -> Player {
   @tab.click("Turn")
-  Player { ..self, is_upside_down: not @is_upside_down }
+  Player { ..self, facing: @facing.after_a_turn() }
 }
 
 pub fn Player.is_pressed(self, button: Str) -> Bool {
@@ -66,10 +76,18 @@ pub fn Player.tap(self, diamonds: [Diamond]) {
 }
 
 // The color of the canvas at a point, as 0xRRGGBB.
-pub fn Player.color_at(self, point: Point) -> Int {
-  pixel = @pixel(point)
+pub fn Player.color_at(self, point: Point) -> Int { @color_of(@pixel(point)) }
+
+fn Player.color_of(self, pixel: Point) -> Int {
   color = @tab.color_at(css("canvas"), pixel.x, pixel.y)
   (color.r << 16) | (color.g << 8) | color.b
+}
+
+pub fn Player.sight(self) -> Sight {
+  (blank, upright) = (@mask.blank_board(), @upright_layout())
+  points = blank.outline.map(inside) + blank.open_diamonds().map(plane.middle)
+  colors = points.map(point => @color_of(@pixel_in(upright, point)))
+  Sight { progress: @progress(), status: @status(), colors }
 }
 
 // The number at a point of the flat board, whose type has that size in the grid's units.

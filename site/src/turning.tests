@@ -27,18 +27,11 @@ fn rows_with_eyes(player: Player) -> List<Int> {
     .map(((row, _)) => row)
 }
 
-// The words, and a color from each triangle and from each pairing.
-fn looks(player: Player) -> (Text, Text, List<Int>) {
-  blank = player.mask.blank_board()
-  points = blank.outline.map(inside) + blank.open_diamonds().map(plane.middle)
-  (player.progress(), player.status(), points.map(point => player.color_at(point)))
-}
-
 test "Turn takes the outline and a diamond round, and a second turn brings them back" {
   set_time_limit(120s)
   player = Player()
   player.tap([top_left])
-  before = looks(player)
+  before = player.sight()
   expect rows_with_eyes(player) == [3] and not player.is_pressed("Turn")
   player.tab.click("Turn")
   expect rows_with_eyes(player) == [4] and player.is_pressed("Turn")
@@ -46,7 +39,7 @@ test "Turn takes the outline and a diamond round, and a second turn brings them 
   expect player.color_at(plane.middle(top_left)) != palette.dark_face
   expect player.progress() == "1 of 25 diamonds"
   player.tab.click("Turn")
-  expect looks(player) == before and not player.is_pressed("Turn")
+  expect player.sight() == before and not player.is_pressed("Turn")
 }
 
 test "a tap on a turned board lays what's under it, and Undo and Redo pass over the turns" {
@@ -154,9 +147,9 @@ test "two turns bring back whatever was on show" {
   player = Player()
   for key in keys.split(' ') { player.tab.press(key) }
   player.point_at(inside(up(3, 4)))
-  before = looks(player)
+  before = player.sight()
   for key in ["u", "u"] { player.tab.press(key) }
-  expect looks(player) == before
+  expect player.sight() == before
 }
 
 test "each tag and depth goes round with its line or corner, and can be read there" {
