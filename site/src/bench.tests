@@ -3,7 +3,6 @@ import ./palette
 import ./player { Player, inside }
 import ./reader { past_a_count, ring_type, small_type, tag_reach, tag_type }
 import ./rules/plane
-import ./rules/progress { Work }
 import ./rules/puzzle { Puzzle }
 import ./rules/samples { corner_at, dark, down, light, middle, up }
 
@@ -64,7 +63,7 @@ test "a second finger can't take over a stroke, and a canceled stroke leaves not
 fn solve_by_a_tap() -> Player {
   answer = Puzzle(:pebble, 1).answer.diamonds()
   last = answer[10]
-  player = Player.resuming(:pebble, Work { diamonds: answer.filter(diamond => diamond != last) })
+  player = Player.resuming(:pebble, diamonds: answer.filter(diamond => diamond != last))
   player.point_at(plane.middle(last))
   player.tab.pointer_down()
   player.tab.pointer_up()

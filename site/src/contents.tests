@@ -4,8 +4,8 @@ import ./palette
 import ./player { Player }
 import ./reader
 import ./rules/board { Board }
+import ./rules/masks { Mask }
 import ./rules/plane
-import ./rules/progress { Work }
 import ./rules/puzzle { Puzzle }
 import ./rules/samples { dark, light, middle }
 
@@ -30,7 +30,7 @@ test "the book lists a puzzle that was left, and opens it with nothing to undo" 
   player.tab.reload()
   player.tab.click("Book")
   expect player.entries() == ["Classic no. 1 1 of 25 diamonds"]
-  expect thumbnail(player, "classic-1") == Work { diamonds: [dark(1, 0)] }.board(:pebble)
+  expect thumbnail(player, "classic-1") == Mask.pebble.board_with(diamonds: [dark(1, 0)])
   choose(player, "classic-1")
   expect player.title() == "Pebble no. 1" and player.progress() == "1 of 25 diamonds"
   expect player.color_at(plane.middle(dark(1, 0))) == palette.dark_face
@@ -39,7 +39,7 @@ test "the book lists a puzzle that was left, and opens it with nothing to undo" 
 
 test "marks and wins are listed and skipped, and a win outlasts Clear" {
   set_time_limit(120s)
-  (marked, answer) = (Work { marks: [light(3, 4)] }.board(:pebble), Puzzle(:pebble, 3).answer)
+  (marked, answer) = (Mask.pebble.board_with(marks: [light(3, 4)]), Puzzle(:pebble, 3).answer)
   player = Player()
   player.tab.set_frame_rate(10)
   player.tab.click(new_puzzle)
@@ -106,7 +106,7 @@ test "a win in any grade earns the shelf's check mark, and the shelf returns to 
 test "Another puzzle skips what's listed" {
   set_time_limit(120s)
   player = Player.near_end(:sun, 0)
-  player.miss_a_save(PuzzleId { mask: :sun, number: 2 }, Work { marks: [dark(4, 6)] })
+  player.miss_a_save(PuzzleId { mask: :sun, number: 2 }, marks: [dark(4, 6)])
   player.tab.click("Another puzzle")
   expect player.title() == "Sun no. 3"
 }
@@ -122,7 +122,7 @@ test "keys in the book don't reach the board, and Escape goes back to the button
 }
 
 fn with_500_suns() -> Player {
-  player = Player.resuming(:sun, Work {})
+  player = Player.resuming(:sun)
   text = json.encode(Entry(Puzzle(:sun, 1).answer, false, true))
   for at in 0..500 {
     id = PuzzleId { mask: :sun, grade: Grade.all[at % 3], number: at + 1 }

@@ -111,13 +111,6 @@ test "an entry that can't be read is no failed save until a write is refused" {
   expect player.notices().is_empty() and player.progress() == "1 of 25 diamonds"
 }
 
-test "work from before the book opens in place of an entry that can't be read" {
-  player = Player.resuming(:pebble, Work { diamonds: [light(3, 4)] })
-  player.tab.store(:unsent, pebble_1.key(), cut_short, is_heard: false)
-  player.tab.reload()
-  expect player.tab.is_visible(older) and player.progress() == "1 of 25 diamonds"
-}
-
 test "on a phone, the notice covers neither the board nor its buttons" {
   tab = open_tab("/")
   tab.resize(360, 700)

@@ -4,7 +4,6 @@ import ./player { Player }
 import ./reader { number_at, picture_in, ring_type }
 import ./rules/grid { Shade }
 import ./rules/masks { Mask }
-import ./rules/progress { Work }
 import ./rules/puzzle { Puzzle }
 import ./rules/samples { corner_at }
 
@@ -144,7 +143,7 @@ test "each depth clue reads the same whether the relief bulges or is hollow" {
 test "a board that's solved while turned rises upright, and lies flat turned again" {
   set_time_limit(120s)
   upright = brightness(lifted(), :light)
-  player = Player.resuming(:pebble, Work {})
+  player = Player.resuming(:pebble)
   player.tab.set_reduced_motion(true)
   turned = player.turn()
   turned.tap(pebble.answer.diamonds())

@@ -51,10 +51,7 @@ pub live is_lifted = @is_solved and not @is_laid_flat
 
 fn make_puzzle() -> Puzzle {
   (clues, diamonds) = workshop.make(@mask, @id.number, @id.grade)
-  var answer = @mask.blank_board()
-  for diamond in diamonds { answer.lay(diamond) }
-
-  Puzzle { clues, answer }
+  Puzzle { clues, answer: @mask.board_with(diamonds: diamonds) }
 }
 
 // A mask's latest puzzle, and this tab's own if another tab has since turned to a different one.

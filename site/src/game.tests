@@ -1,6 +1,5 @@
 import test_tabs { css }
 import ./player { Player }
-import ./rules/progress { Work }
 import ./rules/samples { dark, light, middle, pebble_1 }
 
 with test_tabs
@@ -68,9 +67,10 @@ test "the key for Undo works straight after Clear" {
 
 test "no one press of any button loses work, whether that's diamonds or only marks" {
   set_time_limit(120s)
-  work = each(Work { diamonds: [light(3, 4)] }, Work { marks: [light(3, 4)] })
+  one: List<Diamond> = [light(3, 4)]
+  (diamonds, marks) = each((one, List<Diamond>()), (List<Diamond>(), one))
   player = Player()
-  player.miss_a_save(pebble_1, work)
+  player.miss_a_save(pebble_1, diamonds: diamonds, marks: marks)
   player.tab.reload()
   buttons = [".segmented", ".tool-icons", ".buttons", ".masthead", ".shelf"].flat_map(group => {
     count = player.tab.count(css("{group} > button"))
@@ -81,7 +81,7 @@ test "no one press of any button loses work, whether that's diamonds or only mar
   for button in buttons {
     if player.tab.is_enabled(button) { player.tab.click(button) }
     player.tab.reload()
-    expect player.saved_board(pebble_1) == work.board(:pebble)
+    expect player.saved_board(pebble_1) == Mask.pebble.board_with(diamonds: diamonds, marks: marks)
   }
 }
 

@@ -2,11 +2,49 @@
 import json
 import test_tabs { css, open_blank_tab, wait }
 import ./player { Player }
-import ./rules/progress { Work }
+import ./reader
+import ./rules/ids { PuzzleId }
+import ./rules/masks { Mask }
+import ./rules/progress { Progress, Work }
 import ./rules/puzzle { Puzzle }
-import ./rules/samples { dark, light, middle }
+import ./rules/samples { dark, light, middle, pebble_1 }
 
 with test_tabs
+
+fn with_an_old_save(mask: Mask, work: Work) -> Player {
+  tab = open_blank_tab()
+  save = Progress { works: Map.of_pairs([(mask, work)]), last_mask: mask }
+  tab.set_frame_rate(10)
+  tab.visit("/")
+  tab.store(:unsent, "progress", json.encode(save), is_heard: false)
+  tab.reload()
+  wait(200ms)
+  Player { tab, mask }
+}
+
+test "on each mask, an old save's diamonds and marks are in play, and are saved with the next move" {
+  set_time_limit(120s)
+  mask = Mask.all[each(0..Mask.all.size)]
+  answer = Puzzle(mask, 4).answer.diamonds()
+  player = with_an_old_save(mask, Work { number: 4, diamonds: answer[2..], marks: [answer[0]] })
+  expect player.title() == "{mask.title} no. 4"
+  player.tap([answer[1]])
+  expect player.saved_board(PuzzleId { mask, number: 4 })
+    == mask.board_with(diamonds: answer[1..], marks: [answer[0]])
+}
+
+test "a solved board in an old save opens lifted, and is credited on the shelf and in the book" {
+  player = with_an_old_save(:pebble, Work { diamonds: Puzzle(:pebble, 1).answer.diamonds() })
+  expect player.tab.count(css("#gallery")) == 1 and player.tab.is_visible("Pebble, solved")
+  player.tab.click("Book")
+  expect player.entries() == ["Classic no. 1 Solved"] and player.tab.count(css(".check")) == 1
+}
+
+test "the shelf doesn't show the answer to an old save's puzzle" {
+  tab = with_an_old_save(:pebble, Work { number: 7 }).tab
+  shown = reader.picture_in(tab, ".shelf button:first-child .portrait", :pebble)
+  expect shown.is_full() and shown != Puzzle(:pebble, 7).answer
+}
 
 test "a save from before the book keeps its check mark on the shelf, but not in the book" {
   diamonds = json.encode(Puzzle(:cat, 4).answer.diamonds()[..3].list())
@@ -30,12 +68,20 @@ test "a save from before the book keeps its check mark on the shelf, but not in 
 
 test "an old save opens with its work even if its number is out of range" {
   number = each(0, -3, 5_000_000_000)
-  player = Player.resuming(:pebble, Work { number, diamonds: [light(3, 4)] })
+  player = with_an_old_save(:pebble, Work { number, diamonds: [light(3, 4)] })
   player.tap([dark(4, 0)])
   player.tab.reload()
   expect player.title() == "Pebble no. {number}" and player.progress() == "2 of 25 diamonds"
   player.tab.click("New puzzle for this mask")
   expect player.title() == "Pebble no. 1"
+}
+
+test "work from before the book opens in place of an entry that can't be read" {
+  player = with_an_old_save(:pebble, Work { diamonds: [light(3, 4)] })
+  player.tab.store(:unsent, pebble_1.key(), `{"pairings":`, is_heard: false)
+  player.tab.reload()
+  expect player.notices() == ["Your latest work couldn't be read, so an older save was opened."]
+  expect player.progress() == "1 of 25 diamonds"
 }
 
 test "a tab that's still running the last version loses none of the book" {

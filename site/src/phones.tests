@@ -7,7 +7,6 @@ import ./rules/grades { Grade }
 import ./rules/ids { PuzzleId }
 import ./rules/masks { Mask }
 import ./rules/plane { Point, position }
-import ./rules/progress { Work }
 import ./rules/puzzle { Puzzle }
 import ./rules/samples { light, middle }
 
@@ -84,7 +83,7 @@ test "from a small phone up, the board has room, and is in view with its words a
 test "on a small phone, the Sun's relief is in view with its buttons, which are the widest" {
   set_time_limit(120s)
   player = on_a_phone(:sun, :classic, 1)
-  player.miss_a_save(PuzzleId { mask: :sun }, Work { diamonds: Puzzle(:sun, 1).answer.diamonds() })
+  player.miss_a_save(PuzzleId { mask: :sun }, diamonds: Puzzle(:sun, 1).answer.diamonds())
   player.tab.set_reduced_motion(true)
   player.tab.reload()
   expect player.tab.is_visible("Another puzzle")

@@ -8,7 +8,7 @@ import ./rules/book { Entry }
 import ./rules/clues { Clues }
 import ./rules/facing { Facing }
 import ./rules/ids { PuzzleId }
-import ./rules/progress { Progress, Work }
+import ./rules/progress { Progress }
 import ./rules/puzzle { Puzzle }
 import ./paint/layout { Layout }
 import ./paint/tags { Tag, hang }
@@ -152,28 +152,40 @@ pub fn Player.saved_board(self, id: PuzzleId) -> Board {
 }
 
 // Saves work as another tab would, at a moment when this one doesn't hear of it.
-pub fn Player.miss_a_save(self, id: PuzzleId, work: Work) {
-  var progress = @saved()
-  progress.turn_to(id)
-  entry = Entry(work.board(id.mask), false, false)
-  @tab.store(:unsent, id.key(), json.encode(entry), is_heard: false)
-  @tab.store(:unsent, "progress", json.encode(progress), is_heard: false)
+pub fn Player.miss_a_save(self, id: PuzzleId, diamonds: [Diamond] = [], marks: [Diamond] = []) {
+  board = id.mask.board_with(diamonds: diamonds, marks: marks)
+  is_solved =
+    board.is_full() and board.shades == puzzle.answer_to(id.mask, id.number, id.grade).shades
+  @tab.store(:unsent, id.key(), json.encode(Entry(board, is_solved, is_solved)), is_heard: false)
+  @store_bookmark(id, is_heard: false)
 }
 
-pub fn inside(triangle: Triangle) -> Point { plane.center(triangle.corners()) }
+// Makes this the latest puzzle, as another tab would by opening it.
+pub fn Player.store_bookmark(self, id: PuzzleId, is_heard: Bool = true) {
+  var progress = if @tab.stored(:unsent, "progress") is none { Progress {} } else { @saved() }
+  progress.turn_to(id)
+  @tab.store(:unsent, "progress", json.encode(progress), is_heard: is_heard)
+}
+
+// Opens the page on a Classic puzzle that was left with this work on it.
+pub fn Player.resuming(
+  mask: Mask,
+  number: Int = 1,
+  diamonds: [Diamond] = [],
+  marks: [Diamond] = [],
+) -> Player {
+  player = Player { tab: open_blank_tab(), mask }
+  player.tab.set_frame_rate(10)
+  player.tab.visit("/")
+  player.miss_a_save(PuzzleId { mask, number }, diamonds: diamonds, marks: marks)
+  player.tab.reload()
+  wait(200ms)
+  player
+}
 
 // Opens a mask's first puzzle with all but `left` of its diamonds in place.
 pub fn Player.near_end(mask: Mask, left: Int) -> Player {
-  Player.resuming(mask, Work { diamonds: Puzzle(mask, 1).answer.diamonds()[left..] })
+  Player.resuming(mask, diamonds: Puzzle(mask, 1).answer.diamonds()[left..])
 }
 
-pub fn Player.resuming(mask: Mask, work: Work) -> Player {
-  tab = open_blank_tab()
-  progress = Progress { works: Map.of_pairs([(mask, work)]), last_mask: mask }
-  tab.set_frame_rate(10)
-  tab.visit("/")
-  tab.store(:unsent, "progress", json.encode(progress), is_heard: false)
-  tab.reload()
-  wait(200ms)
-  Player { tab, mask }
-}
+pub fn inside(triangle: Triangle) -> Point { plane.center(triangle.corners()) }

@@ -1,10 +1,8 @@
-import json
 import test_tabs { BrowserTab, css }
 import ./player { Player }
 import ./reader
 import ./rules/board { Board }
 import ./rules/ids { PuzzleId }
-import ./rules/progress { Work }
 import ./rules/puzzle { Puzzle }
 
 with test_tabs
@@ -15,7 +13,7 @@ fn on_shelf(tab: BrowserTab, mask: Mask) -> Board {
 
 test "the shelf doesn't show the answer to Pebble no. 7, whichever mask is being played" {
   set_time_limit(120s)
-  tab = Player.resuming(:pebble, Work { number: 6 }).tab
+  tab = Player.resuming(:pebble, number: 6).tab
   (usual, answer) = (on_shelf(tab, :pebble), Puzzle(:pebble, 7).answer)
   expect usual == answer
   tab.click("New puzzle for this mask")
@@ -35,9 +33,7 @@ test "the shelf follows another tab to a puzzle of the Cat's whose answer is its
   player = Player()
   answer = Puzzle(:cat, 305).answer
   expect on_shelf(player.tab, :cat) == answer
-  var progress = player.saved()
-  progress.turn_to(PuzzleId { mask: :cat, number: 305 })
-  player.tab.store(:unsent, "progress", json.encode(progress))
+  player.store_bookmark(PuzzleId { mask: :cat, number: 305 })
   other = on_shelf(player.tab, :cat)
   expect other.is_full() and other != answer
 }
@@ -45,10 +41,8 @@ test "the shelf follows another tab to a puzzle of the Cat's whose answer is its
 test "with two tabs on one mask, the shelf shows the answer to neither's puzzle" {
   set_time_limit(120s)
   (here, there) = each((7, 1), (1, 7))
-  player = Player.resuming(:pebble, Work { number: here })
-  var progress = player.saved()
-  progress.turn_to(PuzzleId { mask: :pebble, number: there })
-  player.tab.store(:unsent, "progress", json.encode(progress))
+  player = Player.resuming(:pebble, number: here)
+  player.store_bookmark(PuzzleId { mask: :pebble, number: there })
   expect player.title() == "Pebble no. {here}"
   expect on_shelf(player.tab, :pebble) != Puzzle(:pebble, 7).answer
 }

@@ -3,7 +3,6 @@ import test_tabs { css, open_tab, role, wait }
 import ./player { Player }
 import ./rules/ids { PuzzleId }
 import ./rules/masks { Mask }
-import ./rules/progress { Work }
 import ./rules/puzzle { Puzzle }
 import ./rules/samples { dark, light, middle, pebble_1 }
 
@@ -47,7 +46,7 @@ test "lost moves are told of by one notice, which stays until it's dismissed" {
     player.tab.set_storage_full(true)
     player.tap([light(3, 4)])
     player.tab.set_storage_full(false)
-    player.miss_a_save(pebble_1, Work { diamonds: [diamond] })
+    player.miss_a_save(pebble_1, diamonds: [diamond])
     player.tab.click("Try again")
     wait(1m)
     expect player.notices() == [lost_moves] and player.progress() == "1 of 25 diamonds"
@@ -77,7 +76,7 @@ test "after a loss of unsaved moves, OK ends the notice, and the tabs share thei
 
 test "a tab that missed another's save shows it without a notice, and doesn't write over it" {
   player = Player()
-  player.miss_a_save(pebble_1, Work { diamonds: [dark(4, 0), middle(5, 5)] })
+  player.miss_a_save(pebble_1, diamonds: [dark(4, 0), middle(5, 5)])
   player.tap([light(3, 4)])
   expect player.progress() == "2 of 25 diamonds" and player.tab.is_disabled("Undo")
   expect player.notices().is_empty()
@@ -88,7 +87,7 @@ test "a tab that missed another's save shows it without a notice, and doesn't wr
 
 test "a missed save of another puzzle doesn't cost a move on this one" {
   player = Player()
-  player.miss_a_save(PuzzleId { mask: each(Mask.owl, Mask.pebble), number: 2 }, Work {})
+  player.miss_a_save(PuzzleId { mask: each(Mask.owl, Mask.pebble), number: 2 })
   player.tap([light(3, 4), dark(4, 0)])
   expect player.progress() == "2 of 25 diamonds"
 }
@@ -108,10 +107,10 @@ test "whatever is done after a missed save, that save survives, and the page sho
   player = Player()
   player.tap([light(3, 4), dark(4, 0)])
   player.tab.click("Undo")
-  theirs = Work { diamonds: [light(2, 1), light(3, 1), light(4, 1)] }
-  player.miss_a_save(missed, theirs)
+  theirs = [light(2, 1), light(3, 1), light(4, 1)]
+  player.miss_a_save(missed, diamonds: theirs)
   for button in buttons.split(',') { player.tab.click(button) }
-  expect player.saved_board(missed) == theirs.board(missed.mask)
+  expect player.saved_board(missed) == missed.mask.board_with(diamonds: theirs)
   is_on_theirs = missed == pebble_1 and not buttons.starts_with("New puzzle")
   wanted = if is_on_theirs { "Pebble no. 1 3 of 25 diamonds" } else { outcome }
   expect player.tab.texts(css(".puzzle-name")) == [wanted]
@@ -122,7 +121,7 @@ test "whatever is done after a missed save, that save survives, and the page sho
 test "New puzzle and the shelf go by a save that the tab missed" {
   (buttons, wanted) = each(("New puzzle for this mask", 3), ("Cat,Pebble", 2), ("Pebble", 1))
   player = Player()
-  player.miss_a_save(PuzzleId { ..pebble_1, number: 2 }, Work { marks: [light(3, 4)] })
+  player.miss_a_save(PuzzleId { ..pebble_1, number: 2 }, marks: [light(3, 4)])
   for button in buttons.split(',') { player.tab.click(button) }
   expect player.title() == "Pebble no. {wanted}"
 }

@@ -9,7 +9,6 @@ import ./rules/depth
 import ./rules/ids { PuzzleId }
 import ./rules/masks { Mask }
 import ./rules/plane { Point, position }
-import ./rules/progress { Work }
 import ./rules/puzzle { Puzzle }
 import ./rules/samples { corner_at, dark, down, is_a_deeper_way, light, middle, pebble_1, up }
 
@@ -63,7 +62,7 @@ test "a tap on a turned board lays what's under it, and Undo and Redo pass over 
 test "on each mask when it's turned, a tap's diamond is drawn under the pointer" {
   set_time_limit(5m)
   mask = Mask.all[each(0..Mask.all.size)]
-  player = Player.resuming(mask, Work {}).turn()
+  player = Player.resuming(mask).turn()
   pairings = mask.blank_board().open_diamonds()
   for diamond in [0, pairings.size / 3, pairings.size - 1].map(at => pairings[at]) {
     player.tap([diamond])
@@ -86,7 +85,7 @@ test "a drag and the pencil work on a turned board, and a mark turns back with i
   expect player.color_at(plane.middle(light(2, 0))) == palette.light_face
   expect player.color_at(plane.middle(bottom_right)) == palette.chalk
   expect player.saved_board(pebble_1)
-    == Work { diamonds: [light(5, 5), light(6, 5)], marks: [top_left] }.board(:pebble)
+    == Mask.pebble.board_with(diamonds: [light(5, 5), light(6, 5)], marks: [top_left])
   player.tab.click("Turn")
   expect player.color_at(plane.middle(top_left)) == palette.chalk
 }

@@ -7,7 +7,6 @@ import ../rules/grades { Grade }
 import ../rules/logic
 import ../rules/masks { Mask }
 import ../rules/pictures
-import ../rules/progress { Work }
 import ../rules/puzzle { Puzzle }
 import ../rules/samples { corner_at, dark, down, light }
 import ../rules/tallies { Run }
@@ -20,7 +19,7 @@ test "every count, ringed depth and rim depth of each mask is drawn as its own n
   mask = Mask.all[each(0..Mask.all.size)]
   clues = Puzzle(mask, 4).clues
   wrong = pictures.portrait(mask.blank_board()).diamonds()
-  player = Player.resuming(mask, Work { number: 4, diamonds: wrong[..wrong.size / 2] })
+  player = Player.resuming(mask, number: 4, diamonds: wrong[..wrong.size / 2])
   player.look_closely()
   hung = player.tags_for(clues)
   expect Map.of(hung, tag => (tag.line, player.number_at(tag.center, tag_type) else -1))
@@ -38,7 +37,7 @@ test "the largest mask's Gentle and Deep clues reach the canvas unchanged" {
   set_time_limit(5m)
   grade = each(Grade.gentle, Grade.deep)
   clues = Puzzle(:sun, 999_999, grade).clues
-  player = Player.resuming(:sun, Work {})
+  player = Player.resuming(:sun)
   player.look_up(grade.title, "999999")
   player.look_closely()
   for tag in player.tags_for(clues) { expect player.number_at(tag.center, tag_type) == tag.wanted }
@@ -51,7 +50,7 @@ test "the largest mask's Gentle and Deep clues reach the canvas unchanged" {
 test "asking for every depth numbers each inner corner as the picture has it" {
   set_time_limit(120s)
   puzzle = Puzzle(:cat, 1)
-  player = Player.resuming(:cat, Work { diamonds: puzzle.answer.diamonds()[1..] })
+  player = Player.resuming(:cat, diamonds: puzzle.answer.diamonds()[1..])
   player.look_closely()
   player.tab.click("Show every depth")
   for corner, wanted in depth.of_picture(puzzle.answer) {
@@ -61,7 +60,7 @@ test "asking for every depth numbers each inner corner as the picture has it" {
 }
 
 test "one diamond brings a negative depth, which is drawn with its sign" {
-  player = Player.resuming(:pebble, Work { diamonds: [light(3, 0)] })
+  player = Player.resuming(:pebble, diamonds: [light(3, 0)])
   player.look_closely()
   player.tab.click("Show every depth")
   expect player.number_at(position(corner_at(4, 1)), small_type) == -1
@@ -76,7 +75,7 @@ test "a depth is drawn as it was measured, whatever its sign and length" {
   )
 
   marks = List.filled_by(12, at => dark(first_mark + at, 6))
-  player = Player.resuming(:sun, Work { number: 5, marks })
+  player = Player.resuming(:sun, number: 5, marks: marks)
   player.look_closely()
   player.tab.click("Show every depth")
   for at, value in wanted {
@@ -93,7 +92,7 @@ fn at_a_hint_about_a_run() -> (Player, Run) {
     step =
       logic.next_step(puzzle.clues, board, Mask.sun.foresight) else panic("no hint is about a run")
     if step.reason().source is :run(run) and depths[run.from] != depths[run.to] {
-      player = Player.resuming(:sun, Work { diamonds: board.diamonds(), marks: board.marks.keys() })
+      player = Player.resuming(:sun, diamonds: board.diamonds(), marks: board.marks.keys())
       player.look_closely()
       player.tab.click("Hint")
       return (player, run)

@@ -4,7 +4,6 @@ import ./board { Board }
 import ./grid { Diamond }
 import ./ids { PuzzleId, last_number }
 import ./masks { Mask }
-import ./progress { Work }
 
 const laid = 'o'
 const marked = 'x'
@@ -62,7 +61,7 @@ pub fn Entry.board(self, mask: Mask) -> Board {
   }
 
   pairings = pairings_of(mask.blank_board())
-  Work { diamonds: @those(pairings, laid), marks: @those(pairings, marked) }.board(mask)
+  mask.board_with(diamonds: @those(pairings, laid), marks: @those(pairings, marked))
 }
 
 pub spec fn are_alike(first: Board, second: Board) -> Bool {

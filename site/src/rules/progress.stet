@@ -1,6 +1,5 @@
 // Which puzzle each mask is at, and the work that was saved before there was a book.
 import json { Json }
-import ./board { Board, only_open_pairings_get_laid }
 import ./grades { Grade }
 import ./grid { Diamond }
 import ./ids { PuzzleId }
@@ -47,54 +46,4 @@ pub fn Progress.turn_to(edit self, id: PuzzleId) {
 
   @bookmarks[id.mask] = Bookmark { grade: id.grade, number: id.number }
   @last_mask = id.mask
-}
-
-// The moves are made again, so even a save that was edited by hand can't break the board's rules.
-// The marks go first, since a diamond may since have covered them.
-pub fn Work.board(self, mask: Mask) -> Board {
-  claim identical(result.outline, mask.blank_board().outline)
-
-  // What was kept comes back, with every diamond and every pencil mark.
-  claim every kept: Board {
-    if identical(kept.outline, result.outline) and @records(kept) { @records(result) }
-  }
-
-  var board = mask.blank_board()
-  spec outline = board.outline
-  for at, mark in @marks {
-    invariant identical(board.outline, outline) and board.shades.is_empty()
-    invariant every other: Diamond {
-      board.marks.has(other) == (@marks[..at].has(other) and board.fits(other))
-    }
-
-    board.mark(mark)
-  }
-
-  spec marks = board.marks
-  for at, diamond in @diamonds {
-    invariant identical(board.outline, outline) and identical(board.marks, marks)
-    invariant every kept: Board {
-      if identical(kept.outline, outline) and @records(kept) {
-        every other: Diamond { board.has(other) == @diamonds[..at].has(other) }
-      }
-    }
-
-    prove every kept: Board {
-      if identical(kept.outline, outline) and @records(kept) {
-        board.has(diamond) or board.is_open(diamond)
-      }
-    } by {
-      only_open_pairings_get_laid(board, kept, diamond)
-    }
-
-    board.lay(diamond)
-  }
-
-  board
-}
-
-spec fn Work.records(self, board: Board) -> Bool {
-  every diamond: Diamond {
-    @diamonds.has(diamond) == board.has(diamond) and @marks.has(diamond) == board.marks.has(diamond)
-  }
 }

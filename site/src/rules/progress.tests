@@ -1,10 +1,4 @@
 import json
-import ./samples { dark, light }
-
-test "a save with overlapping or stray diamonds loses just those" {
-  work = Work { diamonds: [light(3, 4), dark(3, 4), dark(0, Int.max_value())] }
-  expect work.board(:pebble).diamonds() == [light(3, 4)]
-}
 
 test "each mask's latest puzzle comes back from the saved text" (ids: List<PuzzleId>) {
   var progress = Progress {}

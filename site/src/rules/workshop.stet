@@ -23,12 +23,12 @@ export fn make(mask: Mask, number: Int, grade: Grade) -> (Clues, List<Diamond>) 
 export fn inherit(works: Map<Mask, Work>) -> Map<PuzzleId, Entry> {
   claim every mask, work in works {
     result.get(PuzzleId { mask, grade: :classic, number: work.number }) is some(entry)
-      and entry.spells(work.board(mask))
+      and entry.spells(mask.board_with(diamonds: work.diamonds, marks: work.marks))
   }
 
   var entries = Map<PuzzleId, Entry>()
   for mask, work in works {
-    board = work.board(mask)
+    board = mask.board_with(diamonds: work.diamonds, marks: work.marks)
     is_solved = board.is_full() and board.shades == puzzle.answer_to(mask, work.number).shades
     entries[PuzzleId { mask, number: work.number }] = Entry(board, is_solved, is_solved)
   }
