@@ -17,17 +17,17 @@ pub type Archive {
   was_refused: Bool = false,
 }
 
-pub fn Archive.new(take inherited: Map<PuzzleId, Entry>) -> Archive {
+pub fn Archive.new(take old_entries: Map<PuzzleId, Entry>) -> Archive {
   var archive = Archive {}
   archive.read_all()
 
   // This comes last, so that an entry doesn't take a win from the work that it has replaced.
-  archive.inherit(inherited)
+  archive.set_old_entries(old_entries)
   archive
 }
 
-pub fn Archive.inherit(edit self, take inherited: Map<PuzzleId, Entry>) {
-  @book.inherited = inherited
+pub fn Archive.set_old_entries(edit self, take old_entries: Map<PuzzleId, Entry>) {
+  @book.old_entries = old_entries
 }
 
 pub fn Archive.has_failed(self) -> Bool { @was_refused and not @unsaved.is_empty() }

@@ -3,7 +3,8 @@ import json
 import test_tabs { css, open_tab, wait }
 import ./player { Player }
 import ./rules/masks { Mask }
-import ./rules/progress { Progress, Work }
+import ./rules/old_save { OldWork }
+import ./rules/progress { Progress }
 import ./rules/samples { light, pebble_1 }
 
 with test_tabs
@@ -30,31 +31,32 @@ test "a save that can't be read is told of, and kept, until a reload finds a rea
 type Save = missing | readable | unreadable
 
 fn text_of(save: Save, number: Int) -> Text? {
-  works = Map.of_pairs([(Mask.pebble, Work { number })])
+  works = Map.of_pairs([(Mask.pebble, OldWork { number })])
   match save {
     :missing => none
-    :readable => json.encode(Progress { works, last_mask: :pebble })
+    :readable => json.encode(Progress { old_works: works, last_mask: :pebble })
     :unreadable => cut_short
   }
 }
 
+// A save in the area :unsent is always newer than one in :local, where only old saves are.
 test "the page speaks up just when the newest save that there is can't be read" {
   set_time_limit(120s)
-  (newer, earlier) = (Save.all[each(0..3)], Save.all[each(0..3)])
+  (in_unsent, in_local) = (Save.all[each(0..3)], Save.all[each(0..3)])
   tab = open_tab("/")
-  tab.store(:local, "progress", text_of(earlier, 2), is_heard: false)
-  tab.store(:unsent, "progress", text_of(newer, 3), is_heard: false)
+  tab.store(:local, "progress", text_of(in_local, 2), is_heard: false)
+  tab.store(:unsent, "progress", text_of(in_unsent, 3), is_heard: false)
   tab.reload()
-  newest = if newer == :missing { earlier } else { newer }
-  said = if earlier == :readable { older } else { notice }
+  newest = if in_unsent == :missing { in_local } else { in_unsent }
+  said = if in_local == :readable { older } else { notice }
   expect tab.is_visible(said) == (newest == :unreadable)
   expect tab.count(css(".toast")) == (if newest == :unreadable { 1 } else { 0 })
   tab.click("Pebble")
-  number = if newer == :readable { 3 } else if earlier == :readable { 2 } else { 1 }
+  number = if in_unsent == :readable { 3 } else if in_local == :readable { 2 } else { 1 }
   expect tab.is_visible(said) == (newest == :unreadable) and tab.is_visible("Pebble no. {number}")
   tab.click("Cat")
   tab.reload()
-  expect tab.count(css(".toast")) == 0 and tab.stored(:local, "progress") == text_of(earlier, 2)
+  expect tab.count(css(".toast")) == 0 and tab.stored(:local, "progress") == text_of(in_local, 2)
 }
 
 test "any kind of damage is told of, until that's dismissed" {

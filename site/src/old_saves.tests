@@ -1,19 +1,20 @@
-// What the page does with a save from before the book.
+// What the page does with an old save, which is one from before the book.
 import json
 import test_tabs { css, open_blank_tab, wait }
 import ./player { Player }
 import ./reader
 import ./rules/ids { PuzzleId }
 import ./rules/masks { Mask }
-import ./rules/progress { Progress, Work }
+import ./rules/old_save { OldWork }
+import ./rules/progress { Progress }
 import ./rules/puzzle { Puzzle }
 import ./rules/samples { dark, light, middle, pebble_1 }
 
 with test_tabs
 
-fn with_an_old_save(mask: Mask, work: Work) -> Player {
+fn with_an_old_save(mask: Mask, work: OldWork) -> Player {
   tab = open_blank_tab()
-  save = Progress { works: Map.of_pairs([(mask, work)]), last_mask: mask }
+  save = Progress { old_works: Map.of_pairs([(mask, work)]), last_mask: mask }
   tab.set_frame_rate(10)
   tab.visit("/")
   tab.store(:unsent, "progress", json.encode(save), is_heard: false)
@@ -26,7 +27,7 @@ test "on each mask, an old save's diamonds and marks are in play, and are saved 
   set_time_limit(120s)
   mask = Mask.all[each(0..Mask.all.size)]
   answer = Puzzle(mask, 4).answer.diamonds()
-  player = with_an_old_save(mask, Work { number: 4, diamonds: answer[2..], marks: [answer[0]] })
+  player = with_an_old_save(mask, OldWork { number: 4, diamonds: answer[2..], marks: [answer[0]] })
   expect player.title() == "{mask.title} no. 4"
   player.tap([answer[1]])
   expect player.saved_board(PuzzleId { mask, number: 4 })
@@ -34,19 +35,19 @@ test "on each mask, an old save's diamonds and marks are in play, and are saved 
 }
 
 test "a solved board in an old save opens lifted, and is credited on the shelf and in the book" {
-  player = with_an_old_save(:pebble, Work { diamonds: Puzzle(:pebble, 1).answer.diamonds() })
+  player = with_an_old_save(:pebble, OldWork { diamonds: Puzzle(:pebble, 1).answer.diamonds() })
   expect player.tab.count(css("#gallery")) == 1 and player.tab.is_visible("Pebble, solved")
   player.tab.click("Book")
   expect player.entries() == ["Classic no. 1 Solved"] and player.tab.count(css(".check")) == 1
 }
 
 test "the shelf doesn't show the answer to an old save's puzzle" {
-  tab = with_an_old_save(:pebble, Work { number: 7 }).tab
+  tab = with_an_old_save(:pebble, OldWork { number: 7 }).tab
   shown = reader.picture_in(tab, ".shelf button:first-child .portrait", :pebble)
   expect shown.is_full() and shown != Puzzle(:pebble, 7).answer
 }
 
-test "a save from before the book keeps its check mark on the shelf, but not in the book" {
+test "an old save keeps its check mark on the shelf, but not in the book" {
   diamonds = json.encode(Puzzle(:cat, 4).answer.diamonds()[..3].list())
   work = "\{\"number\":4,\"diamonds\":{diamonds},\"marks\":[],\"is_won\":true}"
   player = Player { tab: open_blank_tab(), mask: :cat }
@@ -68,7 +69,7 @@ test "a save from before the book keeps its check mark on the shelf, but not in 
 
 test "an old save opens with its work even if its number is out of range" {
   number = each(0, -3, 5_000_000_000)
-  player = with_an_old_save(:pebble, Work { number, diamonds: [light(3, 4)] })
+  player = with_an_old_save(:pebble, OldWork { number, diamonds: [light(3, 4)] })
   player.tap([dark(4, 0)])
   player.tab.reload()
   expect player.title() == "Pebble no. {number}" and player.progress() == "2 of 25 diamonds"
@@ -76,15 +77,15 @@ test "an old save opens with its work even if its number is out of range" {
   expect player.title() == "Pebble no. 1"
 }
 
-test "work from before the book opens in place of an entry that can't be read" {
-  player = with_an_old_save(:pebble, Work { diamonds: [light(3, 4)] })
+test "an old save's work opens in place of an entry that can't be read" {
+  player = with_an_old_save(:pebble, OldWork { diamonds: [light(3, 4)] })
   player.tab.store(:unsent, pebble_1.key(), `{"pairings":`, is_heard: false)
   player.tab.reload()
   expect player.notices() == ["Your latest work couldn't be read, so an older save was opened."]
   expect player.progress() == "1 of 25 diamonds"
 }
 
-test "a tab that's still running the last version loses none of the book" {
+test "an old save that's written under an open page costs none of the book" {
   player = Player()
   player.tap([light(3, 4)])
   player.tab.store(:unsent, "progress", `{"works":[["cat",{"number":2}]],"last_mask":"cat"}`)
@@ -95,12 +96,12 @@ test "a tab that's still running the last version loses none of the book" {
   expect player.progress() == "1 of 25 diamonds"
 }
 
-// This is Pebble no. 2 as the first version saved it. Its last diamond is penciled out by mistake.
-const first_save: [u8] = embed "golden/first_save.json"
+// This is Pebble no. 2 in a real old save. Its last diamond is penciled out by mistake.
+const real_save: [u8] = embed "golden/old_save.json"
 
-test "a game that the first version saved can still be finished" {
+test "a game in an old save in the area :local can still be finished" {
   player = Player { tab: open_blank_tab() }
-  player.tab.store(:local, "progress", first_save.utf8_lossy())
+  player.tab.store(:local, "progress", real_save.utf8_lossy())
   player.tab.visit("/")
   wait(200ms)
   expect player.tab.is_visible("Pebble no. 2")

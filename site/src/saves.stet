@@ -5,20 +5,22 @@ import ./rules/board { Board }
 import ./rules/book { Book }
 import ./rules/ids { PuzzleId }
 import ./rules/masks { Mask }
+import ./rules/old_save
 import ./rules/progress { Progress }
 import ./rules/workshop
 import ./words
 
-// Earlier versions saved here. This is only read, and stands in until the first save below.
-live saved_before = storage.slot("progress", Progress {})
+// The oldest saves are in the area `:local`. This is only read, and stands in until the first save
+// below.
+live old_slot = storage.slot("progress", Progress {})
 
 // The area `:unsent` outlasts a crash, in which `:local` loses its last minute.
-live saved = storage.slot("progress", @saved_before.value, area: :unsent, shows_notice: false)
+live saved = storage.slot("progress", @old_slot.value, area: :unsent, shows_notice: false)
 
-live old_works = @saved.value.works
-live inherited = workshop.inherit(@old_works)
+live old_works = @saved.value.old_works
+live old_entries = workshop.old_entries(@old_works)
 
-var archive = Archive(@inherited)
+var archive = Archive(@old_entries)
 
 // This counts the moves in this tab, whether or not there was room to save them.
 pub var move_count = 0
@@ -29,20 +31,20 @@ pub live has_failed = @archive.has_failed() or @saved.has_failed
 pub live loss_count = @archive.loss_count
 
 pub live won_masks =
-  Mask.all.filter(mask => @saved.value.work_on(mask).is_won or @book.has_a_win(mask))
+  Mask.all.filter(mask => old_save.has_a_win(@old_works, mask) or @book.has_a_win(mask))
 
 // This is how things stood when the page opened, so a later save doesn't change it.
 pub var notice_of_damage = tell_of_damage()
 
 fn tell_of_damage() -> Text? {
   if @saved.is_unreadable {
-    return if @saved_before.found is none { words.unread_save } else { words.older_save }
+    return if @old_slot.found is none { words.unread_save } else { words.older_save }
   }
 
-  if @saved.found is none and @saved_before.is_unreadable { return words.unread_save }
+  if @saved.found is none and @old_slot.is_unreadable { return words.unread_save }
   damaged = @archive.unsaved
   if damaged.is_empty() { return none }
-  if damaged.all(id => @inherited.has(id)) { words.older_save } else { words.unread_puzzle }
+  if damaged.all(id => @old_entries.has(id)) { words.older_save } else { words.unread_puzzle }
 }
 
 pub fn latest_of(mask: Mask) -> PuzzleId { @saved.value.latest_of(mask) }
@@ -53,10 +55,10 @@ pub fn read_again() {
   @archive.read_all()
 }
 
-// A tab that's still running the version before the book saves its work here.
+// A tab that has been open since before the book may still write an old save.
 fn read_progress() {
   @saved.read_again()
-  @archive.inherit(@inherited)
+  @archive.set_old_entries(@old_entries)
 }
 
 // Makes this the latest puzzle, and saves whatever is waiting to be.

@@ -14,8 +14,8 @@ const unused = '.'
 pub data Entry { pairings: Text, is_solved: Bool = false, was_solved: Bool = false }
 pub Entry is Json { is_saved = true }
 
-// `inherited` is the work in a save from before the book. It stands in for a missing entry.
-pub data Book { entries: Map<PuzzleId, Entry> = Map(), inherited: Map<PuzzleId, Entry> = Map() }
+// `old_entries` is the work in an old save. It stands in for a puzzle that has no entry of its own.
+pub data Book { entries: Map<PuzzleId, Entry> = Map(), old_entries: Map<PuzzleId, Entry> = Map() }
 
 // Saves rely on this order.
 fn pairings_of(board: Board) -> List<Diamond> {
@@ -86,10 +86,15 @@ fn Entry.those(self, pairings: [Diamond], letter: u8) -> List<Diamond> {
   found
 }
 
-pub fn Book.entry(self, id: PuzzleId) -> Entry { @or_stand_in(id, @entries.get(id)) }
+pub fn Book.entry(self, id: PuzzleId) -> Entry { @entries.get(id) else @old_or_blank(id) }
 
-fn Book.or_stand_in(self, id: PuzzleId, entry: Entry?) -> Entry {
-  entry else @inherited.get(id) else Entry { pairings: "" }
+fn Book.old_or_blank(self, id: PuzzleId) -> Entry {
+  @old_entries.get(id) else Entry { pairings: "" }
+}
+
+// Every puzzle that has an entry of either kind.
+fn Book.ids(self) -> List<PuzzleId> {
+  @entries.keys() + @old_entries.keys().filter(id => not @entries.has(id))
 }
 
 pub fn Book.board(self, id: PuzzleId) -> Board { @entry(id).board(id.mask) }
@@ -104,8 +109,7 @@ pub fn Book.contents(self, mask: Mask) -> List<PuzzleId> {
   claim every id: PuzzleId { result.has(id) == (id.mask == mask and @lists(id)) }
   claim every at in 1..result.size { place_of(result[at - 1]) <= place_of(result[at]) }
 
-  ids = @entries.keys() + @inherited.keys().filter(id => not @entries.has(id))
-  ids.filter(id => id.mask == mask and @lists(id)).sorted_by(place_of)
+  @ids().filter(id => id.mask == mask and @lists(id)).sorted_by(place_of)
 }
 
 fn place_of(id: PuzzleId) -> (Int, Int) { (Int(id.grade), id.number) }
@@ -113,7 +117,7 @@ fn place_of(id: PuzzleId) -> (Int, Int) { (Int(id.grade), id.number) }
 pub fn Book.has_a_win(self, mask: Mask) -> Bool {
   claim result == any id: PuzzleId { id.mask == mask and @entry(id).was_solved }
 
-  (@entries.keys() + @inherited.keys()).any(id => id.mask == mask and @entry(id).was_solved)
+  @ids().any(id => id.mask == mask and @entry(id).was_solved)
 }
 
 // The next puzzle in that grade that isn't listed, going round from the last number to 1.
@@ -169,15 +173,15 @@ pub fn Book.keep(
 // costs moves that this tab hadn't saved.
 pub fn Book.take_up(edit self, id: PuzzleId, before: Entry?, saved: Entry?) -> Bool {
   spec mine = (old self).entry(id)
-  spec theirs = (old self).or_stand_in(id, saved)
+  spec theirs = saved else (old self).old_or_blank(id)
+  spec base = before else (old self).old_or_blank(id)
 
   // The saved board stands, and so does a win in either tab.
   claim @entry(id) == Entry { ..theirs, was_solved: theirs.was_solved or mine.was_solved }
   claim every other: PuzzleId { other == id or @entry(other) == (old self).entry(other) }
 
   // A board goes untold exactly when it had been saved, or is still there.
-  claim result
-    != (mine.pairings == @or_stand_in(id, before).pairings or mine.pairings == @entry(id).pairings)
+  claim result != (mine.pairings == base.pairings or mine.pairings == @entry(id).pairings)
 
   held = @entry(id)
   if saved is some(entry) { @entries[id] = entry } else { @entries.swap_remove(id) }
@@ -185,5 +189,6 @@ pub fn Book.take_up(edit self, id: PuzzleId, before: Entry?, saved: Entry?) -> B
     @entries[id] = Entry { ..@entry(id), was_solved: true }
   }
 
-  held.pairings != @or_stand_in(id, before).pairings and held.pairings != @entry(id).pairings
+  was_saved = held.pairings == (before else @old_or_blank(id)).pairings
+  not was_saved and held.pairings != @entry(id).pairings
 }

@@ -23,13 +23,13 @@ fn pebble(number: Int, grade: Grade = :classic) -> PuzzleId {
 test "a mask's book goes by grade, and then by number" {
   listed = [pebble(30, :gentle), pebble(2), pebble(10), pebble(1, :deep)]
   var book = with_a_mark_on(listed.reversed() + [PuzzleId { mask: :cat }])
-  book.inherited = with_a_mark_on([pebble(2)]).entries
+  book.old_entries = with_a_mark_on([pebble(2)]).entries
   expect book.contents(:pebble) == listed and book.contents(:owl).is_empty()
 }
 
 test "a cleared puzzle leaves the book, unless it was ever solved" {
   was_solved = each(false, true)
-  var book = Book { inherited: with_a_mark_on([pebble_1]).entries }
+  var book = Book { old_entries: with_a_mark_on([pebble_1]).entries }
   expect book.keep(pebble_1, book.board(pebble_1), book.board(pebble_1), was_solved)
   expect book.keep(pebble_1, book.board(pebble_1), Mask.pebble.blank_board(), false)
   expect book.lists(pebble_1) == was_solved and book.has_a_win(:pebble) == was_solved

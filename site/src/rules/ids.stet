@@ -4,7 +4,7 @@ import ./masks { Mask }
 
 pub const last_number = 999_999
 
-// A save from before the book may have any number at all, so the range is tested where one is read.
+// An old save may have any number at all, so the range is tested where one is read.
 pub data PuzzleId { mask: Mask, grade: Grade = :classic, number: Int = 1 }
 
 pub fn read_number(text: Str) -> Int? {

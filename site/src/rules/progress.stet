@@ -1,38 +1,26 @@
-// Which puzzle each mask is at, and the work that was saved before there was a book.
+// Which puzzle each mask is at.
 import json { Json }
 import ./grades { Grade }
-import ./grid { Diamond }
 import ./ids { PuzzleId }
 import ./masks { Mask }
-
-// `number` says which Classic puzzle this is. `is_won` says that any of the mask's was solved.
-pub data Work {
-  number: Int = 1,
-  diamonds: List<Diamond> = [],
-  marks: List<Diamond> = [],
-  is_won: Bool = false,
-}
-
-pub Work is Json
+import ./old_save { OldWork }
 
 pub data Bookmark { grade: Grade, number: Int }
 pub Bookmark is Json
 
-// Only earlier versions write `works`.
+// An old save was kept in this same text, so `old_works` is read and written back as it is.
 pub data Progress {
-  works: Map<Mask, Work> = Map(),
+  old_works: Map<Mask, OldWork> = Map(),
   last_mask: Mask? = none,
   bookmarks: Map<Mask, Bookmark> = Map(),
 }
 
-pub Progress is Json
-
-pub fn Progress.work_on(self, mask: Mask) -> Work { @works.get(mask) else Work {} }
+pub Progress is Json { old_works as "works" }
 
 pub fn Progress.latest_of(self, mask: Mask) -> PuzzleId {
   claim result.mask == mask
 
-  bookmark = @bookmarks.get(mask) else return PuzzleId { mask, number: @work_on(mask).number }
+  bookmark = @bookmarks.get(mask) else return old_save.puzzle_of(@old_works, mask)
   PuzzleId { mask, grade: bookmark.grade, number: bookmark.number }
 }
 
@@ -42,7 +30,7 @@ pub fn Progress.turn_to(edit self, id: PuzzleId) {
     other == id.mask or @latest_of(other) == (old self).latest_of(other)
   }
 
-  claim identical(@works, old @works)
+  claim identical(@old_works, old @old_works)
 
   @bookmarks[id.mask] = Bookmark { grade: id.grade, number: id.number }
   @last_mask = id.mask

@@ -6,8 +6,8 @@ import ./grades { Grade }
 import ./grid { Diamond }
 import ./ids { PuzzleId }
 import ./masks { Mask }
+import ./old_save { OldWork }
 import ./pictures { is_unlike }
-import ./progress { Work }
 import ./puzzle { Puzzle }
 
 const spare_seed = 8
@@ -18,23 +18,8 @@ export fn make(mask: Mask, number: Int, grade: Grade) -> (Clues, List<Diamond>) 
   (made.clues, made.answer.diamonds())
 }
 
-// The entries that stand for a save from before the book. Its win may have been on another number,
-// so only a solved board gets the credit.
-export fn inherit(works: Map<Mask, Work>) -> Map<PuzzleId, Entry> {
-  claim every mask, work in works {
-    result.get(PuzzleId { mask, grade: :classic, number: work.number }) is some(entry)
-      and entry.spells(mask.board_with(diamonds: work.diamonds, marks: work.marks))
-  }
-
-  var entries = Map<PuzzleId, Entry>()
-  for mask, work in works {
-    board = mask.board_with(diamonds: work.diamonds, marks: work.marks)
-    is_solved = board.is_full() and board.shades == puzzle.answer_to(mask, work.number).shades
-    entries[PuzzleId { mask, number: work.number }] = Entry(board, is_solved, is_solved)
-  }
-
-  entries
-}
+// Judging an old save's boards takes their answers, which are as slow to make.
+export fn old_entries(works: Map<Mask, OldWork>) -> Map<PuzzleId, Entry> { old_save.entries(works) }
 
 // The picture to show a mask by while these puzzles are under way.
 export fn portrait_during(mask: Mask, ids: List<PuzzleId>, usual: List<Diamond>) -> List<Diamond> {
