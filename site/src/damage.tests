@@ -2,9 +2,9 @@
 import json
 import test_tabs { css, open_tab, wait }
 import ./player { Player }
+import ./rules/bookmarks { Bookmarks }
 import ./rules/masks { Mask }
 import ./rules/old_save { OldWork }
-import ./rules/progress { Progress }
 import ./rules/samples { light, pebble_1 }
 
 with test_tabs
@@ -34,7 +34,7 @@ fn text_of(save: Save, number: Int) -> Text? {
   works = Map.of_pairs([(Mask.pebble, OldWork { number })])
   match save {
     :missing => none
-    :readable => json.encode(Progress { old_works: works, last_mask: :pebble })
+    :readable => json.encode(Bookmarks { old_works: works, last_mask: :pebble })
     :unreadable => cut_short
   }
 }
@@ -78,7 +78,8 @@ test "a save that goes bad under an open page loses nothing, so nothing is said"
   player.tab.store(:unsent, key, cut_short, is_heard: each(true, false))
   player.tab.click("Cat")
   expect player.saved_board(pebble_1).diamonds() == [light(3, 4)]
-  expect player.saved().latest_of(:pebble) == pebble_1 and player.tab.count(css(".toast")) == 0
+  expect player.saved_bookmarks().latest_of(:pebble) == pebble_1
+    and player.tab.count(css(".toast")) == 0
   expect player.tab.stored(:unsent, "{key}.unread") == cut_short
 }
 

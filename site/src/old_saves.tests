@@ -3,10 +3,10 @@ import json
 import test_tabs { css, open_blank_tab, wait }
 import ./player { Player }
 import ./reader
+import ./rules/bookmarks { Bookmarks }
 import ./rules/ids { PuzzleId }
 import ./rules/masks { Mask }
 import ./rules/old_save { OldWork }
-import ./rules/progress { Progress }
 import ./rules/puzzle { Puzzle }
 import ./rules/samples { dark, light, middle, pebble_1 }
 
@@ -14,7 +14,7 @@ with test_tabs
 
 fn with_an_old_save(mask: Mask, work: OldWork) -> Player {
   tab = open_blank_tab()
-  save = Progress { old_works: Map.of_pairs([(mask, work)]), last_mask: mask }
+  save = Bookmarks { old_works: Map.of_pairs([(mask, work)]), last_mask: mask }
   tab.set_frame_rate(10)
   tab.visit("/")
   tab.store(:unsent, "progress", json.encode(save), is_heard: false)

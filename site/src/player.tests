@@ -5,10 +5,10 @@ import ./palette
 import ./reader
 import ./rules/board { Board }
 import ./rules/book { Entry }
+import ./rules/bookmarks { Bookmarks }
 import ./rules/clues { Clues }
 import ./rules/facing { Facing }
 import ./rules/ids { PuzzleId }
-import ./rules/progress { Progress }
 import ./rules/puzzle { Puzzle }
 import ./paint/layout { Layout }
 import ./paint/tags { Tag, hang }
@@ -142,8 +142,8 @@ pub fn Player.look_up(self, grade: Str, number: Str) {
 // The words of each entry in the book, which has to be open.
 pub fn Player.entries(self) -> List<Text> { @tab.texts(css(".entry")) }
 
-pub fn Player.saved(self) -> Progress {
-  json.decode<Progress>(@tab.stored(:unsent, "progress") else panic("nothing has been saved"))
+pub fn Player.saved_bookmarks(self) -> Bookmarks {
+  json.decode<Bookmarks>(@tab.stored(:unsent, "progress") else panic("nothing has been saved"))
 }
 
 pub fn Player.saved_board(self, id: PuzzleId) -> Board {
@@ -162,9 +162,14 @@ pub fn Player.miss_a_save(self, id: PuzzleId, diamonds: [Diamond] = [], marks: [
 
 // Makes this the latest puzzle, as another tab would by opening it.
 pub fn Player.store_bookmark(self, id: PuzzleId, is_heard: Bool = true) {
-  var progress = if @tab.stored(:unsent, "progress") is none { Progress {} } else { @saved() }
-  progress.turn_to(id)
-  @tab.store(:unsent, "progress", json.encode(progress), is_heard: is_heard)
+  var bookmarks = if @tab.stored(:unsent, "progress") is none {
+    Bookmarks {}
+  } else {
+    @saved_bookmarks()
+  }
+
+  bookmarks.set_latest(id)
+  @tab.store(:unsent, "progress", json.encode(bookmarks), is_heard: is_heard)
 }
 
 // Opens the page on a Classic puzzle that was left with this work on it.

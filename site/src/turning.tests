@@ -239,10 +239,10 @@ test "a hint about a run is drawn and told in the depths that a turned board sho
 
 test "a turn isn't saved, linked to or listed, and a new puzzle or a reload is upright" {
   player = Player()
-  saved = player.saved()
+  saved = player.saved_bookmarks()
   for button in ["Turn", "Copy link", "Book"] { player.tab.click(button) }
   expect player.entries().is_empty()
-  expect player.tab.stored_keys(:unsent) == ["progress"] and player.saved() == saved
+  expect player.tab.stored_keys(:unsent) == ["progress"] and player.saved_bookmarks() == saved
   expect player.tab.copied()?.ends_with("/?mask=pebble&grade=classic&no=1") == true
   player.tab.click("Close")
   expect rows_with_eyes(player) == [4]
