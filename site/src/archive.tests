@@ -32,11 +32,12 @@ test "no tab loses a win, or loses unsaved moves without counting that" (seed: u
       boards[id] = board_for(number)
       waiting[at].add(id)
       if is_solved { won.add(id) }
-      tab.write_unsaved()
+      tab.save()
     }
 
     lost = waiting[at].filter(it => tab.book.board(it) != boards[it])
-    expect tab.loss_count == before.loss_count + lost.size
+    expect tab.losses.size == before.losses.size + lost.size
+    expect Set.of(tab.losses[before.losses.size..]) == lost
     expect wins_in(before).all(it => wins_in(tab).has(it))
     stored = new_tab().book
     waiting[at] = waiting[at].filter(it => not lost.has(it) and stored.board(it) != boards[it])
@@ -45,7 +46,7 @@ test "no tab loses a win, or loses unsaved moves without counting that" (seed: u
   }
 
   Storage.is_full = false
-  for edit tab in tabs { tab.write_unsaved() }
+  for edit tab in tabs { tab.save() }
 
   expect Set.of(wins_in(new_tab())) == won
 }
@@ -54,11 +55,11 @@ test "a saved win is put back at once if another tab writes over it, or removes 
   id = puzzles[0]
   var tab = new_tab()
   expect tab.keep(id, tab.book.board(id), board_for(0), true)
-  tab.write_unsaved()
+  tab.save()
   theirs = each(some(Entry(board_for(1), false, false)), none)
   expect Storage.set(:unsent, id.key(), theirs.map(entry => json.encode(entry)))
   tab.read_all()
-  expect wins_in(new_tab()) == [id] and tab.loss_count == 0 and not tab.has_failed()
+  expect wins_in(new_tab()) == [id] and tab.losses.is_empty() and not tab.has_failed()
   expect new_tab().book.board(id) == (theirs?.board(id.mask) else id.mask.blank_board())
 }
 
@@ -66,5 +67,5 @@ test "opening the page writes nothing, even over an entry that has replaced an o
   (id, text) = (puzzles[0], json.encode(Entry(board_for(1), false, false)))
   expect Storage.set(:unsent, id.key(), text)
   tab = Archive(Map.of_pairs([(id, Entry(board_for(0), true, true))]))
-  expect Storage.get(:unsent, id.key()) == text and tab.loss_count == 0
+  expect Storage.get(:unsent, id.key()) == text and tab.losses.is_empty()
 }

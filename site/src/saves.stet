@@ -31,7 +31,7 @@ pub var move_count = 0
 pub live book: Book = @archive.book
 pub live last_mask = @bookmarks.value.last_mask
 pub live has_failed = @archive.has_failed() or @bookmarks.has_failed
-pub live loss_count = @archive.loss_count
+pub live loss_count = @archive.losses.size
 
 pub live won_masks =
   Mask.all.filter(mask => old_save.has_a_win(@old_works, mask) or @book.has_a_win(mask))
@@ -45,7 +45,7 @@ fn tell_of_damage() -> Text? {
   }
 
   if @bookmarks.found is none and @old_slot.is_unreadable { return words.unread_save }
-  damaged = @archive.unsaved
+  damaged = @archive.damaged
   if damaged.is_empty() { return none }
   if damaged.all(id => @old_entries.has(id)) { words.older_save } else { words.unread_puzzle }
 }
@@ -66,7 +66,7 @@ fn read_bookmarks() {
 
 // Makes this the latest puzzle, and saves whatever is waiting to be.
 pub fn turn_to(id: PuzzleId) {
-  @archive.write_unsaved()
+  @archive.save()
   @bookmarks.change(it => it.set_latest(id))
 }
 
