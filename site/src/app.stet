@@ -15,17 +15,13 @@ import ./paint/colors
 import ./primer { Primer }
 import ./rules/masks { Mask }
 import ./rules/pictures
-import ./saves
+import ./saves { SaveNotices }
 import ./shelf { Shelf }
 import ./words
 
 const config = site.Config { base: "./", wasm: ["site/src/rules/workshop"] }
 
 const showpiece = pictures.portrait(Mask.sun.blank_board())
-
-task tell_of_an_unread_save {
-  if saves.notice_of_damage is some(notice) { toasts.show(notice, kind: :warning, duration: 0s) }
-}
 
 task follow_a_link {
   if links.followed() is some(id) {
@@ -34,27 +30,6 @@ task follow_a_link {
     toasts.show(words.bad_link, kind: :warning, duration: 0s)
     links.forget()
   }
-}
-
-task tell_of_a_failed_save {
-  run while saves.has_failed
-
-  loop {
-    if await toasts.show_with_button(words.failed_save, "Try again", kind: :error, duration: 0s) {
-      game.open(game.id)
-    } else {
-      dismissed_at = saves.move_count
-      await until saves.move_count != dismissed_at
-    }
-  }
-}
-
-// A toast with a button goes when its task restarts, so a second loss doesn't leave two.
-task tell_of_lost_moves {
-  run while saves.loss_count > 0
-  restart on saves.loss_count
-
-  _ = await toasts.show_with_button(words.lost_moves, "OK", kind: :warning, duration: 0s)
 }
 
 view Page() {
@@ -83,6 +58,7 @@ view Page() {
     </main>
     <Primer material={colors.material_of(game.mask)}/>
     <dialog.ConfirmDialog/>
+    <SaveNotices on.try_again={game.save()}/>
     <toasts.ToastList/>
     <tooltips.Tooltips/>
   </div>

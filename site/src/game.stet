@@ -71,8 +71,6 @@ pub fn start_next_puzzle() {
 }
 
 pub fn open(opened: PuzzleId) {
-  @has_begun = true
-  saves.turn_to(opened)
   if opened != @id {
     links.forget()
     @id = opened
@@ -80,6 +78,13 @@ pub fn open(opened: PuzzleId) {
     begin(saves.book.board(opened))
   }
 
+  save()
+}
+
+// Once a puzzle has a bookmark, the welcome is over. Saving may bring news from another tab.
+pub fn save() {
+  @has_begun = true
+  saves.save(@id)
   catch_up()
 }
 

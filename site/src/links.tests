@@ -76,3 +76,11 @@ test "a number that's typed with spaces and zeros is linked to plainly" {
   expect player.tab.copied()?.ends_with("?mask=pebble&grade=gentle&no=7") == true
   expect player.notices() == ["The link is copied."]
 }
+
+test "a bad link is told of after a save that can't be read, and both notices stay" {
+  player = Player { tab: open_tab("/") }
+  player.tab.store(:unsent, "progress", "[1]", is_heard: false)
+  player.tab.visit("/?mask=fox")
+  expect player.notices()
+    == [complaint, "Your saved work couldn't be read, so the page has started afresh."]
+}

@@ -1,5 +1,6 @@
-// What's kept between visits, and shared between tabs.
+// What's kept between visits and shared between tabs, and the notices that say when that fails.
 import storage
+import widgets/toasts
 import ./archive { Archive }
 import ./rules/board { Board }
 import ./rules/book { Book }
@@ -13,8 +14,7 @@ import ./words
 // The bookmarks share this key with old saves, which gave it its name.
 const bookmarks_key = "progress"
 
-// The oldest saves are in the area `:local`. This is only read, and stands in until the first save
-// below.
+// Some old saves are in the area `:local`. That's only read, until there's a save in `:unsent`.
 live old_slot = storage.slot(bookmarks_key, Bookmarks {})
 
 // The area `:unsent` outlasts a crash, in which `:local` loses its last minute.
@@ -25,30 +25,20 @@ live old_entries = workshop.old_entries(@old_works)
 
 var archive = Archive(@old_entries)
 
-// This counts the moves in this tab, whether or not there was room to save them.
-pub var move_count = 0
+// This is how things stood when the page opened, so a later save doesn't change it.
+var notice_of_damage = describe_damage()
+
+// Once it's dismissed, the notice of a failed save stays away until the next move.
+var is_failure_dismissed = false
+
+live has_failed = @archive.has_failed() or @bookmarks.has_failed
+live losses = @archive.losses
 
 pub live book: Book = @archive.book
 pub live last_mask = @bookmarks.value.last_mask
-pub live has_failed = @archive.has_failed() or @bookmarks.has_failed
-pub live loss_count = @archive.losses.size
 
 pub live won_masks =
   Mask.all.filter(mask => old_save.has_a_win(@old_works, mask) or @book.has_a_win(mask))
-
-// This is how things stood when the page opened, so a later save doesn't change it.
-pub var notice_of_damage = tell_of_damage()
-
-fn tell_of_damage() -> Text? {
-  if @bookmarks.is_unreadable {
-    return if @old_slot.found is none { words.unread_save } else { words.older_save }
-  }
-
-  if @bookmarks.found is none and @old_slot.is_unreadable { return words.unread_save }
-  damaged = @archive.damaged
-  if damaged.is_empty() { return none }
-  if damaged.all(id => @old_entries.has(id)) { words.older_save } else { words.unread_puzzle }
-}
 
 pub fn latest_of(mask: Mask) -> PuzzleId { @bookmarks.value.latest_of(mask) }
 
@@ -64,17 +54,56 @@ fn read_bookmarks() {
   @archive.set_old_entries(@old_entries)
 }
 
-// Makes this the latest puzzle, and saves whatever is waiting to be.
-pub fn turn_to(id: PuzzleId) {
+// Writes all the work that's waiting, and a bookmark for the puzzle that's open.
+pub fn save(open: PuzzleId) {
   @archive.save()
-  @bookmarks.change(it => it.set_latest(id))
+  @bookmarks.change(it => it.set_latest(open))
 }
 
 // Returns false if another tab has moved on this puzzle since its board was `seen`.
 pub fn keep(id: PuzzleId, seen: Board, board: Board, is_solved: Bool) -> Bool {
   read_bookmarks()
   if not @archive.keep(id, seen, board, is_solved) { return false }
-  @move_count += 1
-  turn_to(id)
+  @is_failure_dismissed = false
+  save(id)
   true
+}
+
+fn describe_damage() -> Text? {
+  if @bookmarks.is_unreadable {
+    return if @old_slot.found is none { words.unread_save } else { words.older_save }
+  }
+
+  if @bookmarks.found is none and @old_slot.is_unreadable { return words.unread_save }
+  damaged = @archive.damaged
+  if damaged.is_empty() { return none }
+  if damaged.all(id => @old_entries.has(id)) { words.older_save } else { words.unread_puzzle }
+}
+
+task tell_of_damage {
+  if @notice_of_damage is some(notice) { toasts.show(notice, kind: :warning, duration: 0s) }
+}
+
+// This draws nothing itself. Its toasts go in the page's list, and each goes when its task stops.
+pub view SaveNotices(on.try_again) {
+  task tell_of_a_failed_save {
+    run while @has_failed
+
+    loop {
+      if await toasts.show_with_button(words.failed_save, "Try again", kind: :error, duration: 0s) {
+        on.try_again()
+      } else {
+        @is_failure_dismissed = true
+        await until not @is_failure_dismissed
+      }
+    }
+  }
+
+  // A second loss replaces the notice of the first.
+  task tell_of_lost_moves {
+    run while not @losses.is_empty()
+    restart on @losses
+
+    _ = await toasts.show_with_button(words.lost_moves, "OK", kind: :warning, duration: 0s)
+  }
 }
