@@ -89,8 +89,8 @@ fn at_a_hint_about_a_run() -> (Player, Run) {
   depths = depth.of_picture(puzzle.answer)
   var board = Mask.sun.blank_board()
   loop {
-    step =
-      logic.next_step(puzzle.clues, board, Mask.sun.foresight) else panic("no hint is about a run")
+    step = logic.next_step(puzzle.clues, board, Grade.classic.foresight(:sun))
+      else panic("no hint is about a run")
     if step.reason().source is :run(run) and depths[run.from] != depths[run.to] {
       player = Player.resuming(:sun, diamonds: board.diamonds(), marks: board.marks.keys())
       player.look_closely()

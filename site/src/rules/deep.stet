@@ -2,22 +2,9 @@
 // a rival, which is a second picture that only that ring rules out. A proved check then decides.
 part of puzzle
 
-const fewest_tags = 2
-const fewest_rings = 3
-
-// A player may have to imagine this many rounds of moves, whatever the mask.
-const deep_foresight = 3
-
 // A try has this many guesses for all its rivals, which bounds its time. It's a count and not a
 // clock, so that every device makes the same puzzle.
 const most_guesses = 200
-
-table starting_tags(mask: Mask) -> Int {
-  :pebble                    => 3
-  :cat or :owl               => 4
-  :elder or :demon or :skull => 5
-  :sun                       => 6
-}
 
 fn make_deep(mask: Mask, number: Int) -> Puzzle {
   claim result.is_fair() and result.is_deep()
@@ -27,7 +14,7 @@ fn make_deep(mask: Mask, number: Int) -> Puzzle {
   claim pictures.is_unlike(pictures.portraits[Int(mask)], result.answer)
 
   blank = mask.blank_board()
-  var rng = Grade.deep.rng(mask, number), tag_count = starting_tags(mask)
+  var rng = Grade.deep.rng(mask, number), tag_count = Grade.deep.starting_tags(mask)
   loop {
     answer = pictures.invent(blank, edit rng)
     var puzzle = Puzzle { clues: Clues(answer), answer }
@@ -36,10 +23,10 @@ fn make_deep(mask: Mask, number: Int) -> Puzzle {
     if pictures.portraits[Int(mask)].all(diamond => puzzle.answer.has(diamond)) { continue }
     rings = puzzle.propose_rings(blank, edit rng)
     puzzle.clues.depths = rings.depths
-    if puzzle.passes_as_deep(rings.rivals) and puzzle.needs_no_guess(mask) { return puzzle }
+    if puzzle.passes_as_deep(mask, rings.rivals) and puzzle.needs_no_guess(mask) { return puzzle }
 
     // A try with few tags is quick and seldom fails, which keeps the slowest numbers in bounds.
-    tag_count = max(fewest_tags, tag_count / 2)
+    tag_count = max(fewest_deep_tags, tag_count / 2)
   }
 }
 
@@ -63,11 +50,11 @@ spec fn Puzzle.is_second_picture(self, second: Board, ring: Corner) -> Bool {
     }
 }
 
-fn Puzzle.passes_as_deep(self, rivals: Map<Corner, Board>) -> Bool {
+fn Puzzle.passes_as_deep(self, mask: Mask, rivals: Map<Corner, Board>) -> Bool {
   claim if result { @is_deep() }
 
-  @clues.light_counts.size >= fewest_tags
-    and @clues.depths.size >= fewest_rings
+  @clues.light_counts.size >= fewest_deep_tags
+    and @clues.depths.size >= Grade.deep.fewest_rings(mask)
     and @clues.depths.all((ring, _) => rivals.has(ring) and @is_rival(rivals[ring], ring))
 }
 
@@ -90,7 +77,7 @@ fn Puzzle.needs_no_guess(self, mask: Mask) -> Bool {
   claim if result { @is_fair() }
 
   var board = mask.blank_board()
-  logic.advance(@clues, edit board, deep_foresight)
+  logic.advance(@clues, edit board, Grade.deep.foresight(mask))
   if not board.is_full() { return false }
   @check_answer()
   proof a_forced_picture_is_the_only_answer(self, board)
@@ -122,7 +109,7 @@ fn Puzzle.add_rings(edit self, take board: Board, edit rng: Rng) -> List<Board> 
   var corners = board.corners().filter(corner => not @clues.rim.has(corner)), stages = List<Board>()
   rng.shuffle(edit corners)
   loop {
-    logic.advance(@clues, edit board, 0)
+    logic.advance(@clues, edit board, plain_steps_only)
     if board.is_full() { return stages }
     stages.push(board)
     @show_best_depth(corners, board)
@@ -140,7 +127,7 @@ fn Puzzle.find_rival(self, ring: Corner, start: Board, edit guesses_left: Int) -
   while guesses_left > 0 {
     var board = try waiting.pop()
     guesses_left -= 1
-    logic.advance(others, edit board, 0)
+    logic.advance(others, edit board, plain_steps_only)
     if @is_rival(board, ring) { return board }
     if board.is_full() or is_dead_end(others, board) { continue }
     open = board.open_diamonds()

@@ -6,6 +6,9 @@ import ./tallies { Tally }
 
 part proofs/logic
 
+// With this much foresight, no diamond is ever tried out.
+pub const plain_steps_only = 0
+
 pub type Step =
   | lay(tally: Tally, diamonds: List<Diamond>)
   | forbid(tally: Tally, diamonds: List<Diamond>)

@@ -4,9 +4,9 @@ import random { Rng }
 import ./board { Board, only_open_pairings_get_laid }
 import ./clues { Clues, Line, lights_in, lines_through }
 import ./depth { includes, is_rim, is_survey }
-import ./grades { Grade }
+import ./grades { Grade, fewest_deep_tags }
 import ./grid { Corner, Diamond }
-import ./logic
+import ./logic { plain_steps_only }
 import ./masks { Mask }
 import ./pictures
 import ./plane { position }
@@ -28,12 +28,11 @@ pub fn Puzzle.new(mask: Mask, number: Int, grade: Grade = :classic) -> Puzzle {
   }
 
   if grade == :deep { return make_deep(mask, number) }
-  foresight = if grade == :gentle { 0 } else { mask.foresight }
   var rng = grade.rng(mask, number), board = mask.blank_board()
   answer = pictures.invent(board, edit rng)
   var puzzle = Puzzle { clues: Clues(answer), answer }
   lines = shuffled_lines(board, edit rng)
-  for at, line in lines[..mask.counts] {
+  for at, line in lines[..grade.starting_tags(mask)] {
     invariant at == 0 or puzzle.clues.light_counts.size >= 1
     invariant puzzle.is_drawn_on(board) and identical(puzzle.answer, answer_to(mask, number, grade))
 
@@ -47,8 +46,8 @@ pub fn Puzzle.new(mask: Mask, number: Int, grade: Grade = :classic) -> Puzzle {
       and puzzle.forces(board)
       and identical(puzzle.answer, answer_to(mask, number, grade))
 
-    if puzzle.clues.depths.size >= mask.depths {
-      logic.advance(puzzle.clues, edit board, foresight)
+    if puzzle.clues.depths.size >= grade.fewest_rings(mask) {
+      logic.advance(puzzle.clues, edit board, grade.foresight(mask))
       if board.is_full() {
         puzzle.check_answer()
         proof a_forced_picture_is_the_only_answer(puzzle, board)

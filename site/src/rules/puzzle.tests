@@ -13,7 +13,7 @@ test "a puzzle can be worked from a blank board with no guessing" {
   mask = Mask.all[each(0..Mask.all.size)]
   puzzle = Puzzle(mask, each(1..=12))
   var board = mask.blank_board()
-  logic.advance(puzzle.clues, edit board, mask.foresight)
+  logic.advance(puzzle.clues, edit board, Grade.classic.foresight(mask))
   expect board.shades == puzzle.answer.shades
   expect puzzle.clues.depths.size >= 1 and puzzle.clues.light_counts.size >= 4
 }
