@@ -9,8 +9,6 @@ const most_guesses = 200
 fn make_deep(mask: Mask, number: Int) -> Puzzle {
   claim result.is_fair() and result.is_deep()
   claim identical(result.answer.outline, mask.blank_board().outline)
-
-  // The shelf can then show its portrait without making the puzzle.
   claim pictures.is_unlike(pictures.portraits[Int(mask)], result.answer)
 
   blank = mask.blank_board()

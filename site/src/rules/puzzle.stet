@@ -1,17 +1,20 @@
-// Makes puzzles. The maker plays each one itself, and adds a clue whenever it's stuck. Every step
-// that it takes is forced, so a puzzle has one answer, and needs no guessing.
+// Puzzles, and what their two makers share. A maker plays each puzzle itself, and adds a clue
+// whenever it's stuck. Every step that it takes is forced, so a puzzle has one answer, and needs no
+// guessing.
 import random { Rng }
 import ./board { Board, only_open_pairings_get_laid }
 import ./clues { Clues, Line, lights_in, lines_through }
 import ./depth { includes, is_rim, is_survey }
 import ./grades { Grade, fewest_deep_tags }
 import ./grid { Corner, Diamond }
+import ./ids { PuzzleId }
 import ./logic { plain_steps_only }
 import ./masks { Mask }
 import ./pictures
 import ./plane { position }
 import ./tallies { Tally }
 
+part gentle_and_classic
 part deep
 part proofs/puzzle
 
@@ -27,49 +30,31 @@ pub fn Puzzle.new(mask: Mask, number: Int, grade: Grade = :classic) -> Puzzle {
     result.is_deep() and pictures.is_unlike(pictures.portraits[Int(mask)], result.answer)
   }
 
-  if grade == :deep { return make_deep(mask, number) }
-  var rng = grade.rng(mask, number), board = mask.blank_board()
-  answer = pictures.invent(board, edit rng)
-  var puzzle = Puzzle { clues: Clues(answer), answer }
-  lines = shuffled_lines(board, edit rng)
-  for at, line in lines[..grade.starting_tags(mask)] {
-    invariant at == 0 or puzzle.clues.light_counts.size >= 1
-    invariant puzzle.is_drawn_on(board) and identical(puzzle.answer, answer_to(mask, number, grade))
-
-    puzzle.show_count(line)
-  }
-
-  var corners = board.corners().filter(corner => not puzzle.clues.rim.has(corner))
-  rng.shuffle(edit corners)
-  loop {
-    invariant puzzle.is_drawn_on(board)
-      and puzzle.forces(board)
-      and identical(puzzle.answer, answer_to(mask, number, grade))
-
-    if puzzle.clues.depths.size >= grade.fewest_rings(mask) {
-      logic.advance(puzzle.clues, edit board, grade.foresight(mask))
-      if board.is_full() {
-        puzzle.check_answer()
-        proof a_forced_picture_is_the_only_answer(puzzle, board)
-        return puzzle
-      }
-
-      if lines.first_where(line => puzzle.would_help(line, board)) is some(line) {
-        puzzle.show_count(line)
-        continue
-      }
-    }
-
-    puzzle.show_best_depth(corners, board)
+  match grade {
+    :gentle | :classic => make_gentle_or_classic(mask, number, grade)
+    :deep => make_deep(mask, number)
   }
 }
 
 // A puzzle's answer alone. That saves the work of choosing its clues, except in a Deep puzzle,
 // where a picture may be given up for want of them.
 pub fn answer_to(mask: Mask, number: Int, grade: Grade = :classic) -> Board {
-  if grade == :deep { return make_deep(mask, number).answer }
-  var rng = grade.rng(mask, number)
-  pictures.invent(mask.blank_board(), edit rng)
+  match grade {
+    :gentle | :classic => opening(mask, number, grade).answer
+    :deep => make_deep(mask, number).answer
+  }
+}
+
+pub fn gives_away(picture: List<Diamond>, id: PuzzleId) -> Bool {
+  claim if Puzzle(id.mask, id.number, id.grade) returns made {
+    result == not pictures.is_unlike(picture, made.answer)
+  }
+
+  // No Deep answer is its mask's portrait, as Puzzle.new claims. That spares the shelf from making
+  // a whole puzzle before it can show one.
+  if id.grade == :deep and picture == pictures.portraits[Int(id.mask)] { return false }
+  answer = answer_to(id.mask, id.number, id.grade)
+  picture.all(diamond => answer.has(diamond))
 }
 
 // The answer meets the clues, and no other picture does.
@@ -147,10 +132,6 @@ fn Puzzle.show_count(edit self, line: Line) {
   claim @clues.has_counts_of(@answer) and @adds_clues_to(old self)
 
   @clues.light_counts[line] = line.light_count(@answer)
-}
-
-fn Puzzle.would_help(self, line: Line, board: Board) -> Bool {
-  settled_by(tallies.of_line(board, line, line.light_count(@answer)), board) > 0
 }
 
 // Shows the depth that settles the most pairings at once. Neighbors would mostly repeat each other,

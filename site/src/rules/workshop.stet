@@ -33,19 +33,9 @@ export fn portrait_during(mask: Mask, ids: List<PuzzleId>, usual: List<Diamond>)
   }
 
   var picture = usual, rng = random.new(spare_seed)
-  while ids.any(id => gives_away(picture, id)) {
+  while ids.any(id => puzzle.gives_away(picture, id)) {
     picture = pictures.invent(mask.blank_board(), edit rng).diamonds()
   }
 
   picture
-}
-
-fn gives_away(picture: List<Diamond>, id: PuzzleId) -> Bool {
-  claim if Puzzle(id.mask, id.number, id.grade) returns made {
-    result == not is_unlike(picture, made.answer)
-  }
-
-  if id.grade == :deep and picture == pictures.portraits[Int(id.mask)] { return false }
-  answer = puzzle.answer_to(id.mask, id.number, id.grade)
-  picture.all(diamond => answer.has(diamond))
 }
