@@ -92,8 +92,9 @@ fn Book.old_or_blank(self, id: PuzzleId) -> Entry {
   @old_entries.get(id) else Entry { pairings: "" }
 }
 
-// Every puzzle that has an entry of either kind.
 fn Book.ids(self) -> List<PuzzleId> {
+  claim every id: PuzzleId { result.has(id) == (@entries.has(id) or @old_entries.has(id)) }
+
   @entries.keys() + @old_entries.keys().filter(id => not @entries.has(id))
 }
 
