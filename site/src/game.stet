@@ -37,7 +37,7 @@ pub var refused: Diamond? = none
 // This is the line whose tag the player is asking about, until there's something newer to say.
 pub var studied: Line? = none
 
-// The first of these is on show, and the rest are waiting their turn.
+// The first of these is on show, and the rest come after it.
 var offered: List<Hint> = []
 
 pub live mask = @id.mask
@@ -54,7 +54,7 @@ fn make_puzzle() -> Puzzle {
   Puzzle { clues, answer: @mask.board_with(diamonds: diamonds) }
 }
 
-// A mask's latest puzzle, and this tab's own if another tab has since turned to a different one.
+// A mask's latest puzzle, and this tab's own if another tab has since opened a different one.
 pub fn under_way(any_mask: Mask) -> List<PuzzleId> {
   latest = saves.latest_of(any_mask)
   if any_mask == @mask and latest != @id { [latest, @id] } else { [latest] }

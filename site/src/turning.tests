@@ -1,4 +1,4 @@
-// The Pebble's outer rim is the same either way up. So a player who doesn't follow a turn names
+// The Pebble's rim is the same either way up. So a player who doesn't follow a turn names
 // each place on the screen as it's named on the upright board.
 import test_tabs { css, open_tab, wait }
 import ./paint/colors

@@ -3,7 +3,7 @@ import ./brush { Brush }
 import ./colors { Color, Material, chalk, ink }
 import ./shapes
 import ./tiles
-import ../rules/board { Board, rim_of }
+import ../rules/board { Board, border_of }
 import ../rules/clues { Line }
 import ../rules/grid { Diamond, Triangle }
 import ../rules/stroke { Tool }
@@ -31,7 +31,7 @@ pub fn paint_line(brush: Brush, board: Board, line: Line, color: Color) {
 
 pub fn paint_region(brush: Brush, region: Set<Triangle>, color: Color) {
   brush.fill(region.map(shapes.of_triangle), color, opacity: 0.14)
-  border = rim_of(region).map(shapes.of_seam)
+  border = border_of(region).map(shapes.of_seam)
   brush.stroke(border, ink, 0.1)
   brush.stroke(border, color, 0.045)
 }

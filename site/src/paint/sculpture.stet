@@ -35,7 +35,7 @@ pub fn Sculpture.paint(self, brush: Brush, pose: Pose) {
   @paint_shadow(brush, pose)
   paint_lamp(brush, plane.heading(pose.lamp) * @orbit)
   brush.pen.global_alpha = 1.0
-  for (from, to) in @relief.rim { @paint_side(brush, pose, lamp, from, to) }
+  for (from, to) in @relief.border { @paint_side(brush, pose, lamp, from, to) }
   for face in @relief.faces { @paint_face(brush, pose, lamp, face) }
 }
 

@@ -36,8 +36,7 @@ fn covers(tag: Tag, point: Point) -> Bool {
     .all(((side, inward)) => side.x * inward.y >= side.y * inward.x)
 }
 
-// Points all the way round a polygon.
-fn border_of(corners: [Point]) -> List<Point> {
+fn points_round(corners: [Point]) -> List<Point> {
   List.filled_by(40, at => corners[at / 10].toward(corners[(at / 10 + 1) % 4], F64(at % 10) / 10.0))
 }
 
@@ -60,8 +59,8 @@ test "on any canvas, each count is whole on its tag, and no number covers a tag 
 
       // Every corner may have a small number, and a hint may put a ring on any.
       for corner in corners.filter(corner => corner.distance_to(tag.center) < 1.5) {
-        expect border_of(tag.shape()).all(it => it.distance_to(corner) > layout.disc_radius())
-        expect border_of(count).all(it => it.distance_to(corner) > layout.ring_radius())
+        expect points_round(tag.shape()).all(it => it.distance_to(corner) > layout.disc_radius())
+        expect points_round(count).all(it => it.distance_to(corner) > layout.ring_radius())
       }
 
       (low, high) = shapes.bounds(tag.shape().map(point => layout.pixel(point)))

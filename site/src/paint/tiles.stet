@@ -18,7 +18,7 @@ pub fn paint(brush: Brush, board: Board, material: Material) {
     brush.stroke([shape], ink, 0.022, opacity: 0.7)
   }
 
-  brush.stroke(board.rim().map(shapes.of_seam), material.middle, 0.04)
+  brush.stroke(board.border().map(shapes.of_seam), material.middle, 0.04)
 }
 
 fn paint_grid(brush: Brush, board: Board) {

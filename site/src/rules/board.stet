@@ -28,7 +28,7 @@ pub fn Board.fits(self, diamond: Diamond) -> Bool {
   @outline.has(diamond.upward()) and @outline.has(diamond.downward())
 }
 
-// Whether the diamond's seam is inside the outline or on its rim.
+// Whether the diamond's seam is inside the outline or on its border.
 pub fn Board.touches(self, diamond: Diamond) -> Bool {
   @outline.has(diamond.upward()) or @outline.has(diamond.downward())
 }
@@ -65,10 +65,10 @@ pub fn Board.open_diamonds(self) -> List<Diamond> {
   upward.flat_map(triangle => triangle.diamonds()).filter(diamond => @is_open(diamond))
 }
 
-// The pairings whose seams make up the outline, both round the mask and round its holes.
-pub fn Board.rim(self) -> List<Diamond> { rim_of(@outline) }
+// The pairings whose seams go round the mask and round its holes. The rim is just the outer part.
+pub fn Board.border(self) -> List<Diamond> { border_of(@outline) }
 
-pub fn rim_of(region: Set<Triangle>) -> List<Diamond> {
+pub fn border_of(region: Set<Triangle>) -> List<Diamond> {
   diamonds = region.keys().flat_map(triangle => triangle.diamonds())
   diamonds.filter(diamond => not (region.has(diamond.upward()) and region.has(diamond.downward())))
 }

@@ -8,7 +8,8 @@ part proofs/clues
 pub type Line = row(Int) | column(Int)
 
 pub data Clues {
-  // The outline alone fixes the depths round its outer rim. All others are measured from these.
+  // The rim is the mask's outer border, whose depths the outline alone fixes. All others, even
+  // those round a hole, are measured from these.
   rim: Map<Corner, Int>,
   light_counts: Map<Line, Int> = Map(),
   depths: Map<Corner, Int> = Map(),

@@ -44,7 +44,7 @@ pub fn survey(board: Board, take known: Map<Corner, Int>) -> Map<Corner, Int> {
 
     (corner, depth) = (known.key_at(next), known.value_at(next))
     next += 1
-    for turn, shade in Shade.all {
+    for index, shade in Shade.all {
       invariant 1 <= next <= known.size
         and known.key_at(next - 1) == corner
         and known.get(corner) == depth
@@ -53,7 +53,7 @@ pub fn survey(board: Board, take known: Map<Corner, Int>) -> Map<Corner, Int> {
         every done: Shade { has_spread(known, board, known.key_at(at), done) }
       }
 
-      invariant every done in Shade.all[..turn] { has_spread(known, board, corner, done) }
+      invariant every done in Shade.all[..index] { has_spread(known, board, corner, done) }
 
       (ahead, behind) = (corner.seam_leaving(shade), corner.seam_arriving(shade))
       if not known.has(ahead.seam().to) and change_along(board, ahead) is some(change) {
@@ -95,10 +95,16 @@ spec fn leads_to(depths: Map<Corner, Int>, board: Board, diamond: Diamond, corne
   depths.has(from)
     and depths.has(to)
     and depths[to] - depths[from] == change
-    and if turn_of(depths, from) < turn_of(depths, to) { corner == to } else { corner == from }
+    and if place_in_queue(depths, from) < place_in_queue(depths, to) {
+      corner == to
+    } else {
+      corner == from
+    }
 }
 
-spec fn turn_of(depths: Map<Corner, Int>, corner: Corner) -> Int { depths.position(corner) else 0 }
+spec fn place_in_queue(depths: Map<Corner, Int>, corner: Corner) -> Int {
+  depths.position(corner) else 0
+}
 
 // The depths that a player may be shown. There are none while they clash.
 pub fn measure(board: Board, rim: Map<Corner, Int>) -> Map<Corner, Int>? {
@@ -108,19 +114,6 @@ pub fn measure(board: Board, rim: Map<Corner, Int>) -> Map<Corner, Int>? {
   depths = survey(board, rim)
   proof a_survey_tells_what_routes_give(depths, board, rim)
   if have_a_misfit(depths, board) { none } else { depths }
-}
-
-// Whether some settled edge has depths at its ends that break the convention.
-fn have_a_misfit(depths: Map<Corner, Int>, board: Board) -> Bool {
-  claim result == any diamond: Diamond { is_misfit(depths, board, diamond) }
-
-  board.outline.any(triangle => Shade.all.any(shade => {
-    diamond = triangle.diamond(shade)
-    change = change_along(board, diamond) else return false
-    from = depths.get(diamond.seam().from) else return false
-    to = depths.get(diamond.seam().to) else return false
-    change != to - from
-  }))
 }
 
 // A walk of any length, which may go round in circles. Each step is along a pairing's seam, in
@@ -198,16 +191,34 @@ pub fn of_picture(board: Board) -> Map<Corner, Int> {
   Map.of_pairs(depths.map((corner, depth) => (corner, depth - nearest)))
 }
 
-// Whether both ends of every edge have depths, and those differ by the change along it.
+// Whether the depths at the ends of some edge break the convention. A player's board is unfinished,
+// so this passes over an edge that's still open, or that has an end with no depth.
+fn have_a_misfit(depths: Map<Corner, Int>, board: Board) -> Bool {
+  claim result == any diamond: Diamond { is_misfit(depths, board, diamond) }
+
+  board.outline.any(triangle => Shade.all.any(shade => {
+    diamond = triangle.diamond(shade)
+    change = change_along(board, diamond) else return false
+    measured_change(depths, diamond) is some(measured) and measured != change
+  }))
+}
+
+// A maker needs more of its picture than that it has no misfit. Here every edge must be settled,
+// and have a depth at both ends.
 pub fn are_consistent(depths: Map<Corner, Int>, board: Board) -> Bool {
   claim result == fit_every_edge(depths, board)
 
   board.outline.all(triangle => Shade.all.all(shade => {
     diamond = triangle.diamond(shade)
-    from = depths.get(diamond.seam().from) else return false
-    to = depths.get(diamond.seam().to) else return false
-    change_along(board, diamond) == to - from
+    measured_change(depths, diamond) is some(measured) and change_along(board, diamond) == measured
   }))
+}
+
+// How much deeper these depths make a seam's end than its start, if they have both.
+fn measured_change(depths: Map<Corner, Int>, diamond: Diamond) -> Int? {
+  from = try depths.get(diamond.seam().from)
+  to = try depths.get(diamond.seam().to)
+  to - from
 }
 
 pub spec fn fit_every_edge(depths: Map<Corner, Int>, board: Board) -> Bool {

@@ -58,7 +58,7 @@ test "no depths fit round a hole that has more triangles pointing one way" {
 
 // The steps that a route may take, found from what's drawn and where, with the change of each.
 fn drawn_steps(board: Board) -> List<(Corner, Corner, Int)> {
-  var lines = (board.rim() + board.marks.keys()).map(it => (it.seam().from, it.seam().to, 1))
+  var lines = (board.border() + board.marks.keys()).map(it => (it.seam().from, it.seam().to, 1))
   for diamond in board.diamonds() {
     corners = diamond.corners()
     for at, corner in corners { lines.push((corner, corners[(at + 1) % 4], 1)) }

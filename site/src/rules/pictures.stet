@@ -8,7 +8,8 @@ import ./pairing
 const drafts = 4
 const stirs_per_triangle = 12
 
-// Stirring can't change how deep the rim of an eye lies, so each draft starts from a new pairing.
+// Stirring can't change how deep the border of an eye lies, so each draft starts from a new
+// pairing.
 pub fn invent(blank: Board, edit rng: Rng) -> Board {
   claim identical(result.outline, blank.outline)
 

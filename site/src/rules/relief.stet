@@ -11,7 +11,7 @@ pub Spot is vector
 // The first corner is the nearest, and the third is the deepest.
 pub data Face { shade: Shade, corners: List<Spot> }
 
-pub data Relief { spots: Map<Corner, Spot>, faces: List<Face>, rim: List<(Spot, Spot)> }
+pub data Relief { spots: Map<Corner, Spot>, faces: List<Face>, border: List<(Spot, Spot)> }
 
 // With a step of depth this long, every diamond becomes a true square.
 const depth_step = F64(0.5).sqrt()
@@ -31,13 +31,13 @@ pub fn Relief.new(picture: Board, center: Point) -> Relief {
     Face { shade: diamond.shade, corners: diamond.corners().map(corner => spots[corner]) }
   })
 
-  // Each edge of the rim runs with the mask on its right.
-  rim = picture.rim().map(diamond => {
+  // Each edge of the border runs with the mask on its right.
+  border = picture.border().map(diamond => {
     (from, to) = (spots[diamond.seam().from], spots[diamond.seam().to])
     if picture.outline.has(diamond.upward()) { (from, to) } else { (to, from) }
   })
 
-  Relief { spots, faces, rim }
+  Relief { spots, faces, border }
 }
 
 pub fn Relief.radius(self) -> F64 {

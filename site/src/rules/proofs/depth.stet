@@ -29,7 +29,7 @@ pub proof fn a_survey_finds(
   }
 
   claim depths[corner] == truth(corner)
-  decreases turn_of(depths, corner)
+  decreases place_in_queue(depths, corner)
 
   prove every diamond: Diamond {
     if leads_to(depths, board, diamond, corner) { depths[corner] == truth(corner) }
@@ -58,7 +58,7 @@ pub proof fn surveys_reach_alike(
     and is_survey(full_depths, full, known)
     and depths.has(corner)
   claim full_depths.has(corner)
-  decreases turn_of(depths, corner)
+  decreases place_in_queue(depths, corner)
 
   prove every diamond: Diamond {
     if leads_to(depths, board, diamond, corner) { full_depths.has(corner) }
@@ -173,7 +173,7 @@ proof fn rim_corner_sinks(
     and is_survey(rim, blank, start)
     and rim.has(corner)
   claim sinking(first, second, corner) == sinking(first, second, start.key_at(0))
-  decreases turn_of(rim, corner)
+  decreases place_in_queue(rim, corner)
 
   prove every diamond: Diamond {
     if leads_to(rim, blank, diamond, corner) {

@@ -48,7 +48,7 @@ proof fn a_survey_follows_a_route(
 ) {
   require is_survey(depths, board, rim) and depths.has(corner)
   claim some_route_gives(board, rim, corner, depths[corner])
-  decreases turn_of(depths, corner)
+  decreases place_in_queue(depths, corner)
 
   if rim.has(corner) {
     a_route_gives_its_depth(Route { steps: [], end: corner }, board, rim)
