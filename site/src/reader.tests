@@ -4,7 +4,8 @@ import ./rules/board { Board }
 import ./rules/masks { Mask }
 import ./rules/plane { Point }
 
-// These are the sizes of type on a tag, in a ring and on the rim, in the grid's units.
+// The sizes here are written out again, so that a slip in paint/sizes shows. These are those of the
+// type on a tag, in a ring and on the rim, in the grid's units.
 pub const tag_type = 0.31
 pub const ring_type = 0.253
 pub const small_type = 0.16

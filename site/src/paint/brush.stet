@@ -7,8 +7,6 @@ import ../rules/plane { Point }
 
 pub data Brush { pen: CanvasRenderingContext2D, layout: Layout }
 
-const smallest_type = 9.0
-
 // Wipes the canvas, and gives it one pixel for each of the screen's.
 pub fn Brush.begin(canvas: HTMLCanvasElement, layout: Layout) -> Brush? {
   ratio = window.device_pixel_ratio
@@ -70,9 +68,9 @@ pub fn Brush.glow(self, center: Point, radius: F64) -> CanvasGradient {
   @pen.create_radial_gradient(pixel.x, pixel.y, 0, pixel.x, pixel.y, radius * @layout.scale)
 }
 
-pub fn Brush.number(self, value: Int, center: Point, size: F64, color: Color) {
+// `height` is the type's size, in pixels.
+pub fn Brush.number(self, value: Int, center: Point, height: F64, color: Color) {
   pixel = @layout.pixel(center)
-  height = max(size * @layout.scale, smallest_type)
   @pen.font = "600 {height.to_fixed(1)}px system-ui, sans-serif"
   @pen.fill_style = color.css()
 

@@ -1,14 +1,9 @@
 // Fits a mask to a canvas.
 import ./shapes
+import ./sizes { least_margins, margin }
 import ../rules/board { Board }
 import ../rules/facing { Facing }
 import ../rules/plane { Point }
-
-// This much is kept clear on every side, for the counts.
-const margin = 0.95
-
-// Tags stop shrinking on a small board, so the margins are never under this many pixels.
-const least_margins = Point { x: 25.0, y: 19.0 }
 
 // A small mask would look clumsy if it filled a large screen.
 const largest_scale = 104.0
@@ -41,10 +36,5 @@ pub fn Layout.pixel(self, point: Point) -> Point {
 pub fn Layout.point(self, pixel: Point) -> Point {
   (pixel - @canvas_size / 2.0) / @signed_scale() + @mask_center
 }
-
-// These are in the grid's units. Each stops shrinking where its number would be too small to read.
-pub fn Layout.disc_radius(self) -> F64 { max(0.125, 5.5 / @scale) }
-pub fn Layout.ring_radius(self) -> F64 { max(0.22, 8.0 / @scale) }
-pub fn Layout.tag_side(self) -> F64 { max(0.5, 12.0 / @scale) }
 
 fn Layout.signed_scale(self) -> F64 { @scale * F64(@facing.sign) }

@@ -1,6 +1,7 @@
 // Paints the clues, and shows how each one stands.
 import ./brush { Brush }
 import ./colors { Color, Material, alarm, chalk, ink, slate }
+import ./sizes
 import ./tags { Tag }
 import ../rules/board { Board }
 import ../rules/clues { Clues, Standing, depth_standing }
@@ -19,9 +20,9 @@ pub fn paint_counts(brush: Brush, hung: [Tag], board: Board, material: Material)
       :broken => (alarm, alarm, ink)
     }
 
-    brush.stroke([[tag.anchor, tag.center], tag.shape()], border, 0.03)
+    brush.stroke([[tag.anchor, tag.center], tag.shape()], border, sizes.tag_line_width)
     brush.fill([tag.shape()], paper)
-    brush.number(tag.wanted, tag.center, 0.31, figure)
+    brush.number(tag.wanted, tag.center, sizes.tag_type(brush.layout.scale), figure)
   }
 }
 
@@ -52,13 +53,14 @@ table ring_color(standing: Standing) -> Color {
 }
 
 pub fn paint_measured(brush: Brush, value: Int, center: Point) {
-  brush.disc(center, brush.layout.disc_radius(), ink)
-  brush.number(value, center, 0.16, faded)
+  scale = brush.layout.scale
+  brush.disc(center, sizes.disc_radius(scale), ink)
+  brush.number(value, center, sizes.disc_type(scale), faded)
 }
 
 pub fn paint_ringed(brush: Brush, value: Int, center: Point, color: Color) {
-  radius = brush.layout.ring_radius()
-  brush.disc(center, radius, color)
-  brush.disc(center, radius * 0.85, ink)
-  brush.number(value, center, radius * 1.15, color)
+  scale = brush.layout.scale
+  brush.disc(center, sizes.ring_radius(scale), color)
+  brush.disc(center, sizes.ring_inner_radius(scale), ink)
+  brush.number(value, center, sizes.ring_type(scale), color)
 }

@@ -1,6 +1,7 @@
 // A line's count is written on a tag, which hangs just beyond one end of the line.
 import ./layout { Layout }
 import ./shapes
+import ./sizes
 import ../rules/board { Board }
 import ../rules/clues { Clues, Line }
 import ../rules/grid { Diamond, Shade }
@@ -8,13 +9,8 @@ import ../rules/plane { Point }
 
 pub data Tag { line: Line, wanted: Int, anchor: Point, center: Point, side: F64 }
 
-const reach = 0.58
-
 // A tag that's crowded moves out by this many pixels at a time.
 const nudge = 0.4
-
-// A count keeps within this share of its tag's side from the center.
-const count_radius = 0.4
 
 // A row's tag goes at its left, and a column's at its top. On a small board it hangs further out,
 // so as to clear the rim's numbers.
@@ -27,11 +23,11 @@ pub fn hang(clues: Clues, board: Board, layout: Layout) -> List<Tag> {
       line,
       wanted,
       anchor,
-      center: anchor + outward * reach,
-      side: layout.tag_side(),
+      center: anchor + outward * sizes.tag_reach,
+      side: sizes.tag_side(layout.scale),
     }
 
-    while corners.any(corner => tag.is_crowded_by(corner, layout)) {
+    while corners.any(corner => tag.is_crowded_by(corner, layout.scale)) {
       tag.center += outward * (nudge / layout.scale)
     }
 
@@ -40,10 +36,10 @@ pub fn hang(clues: Clues, board: Board, layout: Layout) -> List<Tag> {
 }
 
 // A corner's small number keeps off the tag and its border, and a hint's ring there off the count.
-fn Tag.is_crowded_by(self, corner: Point, layout: Layout) -> Bool {
+fn Tag.is_crowded_by(self, corner: Point, scale: F64) -> Bool {
   distance = @center.distance_to(corner)
-  clearance = layout.disc_radius() + 0.5 / layout.scale
-  distance < layout.ring_radius() + count_radius * @side
+  clearance = sizes.tag_clearance(scale)
+  distance < sizes.ring_radius(scale) + sizes.count_radius(scale)
     or (distance < @side + clearance and shapes.distance_to_border(@shape(), corner) < clearance)
 }
 

@@ -10,8 +10,8 @@ fn every_tag(board: Board, layout: Layout) -> List<Tag> {
 
 // These go up from the smallest canvas, closely at first, and end with a very large one.
 fn layouts_of(board: Board) -> List<Layout> {
-  sizes = List.filled_by(40, at => smallest_canvas * 1.02.pow(F64(at))) + [smallest_canvas * 8.0]
-  sizes
+  canvases = List.filled_by(40, at => smallest_canvas * 1.02.pow(F64(at))) + [smallest_canvas * 8.0]
+  canvases
     .flat_map(size => [size, Point { ..size, x: 2000.0 }, Point { ..size, y: 2000.0 }])
     .map(size => Layout(board, size))
 }
@@ -52,15 +52,16 @@ test "on any canvas, each count is whole on its tag, and no number covers a tag 
   board = Mask.all[each(0..Mask.all.size)].blank_board()
   corners = board.corners().map(plane.position)
   for layout in layouts_of(board) {
-    expect 2.0 * layout.ring_radius() < 1.0 and layout.disc_radius() < layout.ring_radius()
+    (disc, ring) = (sizes.disc_radius(layout.scale), sizes.ring_radius(layout.scale))
+    expect 2.0 * ring < 1.0 and disc < ring
     for tag in every_tag(board, layout) {
       count = box_of_count(tag, layout)
       expect count.all(point => covers(tag, point))
 
       // Every corner may have a small number, and a hint may put a ring on any.
       for corner in corners.filter(corner => corner.distance_to(tag.center) < 1.5) {
-        expect points_round(tag.shape()).all(it => it.distance_to(corner) > layout.disc_radius())
-        expect points_round(count).all(it => it.distance_to(corner) > layout.ring_radius())
+        expect points_round(tag.shape()).all(it => it.distance_to(corner) > disc)
+        expect points_round(count).all(it => it.distance_to(corner) > ring)
       }
 
       (low, high) = shapes.bounds(tag.shape().map(point => layout.pixel(point)))
