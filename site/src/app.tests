@@ -1,6 +1,5 @@
-import test_tabs { css, open_blank_tab, open_tab }
+import test_tabs { css, open_tab }
 import ./player { Player }
-import ./rules/samples { light, middle }
 
 with test_tabs
 
@@ -57,59 +56,6 @@ test "a full board that breaks a clue doesn't lift" {
   player.tap(pictures.portrait(Mask.pebble.blank_board()).diamonds())
   expect player.progress() == "25 of 25 diamonds" and player.tab.count(css("#bench")) == 1
   expect player.status() == "Every triangle is paired, but the clues in red aren't met."
-}
-
-test "the puzzle and the relief both fit a phone" {
-  tab = Player.near_end(:owl, each(0, 9)).tab
-  tab.resize(360, 700)
-  expect not tab.overflows_horizontally(css("html"))
-}
-
-test "on a phone held sideways, the board, its words and its buttons are in view together" {
-  set_time_limit(120s)
-  tab = open_blank_tab()
-  tab.add_touch_screen()
-  tab.visit("/")
-  (width, height) = each((800, 390), (667, 320), (980, 430))
-  tab.resize(width, height)
-  tab.click("Pebble")
-  for _ in 0..2 {
-    boxes = tab.bounding_boxes(css("canvas, .controls > p, .controls button, .masthead button"))
-    for at, box in boxes {
-      expect box.x >= 0.0 and box.x + box.width <= F64(width)
-      expect box.y >= 0.0 and box.y + box.height <= F64(height)
-      expect not boxes[..at].any(other => other.overlaps(box))
-    }
-
-    expect tab.bounding_box(css("canvas")).height > 0.8 * F64(height)
-    while tab.count(css("#bench")) == 1 { tab.press("h") }
-  }
-}
-
-test "on a phone held either way, Turn is in view with the board, its words and Hint" {
-  set_time_limit(120s)
-  tab = open_blank_tab()
-  tab.add_touch_screen()
-  tab.visit("/")
-  (width, height) = each((360, 700), (800, 390))
-  tab.resize(width, height)
-  tab.click("Pebble")
-  Player { tab }.tap([middle(2, 0), light(1, 1)])
-  for button in ["Turn", "Hint", "Turn"] {
-    tab.tap(button)
-    boxes =
-      [css("canvas"), css(".controls > p"), "Turn", css(".hint")].map(it => tab.bounding_box(it))
-    for at, box in boxes {
-      expect box.x >= 0.0 and box.x + box.width <= F64(width)
-      expect box.y >= 0.0 and box.y + box.height <= F64(height)
-      expect not boxes[..at].any(other => other.overlaps(box))
-    }
-
-    expect tab.bounding_box("Turn").y == tab.bounding_box("Show every depth").y
-    expect not tab.overflows_horizontally(css("html"))
-  }
-
-  expect tab.is_visible("Next hint")
 }
 
 test "random use doesn't break the page" {

@@ -113,12 +113,3 @@ test "an entry that can't be read is no failed save until a write is refused" {
   player.tab.reload()
   expect player.notices().is_empty() and player.progress() == "1 of 25 diamonds"
 }
-
-test "on a phone, the notice covers neither the board nor its buttons" {
-  tab = open_tab("/")
-  tab.resize(360, 700)
-  tab.store(:unsent, "progress", cut_short, is_heard: false)
-  tab.reload()
-  wait(1s)
-  expect not tab.bounding_box(css(".toast")).overlaps(tab.bounding_box(css("main")))
-}

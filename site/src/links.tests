@@ -62,12 +62,6 @@ test "an address with none of the parts isn't a link" {
   expect open_tab("/?from=mail").count(css(".toast")) == 0
 }
 
-test "the longest heading and its buttons fit a narrow screen" {
-  tab = open_tab("/?mask=pebble&grade=gentle&no=999999")
-  tab.resize(each(320, 360, 600), 700)
-  expect tab.is_visible("Gentle Pebble no. 999999") and not tab.overflows_horizontally(css("html"))
-}
-
 test "a number that's typed with spaces and zeros is linked to plainly" {
   player = Player()
   player.look_up("Gentle", " 007 ")

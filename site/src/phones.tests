@@ -1,5 +1,5 @@
-// The page on the smallest phones.
-import test_tabs { BrowserTab, css, open_blank_tab, wait }
+// The page on phones, and in other small windows.
+import test_tabs { BrowserTab, css, open_blank_tab, open_tab, wait }
 import ./player { Player }
 import ./reader { smallest_canvas, smallest_type }
 import ./rules/gauge { Gauge }
@@ -54,6 +54,8 @@ fn has_room_for_all(tab: BrowserTab, width: Int, height: Int) -> Bool {
   canvas.width >= smallest_canvas.x and canvas.height >= smallest_canvas.y
 }
 
+// Gives the window this size, and says whether the canvas, its words and every button but the
+// shelf's are then in view, with none over another.
 fn keeps_all_in_view(tab: BrowserTab, width: Int, height: Int) -> Bool {
   tab.resize(width, height)
   boxes = tab.bounding_boxes(css("canvas, .controls > p, .controls button, .masthead button"))
@@ -90,4 +92,54 @@ test "on a small phone, the Sun's relief is in view with its buttons, which are 
   for (width, height) in [(320, 568), (375, 553), (568, 320)] {
     expect keeps_all_in_view(player.tab, width, height)
   }
+}
+
+test "on a phone held sideways, the board, its words and its buttons are in view together" {
+  set_time_limit(120s)
+  (width, height) = each((800, 390), (667, 320), (980, 430))
+  tab = on_a_phone(:pebble, :classic, 1).tab
+
+  // The second time, hints have solved the puzzle, and the canvas is the relief's.
+  for _ in 0..2 {
+    expect keeps_all_in_view(tab, width, height)
+    expect tab.bounding_box(css("canvas")).height > 0.8 * F64(height)
+    while tab.count(css("#bench")) == 1 { tab.press("h") }
+  }
+}
+
+test "on a phone held either way, Turn is in view with the board, its words and Hint" {
+  set_time_limit(120s)
+  (width, height) = each((360, 700), (800, 390))
+  player = on_a_phone(:pebble, :classic, 1)
+  tab = player.tab
+  tab.resize(width, height)
+  player.tap([middle(2, 0), light(1, 1)])
+  for button in ["Turn", "Hint", "Turn"] {
+    tab.tap(button)
+    expect keeps_all_in_view(tab, width, height)
+    expect tab.bounding_box("Turn").y == tab.bounding_box("Show every depth").y
+  }
+
+  expect tab.is_visible("Next hint")
+}
+
+test "the puzzle and the relief both fit a phone" {
+  tab = Player.near_end(:owl, each(0, 9)).tab
+  tab.resize(360, 700)
+  expect not tab.overflows_horizontally(css("html"))
+}
+
+test "the longest heading and its buttons fit a narrow screen" {
+  tab = open_tab("/?mask=pebble&grade=gentle&no=999999")
+  tab.resize(each(320, 360, 600), 700)
+  expect tab.is_visible("Gentle Pebble no. 999999") and not tab.overflows_horizontally(css("html"))
+}
+
+test "on a phone, the notice covers neither the board nor its buttons" {
+  tab = open_tab("/")
+  tab.resize(360, 700)
+  tab.store(:unsent, "progress", `{"works":`, is_heard: false)
+  tab.reload()
+  wait(1s)
+  expect not tab.bounding_box(css(".toast")).overlaps(tab.bounding_box(css("main")))
 }
