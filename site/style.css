@@ -85,66 +85,112 @@ main {
 .lamp { display: flex; align-items: center; gap: 0.5rem }
 .lamp input { width: 8rem }
 
-/* On a narrow screen the shelf goes above the board, and the rules go below it. */
-@media (max-width: 60rem) {
-  .studio { grid-template: "masthead" "shelf" "main" "rules" / minmax(0, 1fr); height: auto }
+/*
+ * The rules above lay out a large window, with the shelf, the board and the primer side by side. A
+ * smaller one is either stacked or sideways, and never both. shelf.css and primer.css change at the
+ * same sizes, and phones.tests tries a window on each side of them.
+ */
 
-  .masthead { gap: 0.4rem }
-  .puzzle-name { flex-direction: column; font-size: 0.8rem; line-height: 1.25 }
+/* Stacked: the shelf goes above the board, and the primer goes below it. */
+@media (width <= 60rem) and ((height > 34rem) or (orientation: portrait)) {
+  .studio {
+    /* The masthead and the shelf take up about this much, on a touch screen. */
+    --masthead-room: 3.55rem;
+    --shelf-room: 4.45rem;
+    --rest-of-screen: calc(100svh - var(--masthead-room) - var(--shelf-room));
+
+    /* This is a board that's a little taller than the screen is wide, and the controls under it. */
+    --most-needed: calc(110vw + 13rem);
+
+    grid-template: "masthead" "shelf" "main" "rules" / minmax(0, 1fr);
+    height: auto;
+  }
+
+  main { height: clamp(26rem, var(--rest-of-screen), var(--most-needed)) }
 
   /* At the bottom, a notice would cover the buttons under the board. */
   .toasts { --toasts-inset: 0.25rem 1rem auto auto }
-  main { height: clamp(26rem, 100svh - 8rem, 110vw + 13rem) }
-}
 
-@media (max-width: 36rem) {
-  .masthead { flex-wrap: wrap; gap: 0; padding: 0.4rem 0.4rem 0.2rem 0.8rem }
-  h1 { width: 100%; font-size: 1.15rem }
-  .puzzle-name { flex: 1 }
-  main { height: clamp(26rem, 100svh - 9.25rem, 110vw + 13rem) }
-  .controls { padding-inline: 0.6rem }
-  .controls > p { height: 4.5rem; font-size: 0.875rem }
-  .buttons { gap: 0.5rem }
-  .tool-icons { order: 1; width: 100%; text-align: center }
-}
+  /* A narrow screen gives the title a row of its own, and the buttons two. */
+  @media (width <= 36rem) {
+    .studio { --masthead-room: 4.8rem }
+    .masthead { flex-wrap: wrap; padding: 0.4rem 0.4rem 0.2rem 0.8rem }
+    h1 { width: 100%; font-size: 1.15rem }
+    .puzzle-name { flex: 1 }
+    .controls { padding-inline: 0.6rem }
+    .controls > p { height: 4.5rem; font-size: 0.875rem }
+    .buttons { gap: 0.5rem }
+    .tool-icons { order: 1; width: 100%; text-align: center }
+  }
 
-/* On the smallest screens the rest gives way, so that the Sun's numbers have room. */
-@media (width < 22.5rem), (max-width: 39rem) and (orientation: landscape) {
-  :is(.masthead, .controls) button:not(.icon) svg { display: none }
-  .masthead button:not(.icon) { padding-inline: 0.3rem }
-  .hint { min-width: 6.5rem }
-}
+  /* A short screen hides the title, and gives the board all that it can. */
+  @media (width <= 44rem) and (34rem < height <= 38rem) {
+    .studio { --masthead-room: 2.85rem }
+    .masthead { min-height: var(--masthead-room); padding-block: 0 }
+    h1:has(~ .puzzle-name) { position: absolute; width: 1px; height: 1px; overflow: hidden; clip-path: inset(50%) }
+    main { height: var(--rest-of-screen) }
+    .controls { gap: 0.25rem }
+    .buttons { row-gap: 0.25rem }
 
-@media (max-width: 44rem) and (34rem < height <= 38rem) {
-  .masthead { min-height: 2.85rem; padding-block: 0 }
-  h1:has(~ .puzzle-name) { position: absolute; width: 1px; height: 1px; overflow: hidden; clip-path: inset(50%) }
-  main { height: calc(100svh - 7.3rem) }
-  .controls { gap: 0.25rem }
-  .buttons { row-gap: 0.25rem }
-
-  /* With a mouse, this is kept to make up for the shelf's scroll bar. */
-  @media (pointer: coarse) {
-    .controls { padding-bottom: 0.25rem }
+    /* With a mouse, this padding is kept to make up for the shelf's scroll bar. */
+    @media (pointer: coarse) {
+      .controls { padding-bottom: 0.25rem }
+    }
   }
 }
 
-/* On a phone that's held sideways, the status line and the buttons go beside the board. */
-@media (max-height: 34rem) and (orientation: landscape) {
+/* Sideways: the status line and the buttons go beside the board, and the primer goes below. */
+@media (height <= 34rem) and (orientation: landscape) {
   .studio {
-    grid-template: "masthead masthead" 2.9rem "shelf main" calc(100svh - 2.9rem) "rules rules" auto / auto minmax(0, 1fr);
+    --masthead-room: 2.9rem;
+    --rest-of-screen: calc(100svh - var(--masthead-room));
+
+    /* Beside the flat board, the controls give up some width to leave it `--board-width`. */
+    --controls-width: 15.5rem;
+    --least-controls-width: 13.25rem;
+    --board-width: 19rem;
+
+    grid-template:
+      "masthead masthead" var(--masthead-room)
+      "shelf main" var(--rest-of-screen)
+      "rules rules" auto / auto minmax(0, 1fr);
     height: auto;
     min-height: 0;
   }
 
-  .masthead { flex-wrap: nowrap; min-height: 0; padding: 0 0.4rem 0 0.8rem }
-  h1 { width: auto; font-size: 1.15rem }
+  .masthead { min-height: 0; padding: 0 0.4rem 0 0.8rem }
+  h1 { font-size: 1.15rem }
   .puzzle-name { flex: none }
-  main { grid-template: minmax(0, 1fr) / minmax(0, 1fr) 15.5rem; height: auto }
-  main:has(#bench) { grid-template-columns: minmax(0, 1fr) clamp(13.25rem, 100% - 19rem, 15.5rem) }
+  main { grid-template: minmax(0, 1fr) / minmax(0, 1fr) var(--controls-width) }
+
+  main:has(#bench) {
+    grid-template-columns:
+      minmax(0, 1fr)
+      clamp(var(--least-controls-width), 100% - var(--board-width), var(--controls-width));
+  }
+
   .controls { grid-template-columns: 100%; align-content: center; padding: 0 0.6rem 0 0 }
   .controls > p { height: 7rem; font-size: 0.875rem }
   .buttons { gap: 0.4rem; max-width: 100% }
-  .tool-icons { order: 0; display: flex; justify-content: center; width: 100% }
+  .tool-icons { display: flex; justify-content: center; width: 100% }
   .tool-icons button { flex-shrink: 1; min-width: 0 }
   .toasts { --toasts-inset: 0.25rem auto auto 0.25rem }
+}
+
+/* In either layout, the heading and the buttons close up as the window narrows. Neither layout sets
+   any of these properties. */
+@media (width <= 60rem) {
+  .masthead { gap: 0.4rem }
+  .puzzle-name { flex-direction: column; font-size: 0.8rem; line-height: 1.25 }
+
+  @media (width <= 36rem) {
+    .masthead { gap: 0 }
+  }
+
+  /* Buttons that have words lose their icons, so that the Sun's numbers have room. */
+  @media (width < 22.5rem), (width <= 39rem) and (orientation: landscape) {
+    :is(.masthead, .controls) button:not(.icon) svg { display: none }
+    .masthead button:not(.icon) { padding-inline: 0.3rem }
+    .hint { min-width: 6.5rem }
+  }
 }

@@ -24,6 +24,7 @@ details { margin-top: 1.25rem }
 .compass circle { fill: var(--ink); stroke: var(--chalk) }
 .compass text { fill: var(--chalk); font-size: 13px; font-weight: 600; text-anchor: middle }
 
-@media (max-width: 60rem), (max-height: 34rem) and (orientation: landscape) {
+/* Stacked or sideways, as in style.css. */
+@media (width <= 60rem), (height <= 34rem) and (orientation: landscape) {
   aside { width: auto; padding-inline: max(1.25rem, 50% - 17rem); border-top: var(--hairline); border-left: 0 }
 }

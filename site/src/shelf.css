@@ -33,14 +33,16 @@ span { display: flex; align-items: center; gap: 0.2rem }
 .portrait { width: 4rem; height: 100%; filter: saturate(0.45) brightness(0.6); transition: filter 0.25s }
 :is(.won, button:hover, [aria-pressed="true"]) .portrait { filter: none }
 
-@media (max-width: 60rem) {
+/* Stacked, as in style.css. */
+@media (width <= 60rem) and ((height > 34rem) or (orientation: portrait)) {
   .shelf { flex-direction: row; gap: 0; padding: 0.3rem; border-right: 0; border-bottom: var(--hairline) }
   button { width: auto; min-width: 3.2rem; height: 3.75rem; padding: 0.35rem 0 0.15rem; font-size: 0.68rem }
   .portrait { width: 2.4rem }
 }
 
-@media (max-height: 34rem) and (orientation: landscape) {
-  .shelf { flex-direction: column; gap: 0; padding: 0.2rem; border-right: var(--hairline); border-bottom: 0 }
-  button { gap: 0; width: 3.9rem; min-height: 2.75rem; height: auto; padding: 0.2rem 0 0; font-size: 0.68rem }
+/* Sideways. */
+@media (height <= 34rem) and (orientation: landscape) {
+  .shelf { gap: 0; padding: 0.2rem }
+  button { gap: 0; width: 3.9rem; min-height: 2.75rem; padding: 0.2rem 0 0; font-size: 0.68rem }
   .portrait { width: 2.4rem }
 }
