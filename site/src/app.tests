@@ -1,5 +1,9 @@
-import test_tabs { css, open_tab }
+import test_tabs { css, open_tab, wait }
 import ./player { Player }
+import ./reader { ring_type }
+import ./rules/plane
+import ./rules/puzzle { Puzzle }
+import ./rules/samples { corner_at, light }
 
 with test_tabs
 
@@ -12,6 +16,27 @@ test "a first visit opens on a finished mask, and later ones go straight to the 
   expect tab.is_disabled("Clear")
   tab.reload()
   expect tab.count(css("#bench")) == 1 and tab.is_visible("Pebble no. 1")
+}
+
+test "the first puzzle plays as README.md tells it" {
+  set_time_limit(120s)
+  player = Player { tab: open_tab("/") }
+  player.tab.set_frame_rate(10)
+  player.tab.click("Start the first mask")
+  player.look_closely()
+  expect player.title() == "Pebble no. 1" and player.progress() == "0 of 25 diamonds"
+  ring = corner_at(3, 1)
+  expect player.number_at(plane.position(ring), ring_type) == 0
+  expect player.depth_at(corner_at(2, 0)) == 2 and player.ring_at(ring) == "plain"
+  player.tap([light(2, 0)])
+  wait(200ms)
+  expect player.ring_at(ring) == "faded"
+  player.tab.click("Hint")
+  expect player.status() == "The blue triangle has only one neighbor left to pair with."
+  player.tab.click("Do it")
+  expect player.progress() == "2 of 25 diamonds"
+  player.tap(Puzzle(:pebble, 1).answer.diamonds()[2..])
+  expect player.progress() == "Solved" and player.tab.count(css("#gallery")) == 1
 }
 
 test "the primer's cube is 0 at its peak, and 1 and 2 in turn round its edge" {
