@@ -23,7 +23,7 @@ fn with_an_old_save(mask: Mask, work: OldWork) -> Player {
   Player { tab, mask }
 }
 
-test "on each mask, an old save's diamonds and marks are in play, and are saved with the next move" {
+test "on each mask, an old save's diamonds and marks are in play, and the next move saves them" {
   set_time_limit(120s)
   mask = Mask.all[each(0..Mask.all.size)]
   answer = Puzzle(mask, 4).answer.diamonds()

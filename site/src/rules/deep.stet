@@ -18,6 +18,7 @@ fn make_deep(mask: Mask, number: Int) -> Puzzle {
     var puzzle = Puzzle { clues: Clues(answer), answer }
     for line in shuffled_lines(blank, edit rng)[..tag_count] { puzzle.show_count(line) }
 
+    // The shelf's portrait is never a Deep answer.
     if pictures.portraits[Int(mask)].all(diamond => puzzle.answer.has(diamond)) { continue }
     rings = puzzle.propose_rings(blank, edit rng)
     puzzle.clues.depths = rings.depths
